@@ -1,0 +1,18 @@
+# Notes
+
+## Open questions about the spec
+The spec names no chip and no radio link, so these are guesses that the owner should confirm.
+- **Is the uploaded plan kept outside the image, where a reset can't harm it?** It's assumed to be.
+- **How much flash is there beside the image?** It's assumed that there's a small journal, and any
+  number of spare sectors, including none.
+- **Does a bit that was half written read the same way each time?** It's assumed to. On a chip where
+  it may not, the journal needs error correction.
+- **Does a plan have to be signed?** It's assumed that the link does that. A plan has only checksums.
+
+## Rules that must always hold
+1. No step erases bytes that a later step still needs, unless they've been saved elsewhere in flash.
+2. The finished image matches the target byte for byte, after any resets.
+3. A plan is refused before any erase if the starting image is wrong.
+4. A reset never strands the satellite: the next boot carries on from the step that was cut short.
+5. A plan that was damaged on its way up is refused before any erase.
+6. A plan uses no more spare sectors than the satellite has.
