@@ -1,0 +1,92 @@
+// A simulated NOR flash chip, whose power can be cut in the middle of any operation.
+//
+// The chip is a list of blocks. Erasing a block sets all of its bytes to 0xff, and a byte can be
+// programmed only while it's blank.
+import random
+
+pub const blank: u8 = 0xff
+
+// How far an operation gets when the power fails during it.
+pub table Tear | description: Str {
+  not_begun    | "before it changes anything"
+  first_bytes  | "after some of its bytes"
+  some_bits    | "with a random half of its bits changed"
+  all_done     | "just as it ends"
+}
+
+// The power fails during the operation that follows `after` whole ones.
+pub data Cut { after: Size, tear: Tear }
+
+pub data PowerLost {}
+
+pub type Chip {
+  pub readonly blocks: List<List<u8>>,
+  pub readonly page_size: Size,  // the most that one operation can program
+  power: Power,
+} where page_size > 0
+
+type Power { cut: Cut?, rng: random.Rng }
+
+// The seed decides which bytes and bits a torn operation changes.
+pub fn Chip.new(take blocks: List<List<u8>>, page_size: Size, seed: Int = 0) -> Chip {
+  require page_size > 0
+
+  Chip { blocks, page_size, power: Power { cut: none, rng: random.new(seed) } }
+}
+
+pub fn Chip.schedule(edit self, cut: Cut?) { @power.cut = cut }
+
+pub fn Chip.erase(edit self, block: Size) fails PowerLost {
+  require block < @blocks.size
+
+  if @power.next_tear() is some(tear) {
+    erased = List.filled(@blocks[block].size, blank)
+    @power.write_torn(edit @blocks[block], erased, tear)
+    fail PowerLost {}
+  }
+
+  @blocks[block].fill(blank)
+}
+
+// Panics if the bytes aren't blank, since a real chip would silently store the wrong ones.
+pub fn Chip.program(edit self, block: Size, at: Size, bytes: [u8]) fails PowerLost {
+  require block < @blocks.size, at + bytes.size <= @blocks[block].size
+  require bytes.size <= @page_size
+  require every i in at..at + bytes.size { @blocks[block][i] == blank }
+
+  if @power.next_tear() is some(tear) {
+    @power.write_torn(edit @blocks[block][at..at + bytes.size], bytes, tear)
+    fail PowerLost {}
+  }
+
+  @blocks[block][at..at + bytes.size].copy_from(bytes)
+}
+
+// Counts one operation, and says how it's torn if the power fails during it.
+fn Power.next_tear(edit self) -> Tear? {
+  cut = try @cut
+  if cut.after == 0 {
+    @cut = none
+    return cut.tear
+  }
+
+  @cut = Cut { ..cut, after: cut.after - 1 }
+  none
+}
+
+// Changes `cells` part of the way to `wanted`.
+fn Power.write_torn(edit self, edit cells: [u8], wanted: [u8], tear: Tear) {
+  require cells.size == wanted.size
+
+  match tear {
+    :not_begun => {}
+    :first_bytes => {
+      count = @rng.below(cells.size + 1)
+      cells[..count].copy_from(wanted[..count])
+    }
+    :some_bits => for i in 0..cells.size {
+      cells[i] ^= (cells[i] ^ wanted[i]) & u8.wrap(@rng.next())
+    }
+    :all_done => cells.copy_from(wanted)
+  }
+}
