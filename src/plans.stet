@@ -1,0 +1,172 @@
+// What a plan is, and the check that it never erases bytes that it still needs.
+//
+// The image lives in a slot of whole sectors, padded with blank bytes. On the chip, the slot's
+// sectors are the first blocks, and the spare sectors come next.
+
+// Offsets in an image have to fit in 32 bits, with room for their differences.
+pub const max_slot_size = 1 << 30
+
+pub type SectorSize = Int where 1 <= it <= max_slot_size, "has to be from 1 to 1073741824"
+pub type Count = Int where 0 <= it <= max_slot_size, "has to be from 0 to 1073741824"
+
+// The SHA-256 of a whole slot.
+pub type Digest = [u8; 32]
+
+pub data Header {
+  sector_size: SectorSize,
+  sector_count: Count,
+  spare_count: Count,
+  new_size: Count,  // the new image's size, without its padding
+  old_digest: Digest,
+  new_digest: Digest,
+}
+
+// A run of a new sector's bytes. `reuse` names a sector of the old image, and reads it from
+// wherever it's kept at the time.
+pub type Piece =
+  | reuse(sector: Count, at: Count, size: Count)
+  | literal(List<u8>)
+  | fill(byte: u8, size: Count)
+
+// Each step erases one block and programs it. It never reads that block, so a step that was cut
+// short can be done again from its start.
+pub type Step =
+  | stash(sector: Count, spare: Count)  // saves an old sector, which the next step rewrites
+  | rewrite(sector: Count, pieces: List<Piece>)
+
+// What the steps do with one sector of the old image.
+pub data Fate {
+  rewritten_at: Size,  // the number of steps, if it's never rewritten
+  needed_until: Size,  // one more than the last step that reuses it, or 0
+  spare: Count,        // where it's stashed, if it is
+}
+
+// Steps that have passed the check in `Plan.of`.
+pub type Plan {
+  pub readonly header: Header,
+  pub readonly steps: List<Step>,
+  pub readonly fates: List<Fate>,
+}
+
+// Steps and sectors are counted from 0.
+pub type Unsound = bad_sizes | bad_step(Size) | erases_needed_sector(Size)
+
+Unsound is Shown {
+  fn text(self) -> LogLine {
+    match self {
+      :bad_sizes => "its sizes don't fit together"
+      :bad_step(step) => "step {step} is impossible"
+      :erases_needed_sector(sector) => "it would erase old sector {sector} while it's still needed"
+    }
+  }
+}
+
+pub fn Header.slot_size(self) -> Size { @sector_count * @sector_size }
+
+pub fn Piece.length(self) -> Size {
+  match self {
+    :reuse(_, _, size) | :fill(_, size) => size
+    :literal(bytes) => bytes.size
+  }
+}
+
+// Refuses steps that are out of range, that don't fill their sectors, or that erase the last copy
+// of a sector that's still needed.
+pub fn Plan.of(header: Header, take steps: List<Step>) -> Plan fails Unsound {
+  if not header.is_possible() { fail :bad_sizes }
+  fates = trace_fates(header, steps)
+  for index in 0..steps.size {
+    if not is_possible_step(header, steps, fates, index) { fail :bad_step(index) }
+  }
+
+  for sector in 0..fates.size {
+    if not is_kept(steps, sector, fates[sector]) { fail :erases_needed_sector(sector) }
+  }
+
+  Plan { header, steps, fates }
+}
+
+// The block that holds an old sector during the given step, if the sector is still needed then.
+pub fn Plan.block_of(self, sector: Size, step: Size) -> Size {
+  require sector < @fates.size
+
+  fate = @fates[sector]
+  if step < fate.rewritten_at { sector } else { @header.sector_count + fate.spare }
+}
+
+// The block that a step erases.
+pub fn Plan.target(self, step: Size) -> Size {
+  require step < @steps.size
+
+  match @steps[step] {
+    :stash(_, spare) => @header.sector_count + spare
+    :rewrite(sector, _) => sector
+  }
+}
+
+fn Header.is_possible(self) -> Bool {
+  @new_size <= @slot_size() <= max_slot_size and @spare_count <= @sector_count
+}
+
+// A sector that's out of range has no fate. Its step is refused afterward.
+fn trace_fates(header: Header, steps: [Step]) -> List<Fate> {
+  untouched = Fate { rewritten_at: steps.size, needed_until: 0, spare: 0 }
+  var fates = List.filled(header.sector_count, untouched)
+  for index, step in steps {
+    match step {
+      :stash(sector, spare) => if edit fates.get(sector) is some(fate) { fate.spare = spare }
+      :rewrite(sector, pieces) => {
+        if edit fates.get(sector) is some(fate) { fate.rewritten_at = index }
+        for piece in pieces {
+          :reuse(source, _, _) = piece else continue
+          if edit fates.get(source) is some(fate) { fate.needed_until = index + 1 }
+        }
+      }
+    }
+  }
+
+  fates
+}
+
+fn is_possible_step(header: Header, steps: [Step], fates: [Fate], index: Size) -> Bool {
+  require index < steps.size
+
+  match steps[index] {
+    :stash(sector, spare) => {
+      fate = fates.get(sector) else return false
+      spare < header.spare_count and fate.rewritten_at == index + 1 and index + 1 < steps.size
+    }
+    :rewrite(sector, pieces) => {
+      fate = fates.get(sector) else return false
+      fate.rewritten_at == index and fills_sector(pieces, header.sector_size, fates)
+    }
+  }
+}
+
+// Whether the pieces add up to one sector, and each reuses bytes that exist.
+fn fills_sector(pieces: [Piece], sector_size: SectorSize, fates: [Fate]) -> Bool {
+  var filled = 0
+  for piece in pieces {
+    if piece is :reuse(source, at, size) and (source >= fates.size or at + size > sector_size) {
+      return false
+    }
+
+    if piece.length() > sector_size - filled { return false }
+    filled += piece.length()
+  }
+
+  filled == sector_size
+}
+
+// Whether an old sector is somewhere in flash for as long as it's needed.
+fn is_kept(steps: [Step], sector: Size, fate: Fate) -> Bool {
+  if fate.needed_until <= fate.rewritten_at { return true }
+  some(:stash(stashed, spare)) = steps.get(fate.rewritten_at - 1) else return false
+  if stashed != sector or spare != fate.spare { return false }
+
+  for step in steps[fate.rewritten_at..fate.needed_until] {
+    if step is :stash(_, overwritten) and overwritten == spare { return false }
+  }
+
+  true
+}
