@@ -62,6 +62,19 @@ pub fn Chip.program(edit self, block: Size, at: Size, bytes: [u8]) fails PowerLo
   @blocks[block][at..at + bytes.size].copy_from(bytes)
 }
 
+// Erases a block, and programs its first bytes a page at a time.
+pub fn Chip.replace(edit self, block: Size, bytes: [u8]) fails PowerLost {
+  require block < @blocks.size, bytes.size <= @blocks[block].size
+
+  @erase(block)
+  var at = 0
+  while at < bytes.size {
+    end = min(at + @page_size, bytes.size)
+    @program(block, at, bytes[at..end])
+    at = end
+  }
+}
+
 // Counts one operation, and says how it's torn if the power fails during it.
 fn Power.next_tear(edit self) -> Tear? {
   cut = try @cut

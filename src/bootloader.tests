@@ -1,0 +1,96 @@
+import ./flash { Cut, Tear }
+import ./plans { Header }
+import ./samples
+
+// The spare and the journal hold leftovers.
+fn chip_with(image: [u8]) -> Chip {
+  var blocks = image.chunks(4).map(sector => copy sector)
+  blocks.push(List.filled(4, u8(0x55)))
+  blocks.push(List.filled(40, u8(0x55)))
+  Chip.new(blocks, page_size: 2)
+}
+
+fn image_of(chip: Chip) -> List<u8> { chip.blocks[..4].flatten() }
+
+// Beginning the journal takes 17 operations, and each of the five steps takes 4.
+const operation_count = 37
+
+test "it installs the new image, and a later boot leaves that alone" {
+  var chip = chip_with(samples.old_image)
+  install(edit chip, samples.plan())
+  expect image_of(chip) == samples.new_image.bytes
+
+  chip.schedule(Cut { after: 0, tear: :some_bits })
+  install(edit chip, samples.plan())
+}
+
+test "it finishes after any two resets" {
+  plan = samples.plan()
+  tear = each(Tear.all)
+  for first in 0..operation_count {
+    for second in 0..operation_count {
+      var chip = chip_with(samples.old_image)
+      chip.schedule(Cut { after: first, tear })
+      expect install(edit chip, plan) fails PowerLost {}
+      chip.schedule(Cut { after: second, tear })
+      install(edit chip, plan) catch PowerLost {} { install(edit chip, plan) }
+      expect image_of(chip) == samples.new_image.bytes
+    }
+  }
+}
+
+test "after a reset it repeats no step that was done" {
+  var chip = chip_with(samples.old_image)
+  chip.schedule(Cut { after: operation_count - 2, tear: :some_bits })
+  expect install(edit chip, samples.plan()) fails PowerLost {}
+  chip.schedule(Cut { after: 4, tear: :some_bits })
+  install(edit chip, samples.plan())
+}
+
+fn expect_refusal(take chip: Chip, plan: Plan, reason: Refusal) {
+  var booted = copy chip
+  expect install(edit booted, plan) fails Refusal(given) and given == reason
+  expect booted.blocks == chip.blocks
+}
+
+test "one wrong bit is refused, even in a byte that the plan doesn't read" {
+  var image = copy samples.old_image.bytes
+  image[each(0..16)] ^= 1
+  expect_refusal(chip_with(image), samples.plan(), :wrong_image)
+}
+
+test "steps that make some other image are refused" {
+  plan = Plan.of(samples.header(), samples.steps()[..3])
+  expect_refusal(chip_with(samples.old_image), plan, :wrong_result)
+}
+
+test "a chip with other sectors, too few spares or too short a journal is refused" {
+  var blocks = copy chip_with(samples.old_image).blocks
+  match each(0..3) {
+    0 => blocks[1].push(0)
+    1 => _ = blocks.remove(4)
+    else => blocks[5].truncate(36)
+  }
+
+  expect_refusal(Chip.new(blocks, 2), samples.plan(), :wrong_chip)
+}
+
+// A chip whose slot was written by other means after an update had done some operations.
+fn reflashed(image: [u8], operations: Size) -> Chip {
+  var chip = chip_with(samples.old_image)
+  chip.schedule(Cut { after: operations, tear: :all_done })
+  expect install(edit chip, samples.plan()) fails PowerLost {}
+  for sector in 0..4 { chip.replace(sector, image.chunk(sector, 4)) }
+  chip
+}
+
+test "a journal that's left over doesn't vouch for a wrong image" {
+  chip = reflashed("ABCDEFGHIJKLmnop", each(0..operation_count))
+  expect_refusal(chip, samples.plan(), :wrong_image)
+}
+
+test "a journal that's left over doesn't stop the right image from being updated" {
+  var chip = reflashed(samples.old_image, each(0..operation_count))
+  install(edit chip, samples.plan())
+  expect image_of(chip) == samples.new_image.bytes
+}
