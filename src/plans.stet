@@ -47,6 +47,10 @@ pub type Plan {
   pub readonly steps: List<Step>,
   pub readonly fates: List<Fate>,
 }
+  claim @fates.size == @header.sector_count
+  claim @header.new_size <= @header.sector_count * @header.sector_size <= max_slot_size
+  claim every index in 0..@steps.size { is_sound_step(@header, @steps, @fates, index) }
+  claim every sector in 0..@fates.size { is_sound_fate(@steps, sector, @fates[sector]) }
 
 // Steps and sectors are counted from 0.
 pub type Unsound = bad_sizes | bad_step(Size) | erases_needed_sector(Size)
@@ -70,16 +74,85 @@ pub fn Piece.length(self) -> Size {
   }
 }
 
+// The step is in range, and the fates agree with what it does.
+pub spec fn is_sound_step(header: Header, steps: [Step], fates: [Fate], index: Int) -> Bool {
+  match steps.get(index) {
+    some(:stash(sector, spare)) => sector < fates.size
+      and spare < header.spare_count
+      and fates[sector].rewritten_at == index + 1 < steps.size
+    some(:rewrite(sector, pieces)) => sector < fates.size
+      and fates[sector].rewritten_at == index
+      and pieces.sum(piece => piece.length()) == header.sector_size
+      and every piece in pieces { is_readable(piece, header.sector_size, fates, index) }
+    none => false
+  }
+}
+
+pub spec fn is_readable(piece: Piece, sector_size: Int, fates: [Fate], step: Int) -> Bool {
+  :reuse(sector, at, size) = piece else return true
+  sector < fates.size and at + size <= sector_size and step < fates[sector].needed_until
+}
+
+// A sector that's needed after it's erased was stashed just before, in a spare that's left alone.
+pub spec fn is_sound_fate(steps: [Step], sector: Int, fate: Fate) -> Bool {
+  if fate.rewritten_at > steps.size or fate.needed_until > steps.size { return false }
+  if fate.rewritten_at < steps.size and not rewrites(steps[fate.rewritten_at], sector) {
+    return false
+  }
+
+  fate.needed_until <= fate.rewritten_at
+    or is_saved(steps, sector, fate.spare, fate.rewritten_at, fate.needed_until)
+}
+
+pub spec fn rewrites(step: Step, sector: Int) -> Bool {
+  step is :rewrite(rewritten, _) and rewritten == sector
+}
+
+pub spec fn reuses(step: Step, sector: Int) -> Bool {
+  step is :rewrite(_, pieces)
+    and any piece in pieces { piece is :reuse(source, _, _) and source == sector }
+}
+
+// The step before `from` stashes the sector in the spare, and no step in `from..until` erases that.
+pub spec fn is_saved(steps: [Step], sector: Int, spare: Int, from: Int, until: Int) -> Bool {
+  0 < from <= until <= steps.size
+    and steps[from - 1] is :stash(stashed, into)
+    and stashed == sector
+    and into == spare
+    and every index in from..until { not (steps[index] is :stash(_, erased) and erased == spare) }
+}
+
+// No step erases bytes that it or a later step still needs, unless they've been saved elsewhere.
+pub proof fn nothing_needed_is_erased(plan: Plan, sector: Count, eraser: Size, reader: Size) {
+  require eraser <= reader < plan.steps.size
+  require rewrites(plan.steps[eraser], sector), reuses(plan.steps[reader], sector)
+  claim any spare in 0..plan.header.spare_count {
+    is_saved(plan.steps, sector, spare, eraser, reader + 1)
+  }
+
+  prove is_sound_step(plan.header, plan.steps, plan.fates, eraser)
+  prove is_sound_step(plan.header, plan.steps, plan.fates, reader)
+  prove is_sound_fate(plan.steps, sector, plan.fates[sector])
+  prove is_saved(plan.steps, sector, plan.fates[sector].spare, eraser, reader + 1)
+  prove is_sound_step(plan.header, plan.steps, plan.fates, eraser - 1)
+}
+
 // Refuses steps that are out of range, that don't fill their sectors, or that erase the last copy
 // of a sector that's still needed.
 pub fn Plan.of(header: Header, take steps: List<Step>) -> Plan fails Unsound {
+  claim if succeeds { result.header == header and result.steps == old steps }
+
   if not header.is_possible() { fail :bad_sizes }
   fates = trace_fates(header, steps)
   for index in 0..steps.size {
+    invariant every earlier in 0..index { is_sound_step(header, steps, fates, earlier) }
+
     if not is_possible_step(header, steps, fates, index) { fail :bad_step(index) }
   }
 
   for sector in 0..fates.size {
+    invariant every earlier in 0..sector { is_sound_fate(steps, earlier, fates[earlier]) }
+
     if not is_kept(steps, sector, fates[sector]) { fail :erases_needed_sector(sector) }
   }
 
@@ -108,8 +181,11 @@ fn Header.is_possible(self) -> Bool {
   @new_size <= @slot_size() <= max_slot_size and @spare_count <= @sector_count
 }
 
-// A sector that's out of range has no fate. Its step is refused afterward.
+// This only proposes the fates, which are then checked against the steps. So it passes over a
+// sector that's out of range, whose step is refused afterward.
 fn trace_fates(header: Header, steps: [Step]) -> List<Fate> {
+  claim result.size == header.sector_count
+
   untouched = Fate { rewritten_at: steps.size, needed_until: 0, spare: 0 }
   var fates = List.filled(header.sector_count, untouched)
   for index, step in steps {
@@ -130,6 +206,7 @@ fn trace_fates(header: Header, steps: [Step]) -> List<Fate> {
 
 fn is_possible_step(header: Header, steps: [Step], fates: [Fate], index: Size) -> Bool {
   require index < steps.size
+  claim result == is_sound_step(header, steps, fates, index)
 
   match steps[index] {
     :stash(sector, spare) => {
@@ -138,17 +215,25 @@ fn is_possible_step(header: Header, steps: [Step], fates: [Fate], index: Size) -
     }
     :rewrite(sector, pieces) => {
       fate = fates.get(sector) else return false
-      fate.rewritten_at == index and fills_sector(pieces, header.sector_size, fates)
+      fate.rewritten_at == index and fills_sector(pieces, header.sector_size, fates, index)
     }
   }
 }
 
-// Whether the pieces add up to one sector, and each reuses bytes that exist.
-fn fills_sector(pieces: [Piece], sector_size: SectorSize, fates: [Fate]) -> Bool {
+// Whether the pieces add up to one sector, and each reuses bytes that are kept until this step.
+fn fills_sector(pieces: [Piece], sector_size: SectorSize, fates: [Fate], step: Size) -> Bool {
+  claim result
+    == (pieces.sum(piece => piece.length()) == sector_size
+      and every piece in pieces { is_readable(piece, sector_size, fates, step) })
+
   var filled = 0
-  for piece in pieces {
-    if piece is :reuse(source, at, size) and (source >= fates.size or at + size > sector_size) {
-      return false
+  for index, piece in pieces {
+    invariant filled == pieces[..index].sum(each => each.length()) and 0 <= filled <= sector_size
+    invariant every earlier in pieces[..index] { is_readable(earlier, sector_size, fates, step) }
+
+    if piece is :reuse(source, at, size) {
+      fate = fates.get(source) else return false
+      if at + size > sector_size or step >= fate.needed_until { return false }
     }
 
     if piece.length() > sector_size - filled { return false }
@@ -160,6 +245,14 @@ fn fills_sector(pieces: [Piece], sector_size: SectorSize, fates: [Fate]) -> Bool
 
 // Whether an old sector is somewhere in flash for as long as it's needed.
 fn is_kept(steps: [Step], sector: Size, fate: Fate) -> Bool {
+  claim result == is_sound_fate(steps, sector, fate)
+
+  if fate.rewritten_at > steps.size or fate.needed_until > steps.size { return false }
+  if fate.rewritten_at < steps.size {
+    :rewrite(rewritten, _) = steps[fate.rewritten_at] else return false
+    if rewritten != sector { return false }
+  }
+
   if fate.needed_until <= fate.rewritten_at { return true }
   some(:stash(stashed, spare)) = steps.get(fate.rewritten_at - 1) else return false
   if stashed != sector or spare != fate.spare { return false }
