@@ -34,10 +34,30 @@ pub fn Chip.new(take blocks: List<List<u8>>, page_size: Size, seed: Int = 0) -> 
   Chip { blocks, page_size, power: Power { cut: none, rng: random.new(seed) } }
 }
 
-pub fn Chip.schedule(edit self, cut: Cut?) { @power.cut = cut }
+pub fn Chip.schedule(edit self, cut: Cut?) {
+  claim @has_steady_power() == (cut is none)
+
+  @power.cut = cut
+}
+
+pub spec fn Chip.has_steady_power(self) -> Bool { @power.cut is none }
+
+// The claims below promise nothing about the bytes that a torn operation was writing, so what's
+// proved from them holds for any tear, and not just for those that are simulated.
+pub spec fn differs_only_in(before: [List<u8>], after: [List<u8>], block: Int) -> Bool {
+  after.size == before.size and every i in 0..before.size {
+    after[i].size == before[i].size and (i == block or after[i] == before[i])
+  }
+}
 
 pub fn Chip.erase(edit self, block: Size) fails PowerLost {
   require block < @blocks.size
+  claim differs_only_in(old @blocks, @blocks, block)
+  claim if succeeds {
+    every byte in @blocks[block] { byte == blank }
+  }
+
+  claim if old @has_steady_power() { succeeds and @has_steady_power() }
 
   if @power.next_tear() is some(tear) {
     erased = List.filled(@blocks[block].size, blank)
@@ -48,11 +68,18 @@ pub fn Chip.erase(edit self, block: Size) fails PowerLost {
   @blocks[block].fill(blank)
 }
 
-// Panics if the bytes aren't blank, since a real chip would silently store the wrong ones.
+// The bytes have to be blank, since a real chip would silently store the wrong ones.
 pub fn Chip.program(edit self, block: Size, at: Size, bytes: [u8]) fails PowerLost {
   require block < @blocks.size, at + bytes.size <= @blocks[block].size
   require bytes.size <= @page_size
-  require every i in at..at + bytes.size { @blocks[block][i] == blank }
+  proved require every i in at..at + bytes.size { @blocks[block][i] == blank }
+  claim differs_only_in(old @blocks, @blocks, block)
+  claim every i in 0..@blocks[block].size {
+    if i < at or i >= at + bytes.size { @blocks[block][i] == (old @blocks)[block][i] }
+  }
+
+  claim if succeeds { @blocks[block][at..at + bytes.size] == bytes }
+  claim if old @has_steady_power() { succeeds and @has_steady_power() }
 
   if @power.next_tear() is some(tear) {
     @power.write_torn(edit @blocks[block][at..at + bytes.size], bytes, tear)
@@ -65,10 +92,22 @@ pub fn Chip.program(edit self, block: Size, at: Size, bytes: [u8]) fails PowerLo
 // Erases a block, and programs its first bytes a page at a time.
 pub fn Chip.replace(edit self, block: Size, bytes: [u8]) fails PowerLost {
   require block < @blocks.size, bytes.size <= @blocks[block].size
+  claim differs_only_in(old @blocks, @blocks, block)
+  claim if succeeds { @blocks[block][..bytes.size] == bytes }
+  claim if succeeds {
+    every i in bytes.size..@blocks[block].size { @blocks[block][i] == blank }
+  }
+
+  claim if old @has_steady_power() { succeeds and @has_steady_power() }
 
   @erase(block)
   var at = 0
   while at < bytes.size {
+    invariant 0 <= at <= bytes.size and differs_only_in(old @blocks, @blocks, block)
+    invariant every i in 0..at { @blocks[block][i] == bytes[i] }
+    invariant every i in at..@blocks[block].size { @blocks[block][i] == blank }
+    invariant if old @has_steady_power() { @has_steady_power() }
+
     end = min(at + @page_size, bytes.size)
     @program(block, at, bytes[at..end])
     at = end

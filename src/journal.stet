@@ -5,7 +5,7 @@
 //
 // A byte that's partly programmed counts as a mark, since it's only begun after its step is done.
 // So no byte is ever programmed twice.
-import ./flash { Chip, blank }
+import ./flash { Chip, blank, differs_only_in }
 import ./plans { Plan }
 
 const digest_size = 32
@@ -16,9 +16,20 @@ pub fn fits(chip: Chip, plan: Plan) -> Bool {
   chip.blocks.size > 0 and chip.blocks[chip.blocks.size - 1].size >= size_needed(plan)
 }
 
+// The journal says that an update began from this plan's old image, and has done this many steps.
+pub spec fn records(blocks: [List<u8>], plan: Plan, done: Int) -> Bool {
+  record = blocks.last() else return false
+  0 <= done <= plan.steps.size
+    and digest_size + plan.steps.size <= record.size
+    and record[..digest_size] == plan.header.old_digest[..]
+    and (done == 0 or record[digest_size + done - 1] != blank)
+    and every i in digest_size + done..digest_size + plan.steps.size { record[i] == blank }
+}
+
 // Returns none unless an update has begun from this plan's old image.
 pub fn steps_done(chip: Chip, plan: Plan) -> Size? {
   require fits(chip, plan)
+  claim every done: Int { records(chip.blocks, plan, done) == (result == done) }
 
   record = chip.blocks[chip.blocks.size - 1]
   if record[..digest_size] != plan.header.old_digest[..] { return none }
@@ -29,12 +40,19 @@ pub fn steps_done(chip: Chip, plan: Plan) -> Size? {
 
 pub fn begin(edit chip: Chip, plan: Plan) {
   require fits(chip, plan)
+  claim differs_only_in(old chip.blocks, chip.blocks, chip.blocks.size - 1)
+  claim if succeeds { records(chip.blocks, plan, 0) }
+  claim if old chip.has_steady_power() { succeeds and chip.has_steady_power() }
 
   chip.replace(chip.blocks.size - 1, plan.header.old_digest)
 }
 
 pub fn mark_done(edit chip: Chip, plan: Plan, step: Size) {
   require fits(chip, plan), step < plan.steps.size
+  proved require records(chip.blocks, plan, step)
+  claim differs_only_in(old chip.blocks, chip.blocks, chip.blocks.size - 1)
+  claim records(chip.blocks, plan, step + 1) or (fails and records(chip.blocks, plan, step))
+  claim if old chip.has_steady_power() { succeeds and chip.has_steady_power() }
 
   chip.program(chip.blocks.size - 1, digest_size + step, [0])
 }
