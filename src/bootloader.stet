@@ -3,8 +3,10 @@
 // All that it remembers from one boot to the next is in the journal. Before it erases anything, it
 // works out the digest that the image would have after the remaining steps, and goes on only if
 // that's the target's. So it doesn't have to trust the journal, or whatever is in the slot.
-import sha256 { Sha256 }
-import ./flash { Chip, PowerLost }
+part proofs/bootloader
+
+import sha256 { Sha256, sha256_of }
+import ./flash { Chip, PowerLost, differs_only_in }
 import ./journal
 import ./plans { Digest, Piece, Plan }
 
@@ -16,25 +18,105 @@ pub table Refusal | message: LogLine {
 
 // One boot. It returns when the new image is in place.
 pub fn install(edit chip: Chip, plan: Plan) fails Refusal | PowerLost {
-  if not fits(chip, plan) { fail Refusal.wrong_chip }
+  // It refuses just the flash that's neither the right start nor an update under way.
+  claim (fails Refusal(_)) == not is_accepted(old chip.blocks, plan)
+  claim if fails Refusal(_) { identical(chip, old chip) }
+  claim before Chip.erase(_, _) { is_accepted(old chip.blocks, plan) }
 
-  var first = 0
-  if resume_point(chip, plan) is some(done) {
-    first = done
-  } else {
-    if image_digest(chip, plan) != plan.header.old_digest { fail Refusal.wrong_image }
-    if final_digest(chip, plan, 0) != plan.header.new_digest { fail Refusal.wrong_result }
-    journal.begin(edit chip, plan)
+  // Wherever the power fails, the next boot is accepted too, and no step that's done is lost.
+  claim if is_accepted(old chip.blocks, plan) { is_accepted(chip.blocks, plan) }
+  claim every done: Int {
+    if is_under_way(old chip.blocks, plan, done) {
+      any later in done..=plan.steps.size { is_under_way(chip.blocks, plan, later) }
+    }
   }
 
-  for step in first..plan.steps.size {
-    carry_out(edit chip, plan, step)
-    journal.mark_done(edit chip, plan, step)
+  // A boot whose power holds finishes, and a boot that finishes leaves the target in the slot.
+  claim if old chip.has_steady_power() { never fails PowerLost(_) }
+  claim if succeeds {
+    sha256_of(slot(chip.blocks, plan)) == plan.header.new_digest[..]
+  }
+
+  claim never panics
+  claim terminates
+
+  if not fits(chip, plan) { fail Refusal.wrong_chip }
+  if resume_point(chip, plan) is some(done) { return finish(edit chip, plan, done) }
+
+  if image_digest(chip, plan) != plan.header.old_digest { fail Refusal.wrong_image }
+  if final_digest(chip, plan, 0) != plan.header.new_digest { fail Refusal.wrong_result }
+  begin(edit chip, plan)
+  finish(edit chip, plan, 0)
+}
+
+pub spec fn is_accepted(blocks: [List<u8>], plan: Plan) -> Bool {
+  has_layout(blocks, plan)
+    and (is_right_start(blocks, plan)
+      or any done in 0..=plan.steps.size { is_under_way(blocks, plan, done) })
+}
+
+// The chip has the plan's sectors and spares, and then a journal that's long enough.
+pub spec fn has_layout(blocks: [List<u8>], plan: Plan) -> Bool {
+  used = plan.header.sector_count + plan.header.spare_count
+  used < blocks.size
+    and every block in 0..used { blocks[block].size == plan.header.sector_size }
+    and blocks[blocks.size - 1].size >= journal.size_needed(plan)
+}
+
+pub spec fn is_right_start(blocks: [List<u8>], plan: Plan) -> Bool {
+  sha256_of(slot(blocks, plan)) == plan.header.old_digest[..]
+    and sha256_of(final_slot(blocks, plan, 0)) == plan.header.new_digest[..]
+}
+
+pub spec fn is_under_way(blocks: [List<u8>], plan: Plan, done: Int) -> Bool {
+  has_layout(blocks, plan)
+    and journal.records(blocks, plan, done)
+    and sha256_of(final_slot(blocks, plan, done)) == plan.header.new_digest[..]
+}
+
+pub spec fn slot(blocks: [List<u8>], plan: Plan) -> [u8] {
+  blocks[..min(plan.header.sector_count, blocks.size)].flat_map(block => block)
+}
+
+// What the slot would hold after the steps from `first` on.
+pub spec fn final_slot(blocks: [List<u8>], plan: Plan, first: Int) -> [u8] {
+  opaque
+  range_list(0, plan.fates.size).flat_map(sector => final_sector(blocks, plan, first, sector))
+}
+
+spec fn final_sector(blocks: [List<u8>], plan: Plan, first: Int, sector: Int) -> [u8] {
+  fate = plan.fates.get(sector) else return []
+  if fate.rewritten_at >= first and plan.steps.get(fate.rewritten_at) is some(:rewrite(_, pieces)) {
+    return assembled(blocks, plan, first, pieces)
+  }
+
+  blocks.get(sector) else []
+}
+
+spec fn assembled(blocks: [List<u8>], plan: Plan, step: Int, pieces: [Piece]) -> [u8] {
+  pieces.flat_map(piece => piece_bytes(blocks, plan, step, piece))
+}
+
+spec fn piece_bytes(blocks: [List<u8>], plan: Plan, step: Int, piece: Piece) -> [u8] {
+  match piece {
+    :reuse(sector, at, size) => {
+      source = old_sector(blocks, plan, step, sector)
+      if at + size <= source.size { source[at..at + size] } else { [] }
+    }
+    :literal(bytes) => bytes
+    :fill(byte, size) => repeated_byte(byte, size)
   }
 }
 
-// Whether the chip has the plan's sectors and spares, and then a journal that's long enough.
+spec fn old_sector(blocks: [List<u8>], plan: Plan, step: Int, sector: Int) -> [u8] {
+  fate = plan.fates.get(sector) else return []
+  block = if step < fate.rewritten_at { sector } else { plan.header.sector_count + fate.spare }
+  blocks.get(block) else []
+}
+
 fn fits(chip: Chip, plan: Plan) -> Bool {
+  claim result == has_layout(chip.blocks, plan)
+
   used = plan.header.sector_count + plan.header.spare_count
   used < chip.blocks.size
     and chip.blocks[..used].all(block => block.size == plan.header.sector_size)
@@ -43,44 +125,125 @@ fn fits(chip: Chip, plan: Plan) -> Bool {
 
 // The step to go on from, if an update has begun and the flash is still as that update left it.
 fn resume_point(chip: Chip, plan: Plan) -> Size? {
+  proved require has_layout(chip.blocks, plan)
+  claim every done: Int { is_under_way(chip.blocks, plan, done) == (result == done) }
+
   done = try journal.steps_done(chip, plan)
+  prove journal.records(chip.blocks, plan, done)
   if final_digest(chip, plan, done) == plan.header.new_digest { done } else { none }
 }
 
-fn image_digest(chip: Chip, plan: Plan) -> Digest { final_digest(chip, plan, plan.steps.size) }
+fn image_digest(chip: Chip, plan: Plan) -> Digest {
+  proved require has_layout(chip.blocks, plan)
+  claim result[..] == sha256_of(slot(chip.blocks, plan))
+
+  proof nothing_is_left_to_do(chip.blocks, plan)
+  final_digest(chip, plan, plan.steps.size)
+}
 
 // The digest that the slot would have after the steps from `first` on. It only reads.
 fn final_digest(chip: Chip, plan: Plan, first: Size) -> Digest {
+  proved require has_layout(chip.blocks, plan)
+  claim result[..] == sha256_of(final_slot(chip.blocks, plan, first))
+
   var hash = Sha256.new(), buffer = List<u8>()
-  for sector, fate in plan.fates {
-    if fate.rewritten_at >= first
-        and plan.steps.get(fate.rewritten_at) is some(:rewrite(_, pieces)) {
+  spec var input: List<u8> = []
+  for sector in 0..plan.fates.size {
+    invariant hash.has_input(input) and input.size == sector * plan.header.sector_size
+    invariant input
+      == range_list(0, sector).flat_map(each => final_sector(chip.blocks, plan, first, each))
+
+    spec before = hash
+    spec bytes = final_sector(chip.blocks, plan, first, sector)
+    step = plan.fates[sector].rewritten_at
+    if step >= first and plan.steps.get(step) is some(:rewrite(_, pieces)) {
+      prove plans.is_sound_step(plan.header, plan.steps, plan.fates, step)
       assemble(chip, plan, first, pieces, edit buffer)
       hash.add(buffer)
     } else {
       hash.add(chip.blocks[sector])
     }
+
+    prove bytes.size == plan.header.sector_size
+    proof hash.add_appends_input(before, input, bytes)
+    spec input = input + bytes
   }
 
+  proof hash.digest_matches_spec(input)
   hash.digest()
 }
 
-fn carry_out(edit chip: Chip, plan: Plan, step: Size) {
+fn begin(edit chip: Chip, plan: Plan) fails PowerLost {
+  proved require has_layout(chip.blocks, plan) and is_right_start(chip.blocks, plan)
+  claim has_layout(chip.blocks, plan) and is_right_start(chip.blocks, plan)
+  claim if succeeds { is_under_way(chip.blocks, plan, 0) }
+  claim if old chip.has_steady_power() { succeeds and chip.has_steady_power() }
+
+  proof the_journal_is_apart(chip.blocks, plan, 0)
+  journal.begin(edit chip, plan)
+}
+
+fn finish(edit chip: Chip, plan: Plan, first: Size) fails PowerLost {
+  proved require is_under_way(chip.blocks, plan, first)
+  claim any later in first..=plan.steps.size { is_under_way(chip.blocks, plan, later) }
+  claim if succeeds {
+    sha256_of(slot(chip.blocks, plan)) == plan.header.new_digest[..]
+  }
+
+  claim if old chip.has_steady_power() { succeeds }
+
+  for step in first..plan.steps.size {
+    invariant is_under_way(chip.blocks, plan, step)
+    invariant if old chip.has_steady_power() { chip.has_steady_power() }
+
+    carry_out(edit chip, plan, step)
+  }
+
+  proof nothing_is_left_to_do(chip.blocks, plan)
+}
+
+fn carry_out(edit chip: Chip, plan: Plan, step: Size) fails PowerLost {
+  proved require step < plan.steps.size and is_under_way(chip.blocks, plan, step)
+  claim is_under_way(chip.blocks, plan, step + 1)
+    or (fails and is_under_way(chip.blocks, plan, step))
+  claim if old chip.has_steady_power() { succeeds and chip.has_steady_power() }
+
+  prove plans.is_sound_step(plan.header, plan.steps, plan.fates, step)
   var buffer = List<u8>()
   match plan.steps[step] {
     :stash(sector, _) => buffer.extend(chip.blocks[sector])
     :rewrite(_, pieces) => assemble(chip, plan, step, pieces, edit buffer)
   }
 
+  prove buffer == written_by(chip.blocks, plan, step)
+  proof the_target_is_not_needed(chip.blocks, plan, step)
   chip.replace(plan.target(step), buffer)
+
+  prove chip.blocks[plan.target(step)] == buffer
+  proof a_step_keeps_the_course(chip.blocks, plan, step)
+  proof the_journal_is_apart(chip.blocks, plan, step)
+  proof the_journal_is_apart(chip.blocks, plan, step + 1)
+  journal.mark_done(edit chip, plan, step)
 }
 
 // Puts a new sector in the buffer, reading each old sector from where it is during `step`.
 fn assemble(chip: Chip, plan: Plan, step: Size, pieces: [Piece], edit buffer: List<u8>) {
+  proved require has_layout(chip.blocks, plan)
+  proved require every piece in pieces {
+    plans.is_readable(piece, plan.header.sector_size, plan.fates, step)
+  }
+
+  claim buffer == assembled(chip.blocks, plan, step, pieces)
+  claim buffer.size == pieces.sum(piece => piece.length())
+
   buffer.clear()
-  for piece in pieces {
+  for index, piece in pieces {
+    invariant buffer == assembled(chip.blocks, plan, step, pieces[..index])
+    invariant buffer.size == pieces[..index].sum(each => each.length())
+
     match piece {
       :reuse(sector, at, size) => {
+        proof needed_sector_is_on_the_chip(plan, sector, step)
         buffer.extend(chip.blocks[plan.block_of(sector, step)][at..at + size])
       }
       :literal(bytes) => buffer.extend(bytes)
