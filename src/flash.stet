@@ -7,12 +7,7 @@ import random
 pub const blank: u8 = 0xff
 
 // How far an operation gets when the power fails during it.
-pub table Tear | description: Str {
-  not_begun    | "before it changes anything"
-  first_bytes  | "after some of its bytes"
-  some_bits    | "with a random half of its bits changed"
-  all_done     | "just as it ends"
-}
+pub type Tear = not_begun | first_bytes | some_bits | all_done
 
 // The power fails during the operation that follows `after` whole ones.
 pub data Cut { after: Size, tear: Tear }
@@ -26,6 +21,15 @@ pub type Chip {
 } where page_size > 0
 
 type Power { cut: Cut?, rng: random.Rng }
+
+// What `size` bytes of blank flash hold once the image has been written to them.
+pub fn padded(image: [u8], size: Size) -> List<u8> {
+  require image.size <= size
+
+  var bytes = copy image
+  bytes.grow_to(size, blank)
+  bytes
+}
 
 // The seed decides which bytes and bits a torn operation changes.
 pub fn Chip.new(take blocks: List<List<u8>>, page_size: Size, seed: Int = 0) -> Chip {
