@@ -6,6 +6,9 @@
 // Offsets in an image have to fit in 32 bits, with room for their differences.
 pub const max_slot_size = 1 << 30
 
+// A plan of a few bytes can name any number of sectors, and checking it takes memory for each.
+pub const max_sector_count = 1 << 20
+
 pub type SectorSize = Int where 1 <= it <= max_slot_size, "has to be from 1 to 1073741824"
 pub type Count = Int where 0 <= it <= max_slot_size, "has to be from 0 to 1073741824"
 
@@ -24,9 +27,12 @@ pub data Header {
 // A run of a new sector's bytes. `reuse` names a sector of the old image, and reads it from
 // wherever it's kept at the time.
 pub type Piece =
-  | reuse(sector: Count, at: Count, size: Count)
-  | literal(List<u8>)
-  | fill(byte: u8, size: Count)
+  | reuse(sector: Count, at: Count, size: Length)
+  | literal(LiteralBytes)
+  | fill(byte: u8, size: Length)
+
+pub type Length = Int where 1 <= it <= max_slot_size
+pub type LiteralBytes = List<u8> where 1 <= it.size <= max_slot_size
 
 // Each step erases one block and programs it. It never reads that block, so a step that was cut
 // short can be done again from its start.
@@ -65,9 +71,9 @@ Unsound is Shown {
   }
 }
 
-pub fn Header.slot_size(self) -> Size { @sector_count * @sector_size }
+pub fn Header.slot_size(self) -> Int { @sector_count * @sector_size }
 
-pub fn Piece.length(self) -> Size {
+pub fn Piece.length(self) -> Length {
   match self {
     :reuse(_, _, size) | :fill(_, size) => size
     :literal(bytes) => bytes.size
@@ -178,7 +184,7 @@ pub fn Plan.target(self, step: Size) -> Size {
 }
 
 fn Header.is_possible(self) -> Bool {
-  @new_size <= @slot_size() <= max_slot_size and @spare_count <= @sector_count
+  @new_size <= @slot_size() <= max_slot_size and @spare_count <= @sector_count <= max_sector_count
 }
 
 // This only proposes the fates, which are then checked against the steps. So it passes over a

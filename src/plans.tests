@@ -58,7 +58,12 @@ test "impossible steps are refused" {
 test "impossible sizes are refused" {
   expect Plan.of(Header { ..header, new_size: 13 }, []) fails :bad_sizes
   expect Plan.of(Header { ..header, spare_count: 4 }, []) fails :bad_sizes
-  expect Plan.of(Header { ..header, sector_count: max_slot_size }, []) fails :bad_sizes
+  expect Plan.of(Header { ..header, sector_size: max_slot_size }, []) fails :bad_sizes
+  expect Plan.of(Header { ..header, sector_count: max_sector_count + 1 }, []) fails :bad_sizes
+  expect Plan.of(
+    Header { ..header, sector_size: 1 << 30, sector_count: 1 << 30 },
+    [],
+  ) fails :bad_sizes
 }
 
 type Sector = Int where 0 <= it < 3

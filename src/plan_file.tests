@@ -1,0 +1,54 @@
+import ./samples
+
+fn sealed(take body: List<u8>) -> List<u8> {
+  body.put_le32(crc.crc32(0, body))
+  body
+}
+
+// The sample's header, followed by these steps.
+fn with_steps(steps: [u8]) -> List<u8> {
+  header = samples.header()
+  sealed(concat(["SLP1", [4, 4, 1, 16], header.old_digest, header.new_digest, steps]))
+}
+
+test "the format, worked by hand" {
+  bytes = with_steps(concat([
+    [0, 1, 15, 8],                 // sector 0, in spare 0: 4 bytes with a shift of 4
+    [2, 0, 15, 15],                // sector 1: 4 bytes with a shift of -4
+    [2, 1, 0, '?', 1, '?', 7, 4],  // sector 2, in spare 0: a literal, a fill, a shift of -2
+  ]))
+
+  expect encode(samples.plan()) == bytes
+  expect decode(bytes).header == samples.header() and decode(bytes).steps == samples.steps()
+}
+
+test "a shift carries on into the next sector" {
+  steps: List<Step> = [:rewrite(0, [:reuse(1, 0, 4)]), :rewrite(1, [:reuse(2, 0, 4)])]
+  bytes = with_steps([0, 0, 15, 8, 2, 0, 14])
+  expect encode(Plan.of(samples.header(), steps)) == bytes
+  expect decode(bytes).steps == steps
+}
+
+test "a plan with any bit flipped, or cut short anywhere, is refused" {
+  bytes = encode(samples.plan())
+  for size in 0..bytes.size {
+    expect decode(bytes[..size]) fails :not_a_plan | :bad_checksum
+  }
+
+  for bit in 0..8 * bytes.size {
+    var damaged = copy bytes
+    damaged[bit / 8] ^= u8(1) << (bit % 8)
+    expect decode(damaged) fails :not_a_plan | :bad_checksum
+  }
+}
+
+test "a right checksum doesn't excuse a bad plan" {
+  expect decode(with_steps([0, 0, 14])) fails :unsound(:erases_needed_sector(0))
+  expect decode(with_steps([8, 0, 13, 0])) fails :unsound(:bad_step(0))
+  expect decode(with_steps([0, 2, 14])) fails :unsound(:bad_step(0))
+  expect decode(with_steps([1, 0, 13, 0])) fails :malformed(73)
+  expect decode(with_steps([0, 0, 17, 0])) fails :malformed(75)
+  expect decode(with_steps([0, 0, 15, 1])) fails :malformed(76)
+  expect decode(with_steps([0, 0, 12, 1, 2])) fails :malformed(75)
+  expect decode(sealed(concat(["SLP1", [0]]))) fails :malformed(5)
+}
