@@ -1,0 +1,70 @@
+import random
+
+fn noise(size: Size) -> List<u8> {
+  var rng = random.new(1)
+  rng.bytes(size)
+}
+
+fn pieces_for(bytes: [u8]) -> List<Piece> { Index.new(noise(256), 64).pieces(0, bytes, _ => true) }
+
+test "moved bytes are reused, in a piece for each old sector" {
+  expect pieces_for(noise(256)[100..164]) == [:reuse(1, 36, 28), :reuse(2, 0, 36)]
+}
+
+test "a changed address is a literal between two reused ranges" {
+  var bytes = copy noise(256)[128..192]
+  bytes[10..12].copy_from([1, 2])
+  expect pieces_for(bytes) == [:reuse(2, 0, 10), :literal([1, 2]), :reuse(2, 12, 52)]
+}
+
+test "a run of one byte is a fill, even if the old image has it" {
+  blank = List.filled(64, u8(0xff))
+  expect Index.new(blank, 64).pieces(0, blank, _ => true) == [:fill(0xff, 64)]
+}
+
+test "a sector that can't be read is replaced by another copy, or else by a literal" {
+  sector = noise(64)
+  image = sector + sector
+  index = Index.new(image, 64)
+  expect index.pieces(0, sector, _ => true) == [:reuse(0, 0, 64)]
+  expect index.pieces(0, sector, source => source == 1) == [:reuse(1, 0, 64)]
+  expect index.pieces(0, sector, _ => false) == [:literal(sector)]
+}
+
+test "a short match elsewhere doesn't draw the search from its shift" {
+  var image = noise(256), bytes = copy image[..64]
+  bytes[20] ^= 1
+  image[200..209].copy_from(bytes[20..29])
+  expect Index.new(image, 64).pieces(0, bytes, _ => true)
+    == [:reuse(0, 0, 20), :literal([bytes[20]]), :reuse(0, 21, 43)]
+}
+
+type SmallSize = Int where 1 <= it <= 100
+
+// With few distinct bytes, there are runs and chance matches everywhere.
+test "the pieces make the sector, from sectors that can be read" (
+  seed: u32,
+  sector_size: SmallSize,
+  readable: [Bool; 5],
+) {
+  var rng = random.new(seed)
+  alphabet = 1 + rng.below(4)
+  image = List.filled_by(5 * sector_size, _ => u8(rng.below(alphabet)))
+  from = rng.below(4 * sector_size + 1)
+  bytes = image[from..from + sector_size].map(byte => if rng.chance(0.1) { byte ^ 1 } else { byte })
+
+  var made = List<u8>()
+  for piece in Index.new(image, sector_size)
+      .pieces(rng.below(5), bytes, source => readable[source]) {
+    match piece {
+      :reuse(source, at, size) => {
+        expect readable[source]
+        made.extend(image.chunk(source, sector_size)[at..at + size])
+      }
+      :literal(literal) => made.extend(literal)
+      :fill(byte, size) => made.grow_by(size, byte)
+    }
+  }
+
+  expect made == bytes
+}
