@@ -1,0 +1,44 @@
+fn graph_of(count: Size, edges: [(Int, Int, Int)]) -> List<List<Read>> {
+  var reads = List.filled(count, List<Read>())
+  for (reader, source, saving) in edges { reads[reader].push(Read { source, saving }) }
+  reads
+}
+
+test "code that moves up is written from the top, and code that moves down from the bottom" {
+  expect order(graph_of(3, [(1, 0, 9), (1, 1, 90), (2, 1, 9), (2, 2, 90)])) == [2, 1, 0]
+  expect order(graph_of(3, [(0, 0, 90), (0, 1, 9), (1, 1, 90), (1, 2, 9)])) == [0, 1, 2]
+}
+
+test "a cycle is broken at its cheapest read" {
+  expect order(graph_of(3, [(0, 1, 90), (1, 2, 9), (2, 0, 90)])) == [2, 0, 1]
+}
+
+test "one swap is finished before the next, although small reads tie them together" {
+  swaps = [(0, 2, 90), (2, 0, 90), (1, 3, 90), (3, 1, 90), (0, 1, 5), (1, 2, 5), (3, 2, 1)]
+  ordered = order(graph_of(4, swaps))
+  expect ordered[0] % 2 == ordered[1] % 2
+}
+
+type Node = Int where 0 <= it < 7
+type Saving = Int where 1 <= it <= 100
+
+test "each node comes once, and only a read on a cycle goes against the order" (
+  edges: List<(Node, Node, Saving)>,
+) {
+  ordered = order(
+    graph_of(7, edges.map(((reader, source, saving)) => (Int(reader), Int(source), Int(saving))))
+  )
+  expect ordered.sorted() == [0, 1, 2, 3, 4, 5, 6]
+
+  for (reader, source, _) in edges {
+    if (ordered.find(reader) else 0) <= (ordered.find(source) else 0) { continue }
+    var reached = Set.of([source])
+    for _ in 0..7 {
+      for (from, to, _) in edges {
+        if reached.has(from) { reached.add(to) }
+      }
+    }
+
+    expect reached.has(reader)
+  }
+}
