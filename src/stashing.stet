@@ -1,0 +1,73 @@
+// Chooses which old sectors to stash, and for how long, once the order is settled.
+//
+// Here a sector is known by its turn in that order. A read of a sector whose turn is earlier, or
+// the same, is late: it needs a stash, or else its bytes have to be uploaded.
+import graph { Network }
+import ./ordering { Read }
+
+// A stash wears a spare and takes a step, so it has to save more than this many bytes.
+const stash_cost = 4
+
+// Returns, for each turn, the first turn at which its old sector can't be read. That's the turn
+// itself if it isn't stashed. No choice of stashes for this order saves more.
+//
+// Each spare is a unit of flow from the first turn to the last. It either idles through a turn, or
+// takes that turn's sector and holds it through one of its late readers. Costs can't be negative,
+// so each turn that's passed costs `toll`, and what a stash saves comes off that.
+pub fn choose(reads: [List<Read>], spare_count: Size) -> List<Size> {
+  turns = reads.size
+  toll = reads.map(own => own.sum(read => read.saving)).max() else return []
+  holding = turns + 1  // the node `holding + turn` is a spare that has taken that turn's sector
+
+  var flow = FlowProblem {}, saved = List.filled(turns, 0), choices = List<Choice>()
+  for turn, own in reads {
+    flow.add(turn, turn + 1, spare_count, toll)
+    flow.add(turn, holding + turn, 1, stash_cost)
+    for Read { source, saving } in own {
+      if source > turn { continue }
+      saved[source] += saving
+      choices.push(Choice { source, until: turn + 1, edge: flow.edges.size })
+      flow.add(holding + source, turn + 1, 1, toll * (turn + 1 - source) - saved[source])
+    }
+  }
+
+  network = Network.from_edges(holding + turns, flow.edges) else panic("the graph is too large")
+  carried = network.min_cost_flow(0, turns, flow.capacities, flow.costs, spare_count).edge_flows
+
+  var kept_until = List.filled_by(turns, turn => Size(turn))
+  for choice in choices {
+    if carried[choice.edge] > 0 { kept_until[choice.source] = choice.until }
+  }
+
+  kept_until
+}
+
+data Choice { source: Size, until: Size, edge: Size }
+data FlowProblem { edges: List<(Int, Int)> = [], capacities: List<u32> = [], costs: List<u32> = [] }
+
+fn FlowProblem.add(edit self, from: Int, to: Int, capacity: Int, cost: Int) {
+  @edges.push((from, to))
+  @capacities.push(u32(capacity))
+  @costs.push(u32(cost))
+}
+
+// Gives a spare to each turn whose sector is kept past it. It takes the one that has been idle
+// longest, which spreads the wear. Panics if more are kept at once than there are spares.
+pub fn assign_spares(kept_until: [Size], spare_count: Size) -> List<Size?> {
+  var idle = Deque<Size>(), freed_at = List.filled(kept_until.size + 1, List<Size>())
+  for spare in 0..spare_count { idle.push_back(spare) }
+
+  var spares = List<Size?>()
+  for turn, until in kept_until {
+    for spare in freed_at[turn] { idle.push_back(spare) }
+    if until > turn {
+      spare = idle.pop_front() else panic("more sectors are stashed than there are spares")
+      freed_at[until].push(spare)
+      spares.push(spare)
+    } else {
+      spares.push(none)
+    }
+  }
+
+  spares
+}
