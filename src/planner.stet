@@ -1,0 +1,122 @@
+// The ground's side: makes a plan that turns one image into another in place.
+import parallel
+import sha256 { sha256 }
+import ./flash
+import ./matching { Index }
+import ./ordering { Read }
+import ./plans { Count, Header, Piece, Plan, SectorSize, Step }
+import ./stashing
+
+pub data TooLarge {}
+
+TooLarge is Shown {
+  fn text(self) -> LogLine {
+    "an image can't be over 1 GiB, or {plans.max_sector_count} sectors"
+  }
+}
+
+// A sector that differs between the images.
+data Change { sector: Size, pieces: List<Piece> }
+
+pub fn make(old_image: [u8], new_image: [u8], sector_size: SectorSize, spare_count: Count) -> Plan
+    fails TooLarge {
+  claim if succeeds { result.header.spare_count <= spare_count }
+
+  sector_count = max(old_image.size, new_image.size).ceil_div(sector_size)
+  slot_size = sector_count * sector_size
+  if slot_size > plans.max_slot_size or sector_count > plans.max_sector_count { fail TooLarge {} }
+  old_slot = flash.padded(old_image, slot_size)
+  new_slot = flash.padded(new_image, slot_size)
+
+  // First each sector is matched as if the whole old image could always be read.
+  index = Index.new(old_slot, sector_size)
+  changed = List
+    .filled_by(sector_count, sector => sector)
+    .filter(sector => old_slot.chunk(sector, sector_size) != new_slot.chunk(sector, sector_size))
+  wished = parallel.map(changed, sector => Change {
+    sector,
+    pieces: index.pieces(sector, new_slot.chunk(sector, sector_size), _ => true),
+  })
+
+  var changes = ordering.order(reads_of(wished, sector_count)).map(node => wished[node])
+  usable_spares = min(spare_count, changes.size)
+  kept_until = stashing.choose(reads_of(changes, sector_count), usable_spares)
+
+  // A sector that wanted bytes that will be gone is matched again, against those that will be left.
+  turns = turns_of(changes, sector_count)
+  changes.parallel_each((turn, edit change) => {
+    is_late = change.pieces.any(
+      piece => piece is :reuse(source, _, _) and not can_read(source, turn, turns, kept_until)
+    )
+    if not is_late { return }
+    bytes = new_slot.chunk(change.sector, sector_size)
+    change.pieces =
+      index.pieces(change.sector, bytes, source => can_read(source, turn, turns, kept_until))
+  })
+
+  spares = stashing.assign_spares(last_needs(changes, turns), usable_spares)
+  header = Header {
+    sector_size,
+    sector_count,
+    spare_count: min(usable_spares, spares.count(spare => spare is not none)),
+    new_size: new_image.size,
+    old_digest: sha256(old_slot),
+    new_digest: sha256(new_slot),
+  }
+
+  Plan.of(header, steps_of(changes, spares)) catch e {
+    panic("the planner made a plan that's unsafe: {e}")
+  }
+}
+
+fn can_read(sector: Int, turn: Int, turns: [Size?], kept_until: [Size]) -> Bool {
+  erased_at = turns[sector] else return true
+  turn < kept_until[erased_at]
+}
+
+// Each sector's position among the changes, if it has one.
+fn turns_of(changes: [Change], sector_count: Size) -> List<Size?> {
+  var turns = List<Size?>()
+  turns.grow_to(sector_count, none)
+  for turn, change in changes { turns[change.sector] = turn }
+  turns
+}
+
+// The graph whose nodes are the changes. A sector that doesn't change can be read at any time.
+fn reads_of(changes: [Change], sector_count: Size) -> List<List<Read>> {
+  turns = turns_of(changes, sector_count)
+  changes.map(change => {
+    var savings = Map<Size, Size>()
+    for piece in change.pieces {
+      if piece is :reuse(sector, _, size) and turns[sector] is some(source) {
+        savings.get_or_insert(source, 0) += max(size - matching.piece_cost, 1)
+      }
+    }
+
+    savings.map((source, saving) => Read { source, saving })
+  })
+}
+
+// For each turn, the first turn from which its old sector isn't read, and so needs no stash.
+fn last_needs(changes: [Change], turns: [Size?]) -> List<Size> {
+  var needed_until = List.filled(changes.size, Size(0))
+  for turn, change in changes {
+    for piece in change.pieces {
+      if piece is :reuse(sector, _, _) and turns[sector] is some(source) {
+        needed_until[source] = turn + 1
+      }
+    }
+  }
+
+  needed_until
+}
+
+fn steps_of(take changes: List<Change>, spares: [Size?]) -> List<Step> {
+  var steps = List<Step>()
+  for turn, change in take changes {
+    if spares[turn] is some(spare) { steps.push(:stash(change.sector, spare)) }
+    steps.push(:rewrite(change.sector, change.pieces))
+  }
+
+  steps
+}

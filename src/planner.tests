@@ -1,0 +1,126 @@
+import random
+import ./plan_file
+import ./simulation
+
+const sector = 256
+
+fn noise(size: Size, seed: Int = 1) -> List<u8> {
+  var rng = random.new(seed)
+  rng.bytes(size)
+}
+
+// Makes a plan, and checks that what's uploaded makes the new image whatever resets there are.
+fn checked(
+  old_image: [u8],
+  new_image: [u8],
+  spare_count: Count,
+  sector_size: SectorSize = sector,
+) -> Plan {
+  made = make(old_image, new_image, sector_size, spare_count)
+  plan = plan_file.decode(plan_file.encode(made))
+  expect plan.header == made.header and plan.steps == made.steps
+  expect plan.header.spare_count <= spare_count
+  expect simulation.run_with_resets(plan, old_image, page_size: 64).image == new_image
+  plan
+}
+
+fn literal_size(plan: Plan) -> Int {
+  plan.steps.sum(step => match step {
+    :rewrite(_, pieces) =>
+      pieces.sum(piece => if piece is :literal(bytes) { bytes.size } else { 0 })
+    :stash(_, _) => 0
+  })
+}
+
+fn stash_count(plan: Plan) -> Int { plan.steps.count(step => step is :stash(_, _)) }
+
+fn shuffled(image: [u8], order: [Int]) -> List<u8> {
+  order.flat_map(number => copy image.chunk(number, sector))
+}
+
+test "only the sectors that change are erased" {
+  image = noise(8 * sector)
+  expect checked(image, image, 1).steps == []
+
+  var changed = copy image
+  changed[3 * sector + 10] ^= 1
+  plan = checked(image, changed, 1)
+  expect plan.steps.size == 2 and literal_size(plan) == 1
+}
+
+test "an insertion uploads just what's inserted, and a deletion nothing" {
+  image = noise(8 * sector)
+  longer = concat([image[..300], noise(40, seed: 2), image[300..]])
+  expect literal_size(checked(image, longer, 1)) == 40
+  expect literal_size(checked(longer, image, 1)) == 0
+}
+
+test "a move by whole sectors needs no stash" {
+  image = noise(8 * sector)
+  plan = checked(image, noise(sector, seed: 2) + image, 0)
+  expect literal_size(plan) == sector and stash_count(plan) == 0
+}
+
+test "a cycle is broken by one stash, or with no spare by one literal sector" {
+  image = noise(6 * sector)
+  rotated = shuffled(image, [1, 2, 3, 4, 5, 0])
+  stashed = checked(image, rotated, 1)
+  expect literal_size(stashed) == 0 and stash_count(stashed) == 1
+  expect literal_size(checked(image, rotated, 0)) == sector
+}
+
+test "one spare serves many swaps" {
+  image = noise(8 * sector)
+  plan = checked(image, shuffled(image, [7, 6, 5, 4, 3, 2, 1, 0]), 1)
+  expect literal_size(plan) == 0 and stash_count(plan) == 4
+}
+
+test "a cycle is broken for nothing if the bytes are in another sector too" {
+  image = shuffled(noise(2 * sector), [0, 1, 0, 1])
+  expect literal_size(checked(image, shuffled(image, [1, 0, 0, 1]), 0)) == 0
+}
+
+test "either image may be empty, or end in blank bytes" {
+  images: List<List<u8>> = [[], [0xff], [1], [1, 0xff], noise(sector + 1)]
+  _ = checked(images[each(0..5)], images[each(0..5)], each(0, 1))
+}
+
+test "too many sectors are refused" {
+  expect make([], List.filled(plans.max_sector_count + 1, u8(0)), 1, 1) fails TooLarge {}
+}
+
+type Offset = Int where 0 <= it < 400
+type SmallSize = Int where 1 <= it <= 64
+type SpareCount = Int where 0 <= it <= 3
+
+type Edit =
+  | insert(Offset, SmallSize)
+  | delete(Offset, SmallSize)
+  | move(Offset, Offset)
+  | repeat(Offset, SmallSize)
+  | blank(Offset, SmallSize)
+
+fn apply(edit image: List<u8>, change: Edit) {
+  match change {
+    :insert(at, size) =>
+      image = concat([image.first_items(at), noise(size, seed: at), image[min(at, image.size)..]])
+    :delete(at, size) => image.remove_range(min(at, image.size), min(at + size, image.size))
+    :move(from, by) => {
+      edit rest = image[min(from, image.size)..]
+      rest.rotate_left(min(by, rest.size))
+    }
+    :repeat(at, size) => image = concat([image.first_items(at).last_items(size), image])
+    :blank(at, size) => image.first_items(at).last_items(size).fill(0xff)
+  }
+}
+
+test "whatever the edits, the plan makes the new image after any resets" (
+  edits: [Edit; 4],
+  sector_size: SmallSize,
+  spare_count: SpareCount,
+) {
+  image = noise(min(12 * sector_size, 400))
+  var edited = copy image
+  for change in edits { apply(edit edited, change) }
+  _ = checked(image, edited, spare_count, sector_size)
+}
