@@ -1,0 +1,65 @@
+// What the commands print.
+import ./journal
+import ./plans { Piece, Plan }
+import ./simulation { Outcome }
+
+// How many of a sector's or an image's bytes come from each kind of piece.
+data Origins { reused: Int = 0, literal: Int = 0, filled: Int = 0 }
+
+fn Origins.add(edit self, pieces: [Piece]) {
+  for piece in pieces {
+    match piece {
+      :reuse(_, _, size) => @reused += size
+      :literal(literal) => @literal += literal.size
+      :fill(_, size) => @filled += size
+    }
+  }
+}
+
+Origins is Shown {
+  fn text(self) -> Text {
+    "{@reused.with_commas()} reused, {@literal.with_commas()} literal, "
+      + "{@filled.with_commas()} filled"
+  }
+}
+
+pub fn summary(plan: Plan, upload_size: Size) -> Text {
+  header = plan.header
+  var origins = Origins {}, stashes = 0
+  for step in plan.steps {
+    match step {
+      :stash(_, _) => stashes += 1
+      :rewrite(_, pieces) => origins.add(pieces)
+    }
+  }
+
+  var upload = bytes(upload_size)
+  if header.new_size > 0 {
+    percent = 100.0 * F64(upload_size) / F64(header.new_size)
+    upload.add(", {percent.to_fixed(1)}% of the new image")
+  }
+
+  slot = "{header.sector_count.with_noun("sector", "sectors")} of {bytes(header.sector_size)}"
+  spares = header.spare_count.with_noun("spare", "spares")
+  rewrites = (plan.steps.size - stashes).with_noun("rewrite", "rewrites")
+
+  """
+    upload     {upload}
+    flash      {slot}, {spares}, and a journal of {bytes(journal.size_needed(plan))}
+    steps      {rewrites} and {stashes.with_noun("stash", "stashes")}
+    bytes      {origins}
+
+    """
+}
+
+pub fn verdict(outcome: Outcome) -> Text {
+  resets = if outcome.resets == 0 {
+    "no resets"
+  } else {
+    outcome.resets.with_noun("reset", "resets")
+  }
+
+  "simulated  the image matches the target after {resets}\n"
+}
+
+fn bytes(count: Int) -> Text { count.with_noun("byte", "bytes") }
