@@ -13,6 +13,10 @@ import ./simulation { Outcome, PageSize }
 type Command =
   // make a plan, try it on simulated flash, and save it
   | plan(old_image: cli.File, new_image: cli.File, plan: cli.File, PlanOptions)
+  // carry out a saved plan on simulated flash that holds the image
+  | run(image: cli.File, plan: cli.File, RunOptions)
+  // list a saved plan's steps
+  | show(plan: cli.File)
 
 Command is cli.Cli
 
@@ -27,6 +31,14 @@ PlanOptions is cli.Cli {
   sector_size as "--sector-size BYTES", spares as "--spares N", page_size as "--page-size BYTES"
 }
 
+data RunOptions {
+  out: cli.File?,             // where to save the finished image
+  page_size: PageSize = 256,  // the most bytes that one write programs
+  no_resets: Bool,            // simulate just one run, with no resets
+}
+
+RunOptions is cli.Cli { out as "-o --out FILE", page_size as "--page-size BYTES" }
+
 data OutputIsInput {}
 
 fn main() -> u8 {
@@ -34,8 +46,12 @@ fn main() -> u8 {
   match command {
     :plan(old_image, new_image, plan, options) =>
       make_plan(old_image.path(), new_image.path(), plan.path(), options)
+    :run(image, plan, options) => run_plan(image.path(), plan.path(), options)
+    :show(plan) => show_plan(plan.path())
   } catch e {
     return match e {
+      Refusal(reason) => io.report(1, "slotless: refused before any erase: {reason.message}")
+      plan_file.Damaged(reason) => io.report(1, "slotless: refused before any erase: {reason}")
       planner.TooLarge(reason) => io.report(2, "slotless: {reason}")
       OutputIsInput(_) => io.report(2, "slotless: the output would overwrite an input")
       io.Error(reason) => io.report(2, "slotless: {reason}")
@@ -68,6 +84,21 @@ fn try_upload(upload: [u8], old_image: [u8], new_image: [u8], options: PlanOptio
 
   if outcome.image != new_image { panic("a new plan makes the wrong image") }
   outcome
+}
+
+fn run_plan(image_path: Path, plan_path: Path, options: RunOptions) {
+  out_path = options.out?.path()
+  if out_path is some(path) { check_output(path, inputs: [image_path, plan_path]) }
+  plan = plan_file.decode(io.read(plan_path))
+  outcome = simulate_plan(plan, read_image(image_path), options.page_size, options.no_resets)
+  if out_path is some(path) { io.save(path, outcome.image) }
+  io.write_stdout(report.verdict(outcome))
+}
+
+fn show_plan(plan_path: Path) {
+  upload = io.read(plan_path)
+  plan = plan_file.decode(upload)
+  io.write_stdout(report.summary(plan, upload.size) + report.listing(plan))
 }
 
 fn simulate_plan(plan: Plan, image: [u8], page_size: PageSize, no_resets: Bool) -> Outcome {

@@ -1,5 +1,7 @@
 // These tests run the real main on a simulated machine.
+import codec
 import random
+import sha256
 import server/scenarios { CommandResult, check_all_or_nothing, read_file_bytes, run_command }
 
 fn old_image() -> List<u8> {
@@ -62,4 +64,55 @@ test "plan writes nothing if its arguments are wrong" with scenarios {
 
 test "whatever fails, a plan is saved whole or not at all" with scenarios {
   with_images(() => check_all_or_nothing("{make_patch} --no-resets"))
+}
+
+fn with_patch(scene: fn()) {
+  with_images(() => {
+    expect run_command("{make_patch} --no-resets").exit_code == 0
+    scene()
+  })
+}
+
+test "run makes the new image from the old one and the plan" with scenarios {
+  with_patch(() => {
+    expect run_command("run old patch -o out")
+      == CommandResult { stdout: "simulated  the image matches the target after 91 resets\n" }
+    expect read_file_bytes("out") == new_image()
+    expect run_command("run old patch -o old") == error(2, "the output would overwrite an input")
+  })
+}
+
+test "run refuses a wrong image or a damaged plan, and writes nothing" with scenarios {
+  with_patch(() => {
+    refused = "refused before any erase"
+    expect run_command("run new patch -o out")
+      == error(1, "{refused}: the starting image isn't the one that the plan was made for")
+    expect run_command("run old new -o out") == error(1, "{refused}: it isn't a plan")
+
+    patch = read_file_bytes("patch") else panic("there's no plan")
+    scenarios.write_file("patch", patch[..patch.size - 1])
+    expect run_command("run old patch -o out")
+      == error(1, "{refused}: the plan is damaged or incomplete: its checksum is wrong")
+    expect read_file_bytes("out") is none
+  })
+}
+
+test "show lists the steps" with scenarios {
+  with_patch(() => {
+    old_slot = sha256.sha256(old_image() + List.filled(24, u8(0xff)))
+    new_slot = sha256.sha256(new_image() + List.filled(14, u8(0xff)))
+    listing = """
+      old slot   {codec.hex(old_slot)}
+      new slot   {codec.hex(new_slot)}
+      step 0     stash sector 3 in spare 0
+      step 1     rewrite sector 3: 256 reused, 0 literal, 0 filled; reads 2, 3 (in spare 0)
+      step 2     stash sector 2 in spare 0
+      step 3     rewrite sector 2: 256 reused, 0 literal, 0 filled; reads 1, 2 (in spare 0)
+      step 4     stash sector 1 in spare 0
+      step 5     rewrite sector 1: 246 reused, 10 literal, 0 filled; reads 1 (in spare 0)
+
+      """
+
+    expect run_command("show patch") == CommandResult { stdout: summary + listing }
+  })
 }

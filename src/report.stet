@@ -1,4 +1,5 @@
 // What the commands print.
+import codec
 import ./journal
 import ./plans { Piece, Plan }
 import ./simulation { Outcome }
@@ -50,6 +51,39 @@ pub fn summary(plan: Plan, upload_size: Size) -> Text {
     bytes      {origins}
 
     """
+}
+
+pub fn listing(plan: Plan) -> Text {
+  var text = "old slot   {codec.hex(plan.header.old_digest)}\n"
+  text.add("new slot   {codec.hex(plan.header.new_digest)}\n")
+  for index, step in plan.steps {
+    text.add("{"step {index}".pad_end(10)} ")
+    match step {
+      :stash(sector, spare) => text.add("stash sector {sector} in spare {spare}\n")
+      :rewrite(sector, pieces) => {
+        var origins = Origins {}
+        origins.add(pieces)
+        text.add("rewrite sector {sector}: {origins}{sources(plan, index, pieces)}\n")
+      }
+    }
+  }
+
+  text
+}
+
+// The old sectors that a step reads, and where it finds those that have been erased.
+fn sources(plan: Plan, step: Size, pieces: [Piece]) -> Text {
+  var sectors = Set<Size>()
+  for piece in pieces {
+    if piece is :reuse(sector, _, _) { sectors.add(sector) }
+  }
+
+  names = sectors.keys().sorted().map(sector => {
+    spare = plan.block_of(sector, step) - plan.header.sector_count
+    if spare < 0 { "{sector}" } else { "{sector} (in spare {spare})" }
+  })
+
+  if names.is_empty() { "" } else { "; reads {names.join(", ")}" }
 }
 
 pub fn verdict(outcome: Outcome) -> Text {

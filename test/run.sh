@@ -25,6 +25,16 @@ expect_exit 0 "$PROGRAM" plan old.bin new.bin update.plan
 expect_text out 'the image matches the target'
 test "$(wc -c < update.plan)" -lt 400
 
+expect_exit 0 "$PROGRAM" run old.bin update.plan -o patched.bin
+cmp patched.bin new.bin
+
+expect_exit 0 "$PROGRAM" show update.plan
+expect_text out 'stash sector 26 in spare 0'
+
+tr 7 8 < old.bin > other.bin
+expect_exit 1 "$PROGRAM" run other.bin update.plan
+expect_text err 'refused before any erase'
+
 expect_exit 2 "$PROGRAM" plan missing.bin new.bin update.plan
 expect_text err 'no such file or folder'
 
