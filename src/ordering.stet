@@ -55,8 +55,8 @@ pub fn order(reads: [List<Read>]) -> List<Size> {
 
 data Candidate { node: Size, demand: Int, stake: Int }
 
-// A node that nobody needs goes first. Its stake still counts reads of sectors that have been
-// erased, so a cycle that has been opened is finished, and its spare freed, before the next.
+// The node whose erasure loses the least goes first. Writing it lowers the demand for its sources,
+// so a cycle that has been opened is finished, and its spare freed, before the next.
 fn is_sooner(a: Candidate, b: Candidate) -> Bool {
-  (a.demand > 0, a.demand - a.stake, a.node) < (b.demand > 0, b.demand - b.stake, b.node)
+  (a.demand, -a.stake, a.node) < (b.demand, -b.stake, b.node)
 }
