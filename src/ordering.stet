@@ -60,3 +60,50 @@ data Candidate { node: Size, demand: Int, stake: Int }
 fn is_sooner(a: Candidate, b: Candidate) -> Bool {
   (a.demand, -a.stake, a.node) < (b.demand, -b.stake, b.node)
 }
+
+// These bound the work of `sifted`, which gains little after a few passes.
+const max_passes = 8
+const max_move = 2048
+
+// Moves each node in turn to wherever the fewest bytes are read against the order. It knows nothing
+// of stashes, and may stretch a cycle that a spare was covering, so the result isn't always better.
+pub fn sifted(take ordered: List<Size>, reads: [List<Read>]) -> List<Size> {
+  var pulls = List.filled(reads.size, Map<Size, Int>())  // what a node gains by following another
+  for node, own in reads {
+    for Read { source, saving } in own {
+      if source == node { continue }
+      pulls[node].get_or_insert(source, 0) -= saving
+      pulls[source].get_or_insert(node, 0) += saving
+    }
+  }
+
+  var turns = List.filled(reads.size, 0)
+  for turn, node in ordered { turns[node] = turn }
+  for _ in 0..max_passes {
+    for node in 0..reads.size {
+      from = turns[node]
+      to = best_turn(from, pulls[node].map((other, gain) => Pull { turn: turns[other], gain }))
+      if to > from { ordered[from..to + 1].rotate_left(1) }
+      if to < from { ordered[to..from + 1].rotate_right(1) }
+      for turn in min(from, to)..=max(from, to) { turns[ordered[turn]] = turn }
+    }
+  }
+
+  ordered
+}
+
+data Pull { turn: Int, gain: Int }
+
+// Tries passing each neighbor, from the nearest outward on both sides.
+fn best_turn(from: Int, take pulls: List<Pull>) -> Int {
+  pulls.sort_by_int(pull => (pull.turn - from).abs())
+  var best = Pull { turn: from, gain: 0 }, later = 0, earlier = 0
+  for Pull { turn, gain } in pulls {
+    if (turn - from).abs() > max_move { break }
+    if turn > from { later += gain } else { earlier -= gain }
+    total = if turn > from { later } else { earlier }
+    if total > best.gain { best = Pull { turn, gain: total } }
+  }
+
+  best.turn
+}

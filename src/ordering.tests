@@ -42,3 +42,29 @@ test "each node comes once, and only a read on a cycle goes against the order" (
     expect reached.has(reader)
   }
 }
+
+fn late_savings(ordered: [Size], reads: [List<Read>]) -> Int {
+  var total = 0
+  for turn, node in ordered {
+    total += reads[node].filter(read => ordered[..turn].has(read.source)).sum(read => read.saving)
+  }
+
+  total
+}
+
+test "sifting moves a node past the neighbors that it should follow or lead" {
+  chain = graph_of(4, [(0, 1, 9), (1, 2, 9), (2, 3, 9)])
+  expect sifted([3, 0, 1, 2], chain) == [0, 1, 2, 3]
+  expect sifted([1, 2, 3, 0], chain) == [0, 1, 2, 3]
+}
+
+test "sifting keeps each node, and never makes more reads late" (
+  edges: List<(Node, Node, Saving)>,
+) {
+  reads =
+    graph_of(7, edges.map(((reader, source, saving)) => (Int(reader), Int(source), Int(saving))))
+  before: List<Size> = [0, 1, 2, 3, 4, 5, 6]
+  after = sifted(before, reads)
+  expect after.sorted() == before
+  expect late_savings(after, reads) <= late_savings(before, reads)
+}

@@ -38,9 +38,9 @@ pub fn make(old_image: [u8], new_image: [u8], sector_size: SectorSize, spare_cou
     pieces: index.pieces(sector, new_slot.chunk(sector, sector_size), _ => true),
   })
 
-  var changes = ordering.order(reads_of(wished, sector_count)).map(node => wished[node])
-  usable_spares = min(spare_count, changes.size)
-  kept_until = stashing.choose(reads_of(changes, sector_count), usable_spares)
+  usable_spares = min(spare_count, wished.size)
+  Schedule { order, kept_until, .. } = best_schedule(reads_of(wished, sector_count), usable_spares)
+  var changes = order.map(node => wished[node])
 
   // A sector that wanted bytes that will be gone is matched again, against those that will be left.
   turns = turns_of(changes, sector_count)
@@ -67,6 +67,29 @@ pub fn make(old_image: [u8], new_image: [u8], sector_size: SectorSize, spare_cou
   Plan.of(header, steps_of(changes, spares)) catch e {
     panic("the planner made a plan that's unsafe: {e}")
   }
+}
+
+// `lost` is the upload that's expected for the reads that come too late.
+data Schedule { order: List<Size>, kept_until: List<Size>, lost: Int }
+
+fn best_schedule(reads: [List<Read>], spare_count: Size) -> Schedule {
+  greedy = schedule(ordering.order(reads), reads, spare_count)
+  sifted = schedule(ordering.sifted(greedy.order, reads), reads, spare_count)
+  if sifted.lost < greedy.lost { sifted } else { greedy }
+}
+
+fn schedule(take order: List<Size>, reads: [List<Read>], spare_count: Size) -> Schedule {
+  var turns = List.filled(order.size, Size(0))
+  for turn, node in order { turns[node] = turn }
+  by_turn = order.map(node => reads[node].map(read => Read { ..read, source: turns[read.source] }))
+  kept_until = stashing.choose(by_turn, spare_count)
+
+  var lost = 0
+  for turn, own in by_turn {
+    lost += own.filter(read => kept_until[read.source] <= turn).sum(read => read.saving)
+  }
+
+  Schedule { order, kept_until, lost }
 }
 
 fn can_read(sector: Int, turn: Int, turns: [Size?], kept_until: [Size]) -> Bool {

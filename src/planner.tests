@@ -75,6 +75,16 @@ test "one spare serves many swaps" {
   expect literal_size(plan) == 0 and stash_count(plan) == 4
 }
 
+test "swaps that share a few bytes upload those, and not whole sectors" {
+  image = noise(8 * sector)
+  var swapped = shuffled(image, [7, 6, 5, 4, 3, 2, 1, 0])
+  for number in 0..8 {
+    swapped.chunk(number, sector)[..10].copy_from(image.chunk((number + 3) % 8, sector)[50..60])
+  }
+
+  expect literal_size(checked(image, swapped, 1)) <= 8 * 10
+}
+
 test "a cycle is broken for nothing if the bytes are in another sector too" {
   image = shuffled(noise(2 * sector), [0, 1, 0, 1])
   expect literal_size(checked(image, shuffled(image, [1, 0, 0, 1]), 0)) == 0
