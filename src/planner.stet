@@ -72,10 +72,18 @@ pub fn make(old_image: [u8], new_image: [u8], sector_size: SectorSize, spare_cou
 // `lost` is the upload that's expected for the reads that come too late.
 data Schedule { order: List<Size>, kept_until: List<Size>, lost: Int }
 
+// When one part of the image moves past the rest, the order of addresses loses only that part, and
+// often beats the greedy one.
 fn best_schedule(reads: [List<Read>], spare_count: Size) -> Schedule {
-  greedy = schedule(ordering.order(reads), reads, spare_count)
-  sifted = schedule(ordering.sifted(greedy.order, reads), reads, spare_count)
-  if sifted.lost < greedy.lost { sifted } else { greedy }
+  ascending = List.filled_by(reads.size, node => Size(node))
+  starts = [ordering.order(reads), ascending, ascending.reversed()]
+  schedules = parallel.map(starts, start => {
+    plain = schedule(start, reads, spare_count)
+    sifted = schedule(ordering.sifted(start, reads), reads, spare_count)
+    if sifted.lost < plain.lost { sifted } else { plain }
+  })
+
+  schedules.min_by(candidate => candidate.lost) else panic("there are three schedules")
 }
 
 fn schedule(take order: List<Size>, reads: [List<Read>], spare_count: Size) -> Schedule {

@@ -69,6 +69,14 @@ test "a cycle is broken by one stash, or with no spare by one literal sector" {
   expect literal_size(checked(image, rotated, 0)) == sector
 }
 
+test "a part that moves past the rest costs no more than uploading it" {
+  image = noise(256 * sector)
+  part = image.size / 10
+  cut = each(part, image.size - part)
+  plan = make(image, concat([image[cut..], image[..cut]]), sector, 1)
+  expect literal_size(plan) <= part
+}
+
 test "one spare serves many swaps" {
   image = noise(8 * sector)
   plan = checked(image, shuffled(image, [7, 6, 5, 4, 3, 2, 1, 0]), 1)
