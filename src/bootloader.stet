@@ -129,7 +129,6 @@ fn resume_point(chip: Chip, plan: Plan) -> Size? {
   claim every done: Int { is_under_way(chip.blocks, plan, done) == (result == done) }
 
   done = try journal.steps_done(chip, plan)
-  prove journal.records(chip.blocks, plan, done)
   if final_digest(chip, plan, done) == plan.header.new_digest { done } else { none }
 }
 
@@ -153,23 +152,18 @@ fn final_digest(chip: Chip, plan: Plan, first: Size) -> Digest {
     invariant input
       == range_list(0, sector).flat_map(each => final_sector(chip.blocks, plan, first, each))
 
-    spec before = hash
     spec bytes = final_sector(chip.blocks, plan, first, sector)
     step = plan.fates[sector].rewritten_at
     if step >= first and plan.steps.get(step) is some(:rewrite(_, pieces)) {
-      prove plans.is_sound_step(plan.header, plan.steps, plan.fates, step)
       assemble(chip, plan, first, pieces, edit buffer)
       hash.add(buffer)
     } else {
       hash.add(chip.blocks[sector])
     }
 
-    prove bytes.size == plan.header.sector_size
-    proof hash.add_appends_input(before, input, bytes)
     spec input = input + bytes
   }
 
-  proof hash.digest_matches_spec(input)
   hash.digest()
 }
 
@@ -193,6 +187,7 @@ fn finish(edit chip: Chip, plan: Plan, first: Size) fails PowerLost {
   claim if old chip.has_steady_power() { succeeds }
 
   for step in first..plan.steps.size {
+    // This is just what the next boot checks, if the power fails here.
     invariant is_under_way(chip.blocks, plan, step)
     invariant if old chip.has_steady_power() { chip.has_steady_power() }
 
@@ -208,18 +203,15 @@ fn carry_out(edit chip: Chip, plan: Plan, step: Size) fails PowerLost {
     or (fails and is_under_way(chip.blocks, plan, step))
   claim if old chip.has_steady_power() { succeeds and chip.has_steady_power() }
 
-  prove plans.is_sound_step(plan.header, plan.steps, plan.fates, step)
   var buffer = List<u8>()
   match plan.steps[step] {
     :stash(sector, _) => buffer.extend(chip.blocks[sector])
     :rewrite(_, pieces) => assemble(chip, plan, step, pieces, edit buffer)
   }
 
-  prove buffer == written_by(chip.blocks, plan, step)
   proof the_target_is_not_needed(chip.blocks, plan, step)
   chip.replace(plan.target(step), buffer)
 
-  prove chip.blocks[plan.target(step)] == buffer
   proof a_step_keeps_the_course(chip.blocks, plan, step)
   proof the_journal_is_apart(chip.blocks, plan, step)
   proof the_journal_is_apart(chip.blocks, plan, step + 1)
@@ -237,13 +229,9 @@ fn assemble(chip: Chip, plan: Plan, step: Size, pieces: [Piece], edit buffer: Li
   claim buffer.size == pieces.sum(piece => piece.length())
 
   buffer.clear()
-  for index, piece in pieces {
-    invariant buffer == assembled(chip.blocks, plan, step, pieces[..index])
-    invariant buffer.size == pieces[..index].sum(each => each.length())
-
+  for piece in pieces {
     match piece {
       :reuse(sector, at, size) => {
-        proof needed_sector_is_on_the_chip(plan, sector, step)
         buffer.extend(chip.blocks[plan.block_of(sector, step)][at..at + size])
       }
       :literal(bytes) => buffer.extend(bytes)

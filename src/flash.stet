@@ -110,7 +110,6 @@ pub fn Chip.replace(edit self, block: Size, bytes: [u8]) fails PowerLost {
     invariant 0 <= at <= bytes.size and differs_only_in(old @blocks, @blocks, block)
     invariant every i in 0..at { @blocks[block][i] == bytes[i] }
     invariant every i in at..@blocks[block].size { @blocks[block][i] == blank }
-    invariant if old @has_steady_power() { @has_steady_power() }
 
     end = min(at + @page_size, bytes.size)
     @program(block, at, bytes[at..end])

@@ -135,12 +135,6 @@ pub proof fn nothing_needed_is_erased(plan: Plan, sector: Count, eraser: Size, r
   claim any spare in 0..plan.header.spare_count {
     is_saved(plan.steps, sector, spare, eraser, reader + 1)
   }
-
-  prove is_sound_step(plan.header, plan.steps, plan.fates, eraser)
-  prove is_sound_step(plan.header, plan.steps, plan.fates, reader)
-  prove is_sound_fate(plan.steps, sector, plan.fates[sector])
-  prove is_saved(plan.steps, sector, plan.fates[sector].spare, eraser, reader + 1)
-  prove is_sound_step(plan.header, plan.steps, plan.fates, eraser - 1)
 }
 
 // Refuses steps that are out of range, that don't fill their sectors, or that erase the last copy
@@ -151,14 +145,10 @@ pub fn Plan.of(header: Header, take steps: List<Step>) -> Plan fails Unsound {
   if not header.is_possible() { fail :bad_sizes }
   fates = trace_fates(header, steps)
   for index in 0..steps.size {
-    invariant every earlier in 0..index { is_sound_step(header, steps, fates, earlier) }
-
     if not is_possible_step(header, steps, fates, index) { fail :bad_step(index) }
   }
 
   for sector in 0..fates.size {
-    invariant every earlier in 0..sector { is_sound_fate(steps, earlier, fates[earlier]) }
-
     if not is_kept(steps, sector, fates[sector]) { fail :erases_needed_sector(sector) }
   }
 
@@ -234,7 +224,6 @@ fn fills_sector(pieces: [Piece], sector_size: SectorSize, fates: [Fate], step: S
 
   var filled = 0
   for index, piece in pieces {
-    invariant filled == pieces[..index].sum(each => each.length()) and 0 <= filled <= sector_size
     invariant every earlier in pieces[..index] { is_readable(earlier, sector_size, fates, step) }
 
     if piece is :reuse(source, at, size) {

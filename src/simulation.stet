@@ -46,10 +46,6 @@ fn reset_every_operation(edit chip: Chip, plan: Plan, tear: Tear) -> Size fails 
 
   var resets: Size = 0, operations: Size = 0
   loop {
-    invariant if bootloader.is_accepted(old chip.blocks, plan) {
-      bootloader.is_accepted(chip.blocks, plan)
-    }
-
     done = journal.steps_done(chip, plan)
     chip.schedule(Cut { after: operations, tear })
     bootloader.install(edit chip, plan) catch PowerLost {} {

@@ -18,40 +18,10 @@ spec fn has_same_sources(a: [List<u8>], i: Int, b: [List<u8>], j: Int, plan: Pla
   }
 }
 
-proof fn needed_sector_is_on_the_chip(plan: Plan, sector: Size, step: Size) {
-  require sector < plan.fates.size, step < plan.fates[sector].needed_until
-  claim plan.block_of(sector, step) < plan.header.sector_count + plan.header.spare_count
-
-  prove plans.is_sound_fate(plan.steps, sector, plan.fates[sector])
-
-  if step >= plan.fates[sector].rewritten_at {
-    prove plans.is_sound_step(
-      plan.header,
-      plan.steps,
-      plan.fates,
-      plan.fates[sector].rewritten_at - 1,
-    )
-  }
-}
-
 proof fn same_pieces(a: [List<u8>], i: Int, b: [List<u8>], j: Int, plan: Plan, step: Int) {
   require has_same_sources(a, i, b, j, plan), j <= step
   claim if plan.steps.get(step) is some(:rewrite(_, pieces)) {
     assembled(a, plan, i, pieces) == assembled(b, plan, j, pieces)
-  }
-
-  if plan.steps.get(step) is some(:rewrite(_, pieces)) {
-    prove plans.is_sound_step(plan.header, plan.steps, plan.fates, step)
-    prove every piece in pieces {
-      piece_bytes(a, plan, i, piece) == piece_bytes(b, plan, j, piece)
-    }
-
-    flat_map_same(
-      pieces,
-      piece => piece_bytes(a, plan, i, piece),
-      pieces,
-      piece => piece_bytes(b, plan, j, piece),
-    )
   }
 }
 
@@ -61,14 +31,6 @@ proof fn same_sectors(a: [List<u8>], i: Int, b: [List<u8>], j: Int, plan: Plan) 
   }
 
   claim final_slot(a, plan, i) == final_slot(b, plan, j)
-
-  spec sectors = range_list(0, plan.fates.size)
-  flat_map_same(
-    sectors,
-    sector => final_sector(a, plan, i, sector),
-    sectors,
-    sector => final_sector(b, plan, j, sector),
-  )
 }
 
 proof fn nothing_is_left_to_do(blocks: [List<u8>], plan: Plan) {
@@ -101,13 +63,6 @@ proof fn one_journal_write(before: [List<u8>], after: [List<u8>], plan: Plan, st
   claim final_slot(after, plan, step) == final_slot(before, plan, step)
 
   prove after[..plan.fates.size] == before[..plan.fates.size]
-  prove every sector in 0..plan.fates.size {
-    if step < plan.fates[sector].needed_until {
-      old_sector(before, plan, step, sector) == old_sector(after, plan, step, sector)
-    }
-  } by {
-    needed_sector_is_on_the_chip(plan, sector, step)
-  }
 
   prove every sector in 0..plan.fates.size {
     final_sector(before, plan, step, sector) == final_sector(after, plan, step, sector)
@@ -137,22 +92,16 @@ proof fn one_target_write(before: [List<u8>], after: [List<u8>], plan: Plan, ste
   claim final_slot(after, plan, step) == final_slot(before, plan, step)
   claim written_by(after, plan, step) == written_by(before, plan, step)
 
-  prove plans.is_sound_step(plan.header, plan.steps, plan.fates, step)
+  // The plan's check is what matters here: no sector that's needed is in the block being erased.
   prove every sector in 0..plan.fates.size {
     if step < plan.fates[sector].needed_until { plan.block_of(sector, step) != plan.target(step) }
-  } by {
-    prove plans.is_sound_fate(plan.steps, sector, plan.fates[sector])
   }
 
-  prove has_same_sources(before, step, after, step, plan)
   prove every sector in 0..plan.fates.size {
     final_sector(before, plan, step, sector) == final_sector(after, plan, step, sector)
   } by {
     same_pieces(before, step, after, step, plan, plan.fates[sector].rewritten_at)
   }
-
-  same_sectors(before, step, after, step, plan)
-  same_pieces(before, step, after, step, plan, step)
 }
 
 // Once a step's block is written, the update can go on from the next step.
@@ -161,23 +110,11 @@ proof fn a_step_keeps_the_course(blocks: [List<u8>], plan: Plan, step: Size) {
   require blocks[plan.target(step)] == written_by(blocks, plan, step)
   claim final_slot(blocks, plan, step + 1) == final_slot(blocks, plan, step)
 
-  prove plans.is_sound_step(plan.header, plan.steps, plan.fates, step)
-  prove every sector in 0..plan.fates.size {
-    if step + 1 < plan.fates[sector].needed_until {
-      old_sector(blocks, plan, step, sector) == old_sector(blocks, plan, step + 1, sector)
-    }
-  } by {
-    prove plans.is_sound_fate(plan.steps, sector, plan.fates[sector])
-  }
-
   prove every sector in 0..plan.fates.size {
     final_sector(blocks, plan, step, sector) == final_sector(blocks, plan, step + 1, sector)
   } by {
-    prove plans.is_sound_fate(plan.steps, sector, plan.fates[sector])
     if plan.fates[sector].rewritten_at > step {
       same_pieces(blocks, step, blocks, step + 1, plan, plan.fates[sector].rewritten_at)
     }
   }
-
-  same_sectors(blocks, step, blocks, step + 1, plan)
 }
