@@ -16,3 +16,13 @@ The spec names no chip and no radio link, so these are guesses that the owner sh
 4. A reset never strands the satellite: the next boot carries on from the step that was cut short.
 5. A plan that was damaged on its way up is refused before any erase.
 6. A plan uses no more spare sectors than the satellite has.
+
+## Other rules
+- The slot is the longer image, rounded up to whole sectors. Bytes past an image's end have to be
+  blank (0xff), or the starting image counts as wrong. They're blank after the update too.
+- Flash that already holds the new image is refused as a wrong start, unless its journal shows that
+  this update put it there.
+- A sector that's the same in both images is never erased.
+- The spares are used in turn, to spread their wear. A plan needs only as many as it uses.
+- The same images and options always give the same plan, and the same simulated resets.
+- A command refuses to write over one of its inputs.
