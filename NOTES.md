@@ -8,6 +8,10 @@ The spec names no chip and no radio link, so these are guesses that the owner sh
 - **Does a bit that was half written read the same way each time?** It's assumed to. On a chip where
   it may not, the journal needs error correction.
 - **Does a plan have to be signed?** It's assumed that the link does that. A plan has only checksums.
+- **Do blank bytes at the very end of an image matter?** It's assumed that they don't, since flash
+  can't tell them from the padding. So a plan whose size is changed only over such bytes is the plan
+  for that longer or shorter image, and `run -o` saves that many. If they matter, the digest has to
+  cover the size, which changes the upload's format.
 
 ## Rules that must always hold
 1. No step erases bytes that a later step still needs, unless they've been saved elsewhere in flash.
@@ -19,7 +23,8 @@ The spec names no chip and no radio link, so these are guesses that the owner sh
 
 ## Other rules
 - The slot is the longer image, rounded up to whole sectors. Bytes past an image's end have to be
-  blank (0xff), or the starting image counts as wrong. They're blank after the update too.
+  blank (0xff), or the starting image counts as wrong. They're blank after the update too: a
+  plan that would leave anything else past its new image's size is refused before any erase.
 - Flash that already holds the new image is refused as a wrong start, unless its journal shows that
   this update put it there.
 - A sector that's the same in both images is never erased.

@@ -1,12 +1,12 @@
 // The satellite's side: it carries out a plan on flash, and is run again after each reset.
 //
 // All that it remembers from one boot to the next is in the journal. Before it erases anything, it
-// works out the digest that the image would have after the remaining steps, and goes on only if
-// that's the target's. So it doesn't have to trust the journal, or whatever is in the slot.
+// works out what the slot would hold after the remaining steps, and goes on only if that's the
+// target. So it doesn't have to trust the journal, or whatever is in the slot.
 part proofs/bootloader
 
 import sha256 { Sha256, sha256_of }
-import ./flash { Chip, PowerLost, differs_only_in }
+import ./flash { Chip, PowerLost, blank, differs_only_in }
 import ./journal
 import ./plans { Digest, Piece, Plan }
 
@@ -33,9 +33,7 @@ pub fn install(edit chip: Chip, plan: Plan) fails Refusal | PowerLost {
 
   // A boot whose power holds finishes, and a boot that finishes leaves the target in the slot.
   claim if old chip.has_steady_power() { never fails PowerLost(_) }
-  claim if succeeds {
-    sha256_of(slot(chip.blocks, plan)) == plan.header.new_digest[..]
-  }
+  claim if succeeds { is_new_slot(slot(chip.blocks, plan), plan) }
 
   claim never panics
   claim terminates
@@ -44,7 +42,7 @@ pub fn install(edit chip: Chip, plan: Plan) fails Refusal | PowerLost {
   if resume_point(chip, plan) is some(done) { return finish(edit chip, plan, done) }
 
   if image_digest(chip, plan) != plan.header.old_digest { fail Refusal.wrong_image }
-  if final_digest(chip, plan, 0) != plan.header.new_digest { fail Refusal.wrong_result }
+  if not makes_target(chip, plan, 0) { fail Refusal.wrong_result }
   begin(edit chip, plan)
   finish(edit chip, plan, 0)
 }
@@ -65,13 +63,23 @@ pub spec fn has_layout(blocks: [List<u8>], plan: Plan) -> Bool {
 
 pub spec fn is_right_start(blocks: [List<u8>], plan: Plan) -> Bool {
   sha256_of(slot(blocks, plan)) == plan.header.old_digest[..]
-    and sha256_of(final_slot(blocks, plan, 0)) == plan.header.new_digest[..]
+    and is_new_slot(final_slot(blocks, plan, 0), plan)
 }
 
 pub spec fn is_under_way(blocks: [List<u8>], plan: Plan, done: Int) -> Bool {
   has_layout(blocks, plan)
     and journal.records(blocks, plan, done)
-    and sha256_of(final_slot(blocks, plan, done)) == plan.header.new_digest[..]
+    and is_new_slot(final_slot(blocks, plan, done), plan)
+}
+
+// The digest is of the whole slot, so only the blank bytes show that the image's size leaves none
+// of it out.
+pub spec fn is_new_slot(bytes: [u8], plan: Plan) -> Bool {
+  sha256_of(bytes) == plan.header.new_digest[..] and is_blank_from(bytes, plan.header.new_size)
+}
+
+spec fn is_blank_from(bytes: [u8], start: Int) -> Bool {
+  every i in max(start, 0)..bytes.size { bytes[i] == blank }
 }
 
 pub spec fn slot(blocks: [List<u8>], plan: Plan) -> [u8] {
@@ -129,7 +137,7 @@ fn resume_point(chip: Chip, plan: Plan) -> Size? {
   claim every done: Int { is_under_way(chip.blocks, plan, done) == (result == done) }
 
   done = try journal.steps_done(chip, plan)
-  if final_digest(chip, plan, done) == plan.header.new_digest { done } else { none }
+  if makes_target(chip, plan, done) { done } else { none }
 }
 
 fn image_digest(chip: Chip, plan: Plan) -> Digest {
@@ -137,34 +145,53 @@ fn image_digest(chip: Chip, plan: Plan) -> Digest {
   claim result[..] == sha256_of(slot(chip.blocks, plan))
 
   proof nothing_is_left_to_do(chip.blocks, plan)
-  final_digest(chip, plan, plan.steps.size)
+  preview(chip, plan, plan.steps.size).digest
 }
 
-// The digest that the slot would have after the steps from `first` on. It only reads.
-fn final_digest(chip: Chip, plan: Plan, first: Size) -> Digest {
+fn makes_target(chip: Chip, plan: Plan, first: Size) -> Bool {
   proved require has_layout(chip.blocks, plan)
-  claim result[..] == sha256_of(final_slot(chip.blocks, plan, first))
+  claim result == is_new_slot(final_slot(chip.blocks, plan, first), plan)
 
-  var hash = Sha256.new(), buffer = List<u8>()
+  Preview { digest, is_padded } = preview(chip, plan, first)
+  digest == plan.header.new_digest and is_padded
+}
+
+// `is_padded` is whether all the bytes past the new image's end are blank.
+data Preview { digest: Digest, is_padded: Bool }
+
+// What the slot would be like after the steps from `first` on. It only reads.
+fn preview(chip: Chip, plan: Plan, first: Size) -> Preview {
+  proved require has_layout(chip.blocks, plan)
+  claim result.digest[..] == sha256_of(final_slot(chip.blocks, plan, first))
+  claim result.is_padded
+    == is_blank_from(final_slot(chip.blocks, plan, first), plan.header.new_size)
+
+  var hash = Sha256.new(), is_padded = true, buffer = List<u8>()
   spec var input: List<u8> = []
   for sector in 0..plan.fates.size {
     invariant hash.has_input(input) and input.size == sector * plan.header.sector_size
     invariant input
       == range_list(0, sector).flat_map(each => final_sector(chip.blocks, plan, first, each))
+    invariant is_padded == is_blank_from(input, plan.header.new_size)
 
-    spec bytes = final_sector(chip.blocks, plan, first, sector)
     step = plan.fates[sector].rewritten_at
-    if step >= first and plan.steps.get(step) is some(:rewrite(_, pieces)) {
+    bytes = if step >= first and plan.steps.get(step) is some(:rewrite(_, pieces)) {
       assemble(chip, plan, first, pieces, edit buffer)
-      hash.add(buffer)
+      buffer[..]
     } else {
-      hash.add(chip.blocks[sector])
+      chip.blocks[sector][..]
     }
 
+    hash.add(bytes)
+    image_end = (plan.header.new_size - sector * plan.header.sector_size).clamp(0, bytes.size)
+    if not bytes[image_end..].all(byte => byte == blank) { is_padded = false }
+
+    prove bytes == final_sector(chip.blocks, plan, first, sector)
+    proof blank_from_join(input, bytes, plan.header.new_size)
     spec input = input + bytes
   }
 
-  hash.digest()
+  Preview { digest: hash.digest(), is_padded }
 }
 
 fn begin(edit chip: Chip, plan: Plan) fails PowerLost {
@@ -180,9 +207,7 @@ fn begin(edit chip: Chip, plan: Plan) fails PowerLost {
 fn finish(edit chip: Chip, plan: Plan, first: Size) fails PowerLost {
   proved require is_under_way(chip.blocks, plan, first)
   claim any later in first..=plan.steps.size { is_under_way(chip.blocks, plan, later) }
-  claim if succeeds {
-    sha256_of(slot(chip.blocks, plan)) == plan.header.new_digest[..]
-  }
+  claim if succeeds { is_new_slot(slot(chip.blocks, plan), plan) }
 
   claim if old chip.has_steady_power() { succeeds }
 

@@ -64,6 +64,31 @@ test "steps that make some other image are refused" {
   expect_refusal(chip_with(samples.old_image), plan, :wrong_result)
 }
 
+test "a plan is refused if its size leaves out any of the image" {
+  plan = Plan.of(Header { ..samples.header(), new_size: each(0..16) }, samples.steps())
+  expect_refusal(chip_with(samples.old_image), plan, :wrong_result)
+}
+
+test "only blank bytes may follow the image, in a sector that's rewritten or one that isn't" {
+  var old_slot = List.filled(16, blank), new_slot = List.filled(16, blank)
+  last = each(0..16)
+  new_slot[last] = 'x'
+  old_slot[8..].copy_from(new_slot[8..])
+  header = Header {
+    ..samples.header(),
+    new_size: each(0..=16),
+    old_digest: sha256.sha256(old_slot),
+    new_digest: sha256.sha256(new_slot),
+  }
+
+  plan =
+    Plan.of(header, List.filled_by(2, at => :rewrite(at, [:literal(copy new_slot.chunk(at, 4))])))
+  var chip = chip_with(old_slot)
+  if last >= header.new_size { return expect_refusal(chip, plan, :wrong_result) }
+  install(edit chip, plan)
+  expect image_of(chip) == new_slot
+}
+
 test "a chip with other sectors, too few spares or too short a journal is refused" {
   var blocks = copy chip_with(samples.old_image).blocks
   match each(0..3) {

@@ -97,6 +97,21 @@ test "run refuses a wrong image or a damaged plan, and writes nothing" with scen
   })
 }
 
+test "run refuses a plan whose size was cut down, although its checksum is right" with scenarios {
+  with_patch(() => {
+    plan = plan_file.decode(read_file_bytes("patch") else panic("there's no plan"))
+    header = plans.Header { ..plan.header, new_size: each(0, 100, new_image().size - 1) }
+    scenarios.write_file("patch", plan_file.encode(Plan.of(header, plan.steps)))
+    reason = "the plan's steps wouldn't make the image that it names"
+    for option in ["", " --no-resets"] {
+      expect run_command("run old patch -o out{option}")
+        == error(1, "refused before any erase: {reason}")
+    }
+
+    expect read_file_bytes("out") is none
+  })
+}
+
 test "show lists the steps" with scenarios {
   with_patch(() => {
     old_slot = sha256.sha256(old_image() + List.filled(24, u8(0xff)))

@@ -1,7 +1,6 @@
 // Runs a plan on simulated flash, and resets the satellite during every erase and program.
 import parallel
 import random
-import sha256 { sha256_of }
 import ./bootloader { Refusal }
 import ./flash { Chip, Cut, PowerLost, Tear }
 import ./journal
@@ -41,7 +40,7 @@ fn reset_every_operation(edit chip: Chip, plan: Plan, tear: Tear) -> Size fails 
   require journal.fits(chip, plan)
   claim if bootloader.is_accepted(old chip.blocks, plan) { succeeds }
   claim if succeeds {
-    sha256_of(bootloader.slot(chip.blocks, plan)) == plan.header.new_digest[..]
+    bootloader.is_new_slot(bootloader.slot(chip.blocks, plan), plan)
   }
 
   var resets: Size = 0, operations: Size = 0
