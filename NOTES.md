@@ -16,7 +16,9 @@ The spec names no chip and no radio link, so these are guesses that the owner sh
 ## Rules that must always hold
 1. No step erases bytes that a later step still needs, unless they've been saved elsewhere in flash.
 2. The finished image matches the target byte for byte, after any resets.
-3. A plan is refused before any erase if the starting image is wrong.
+3. A plan is refused before any erase if the starting image is wrong, whatever journal another plan
+   has left. The starting image is what's in flash when the plan begins. A later boot of that same
+   plan isn't a start but comes under rule 4, and is refused unless it would still make the target.
 4. A reset never strands the satellite: the next boot carries on from the step that was cut short.
 5. A plan that was damaged on its way up is refused before any erase.
 6. A plan uses no more spare sectors than the satellite has.
@@ -26,7 +28,8 @@ The spec names no chip and no radio link, so these are guesses that the owner sh
   blank (0xff), or the starting image counts as wrong. They're blank after the update too: a
   plan that would leave anything else past its new image's size is refused before any erase.
 - Flash that already holds the new image is refused as a wrong start, unless its journal shows that
-  this update put it there.
+  this very plan has begun. Another plan between the same two images doesn't count.
+- An update that has changed the slot has to be finished by the plan that began it.
 - A sector that's the same in both images is never erased.
 - The spares are used in turn, to spread their wear. A plan needs only as many as it uses.
 - The same images and options always give the same plan, and the same simulated resets.

@@ -23,6 +23,11 @@ pub fn install(edit chip: Chip, plan: Plan) fails Refusal | PowerLost {
   claim if fails Refusal(_) { identical(chip, old chip) }
   claim before Chip.erase(_, _) { is_accepted(old chip.blocks, plan) }
 
+  // A wrong starting image is refused, unless the journal says that this very plan has begun.
+  claim if sha256_of(slot(old chip.blocks, plan)) != plan.header.old_digest[..] {
+    fails Refusal(_) or journal.names(old chip.blocks, plan.digest)
+  }
+
   // Wherever the power fails, the next boot is accepted too, and no step that's done is lost.
   claim if is_accepted(old chip.blocks, plan) { is_accepted(chip.blocks, plan) }
   claim every done: Int {
@@ -51,6 +56,13 @@ pub spec fn is_accepted(blocks: [List<u8>], plan: Plan) -> Bool {
   has_layout(blocks, plan)
     and (is_right_start(blocks, plan)
       or any done in 0..=plan.steps.size { is_under_way(blocks, plan, done) })
+}
+
+// Finished or part way, one plan's update never excuses another plan from the check on its start.
+pub proof fn another_plan_starts_afresh(blocks: [List<u8>], first: Plan, done: Int, second: Plan) {
+  require is_under_way(blocks, first, done), first.digest != second.digest
+  claim is_accepted(blocks, second)
+    == (has_layout(blocks, second) and is_right_start(blocks, second))
 }
 
 // The chip has the plan's sectors and spares, and then a journal that's long enough.
@@ -131,7 +143,7 @@ fn fits(chip: Chip, plan: Plan) -> Bool {
     and journal.fits(chip, plan)
 }
 
-// The step to go on from, if an update has begun and the flash is still as that update left it.
+// The step to go on from, if this plan has begun and the flash is still as it left it.
 fn resume_point(chip: Chip, plan: Plan) -> Size? {
   proved require has_layout(chip.blocks, plan)
   claim every done: Int { is_under_way(chip.blocks, plan, done) == (result == done) }

@@ -119,3 +119,56 @@ test "a journal that's left over doesn't stop the right image from being updated
   install(edit chip, samples.plan())
   expect image_of(chip) == samples.new_image.bytes
 }
+
+// A plan from the sample's old image that reads none of it, so its steps work on any flash.
+fn literal_plan(image: [u8]) -> Plan {
+  header = Header { ..samples.header(), new_digest: sha256.sha256(image) }
+  Plan.of(header, List.filled_by(4, at => :rewrite(at, [:literal(copy image.chunk(at, 4))])))
+}
+
+// The sample's target is among these, since two plans can differ in just their steps.
+const other_targets: List<Text> = [samples.new_image, "efghabcd??ijMNOP", "ABCDEFGHIJKLMNOP"]
+
+test "a plan doesn't carry on from the journal of another that began from the same image" {
+  target = other_targets[each(0..3)]
+  var plans = [samples.plan(), literal_plan(target)]
+  if each(false, true) { plans.reverse() }
+  [first, second] = plans
+  tear = each(Tear.all)
+
+  // The last of these cuts comes too late, so the first plan finishes.
+  for after in 0..=operation_count {
+    var chip = chip_with(samples.old_image)
+    chip.schedule(Cut { after, tear })
+    install(edit chip, first) catch PowerLost {} {}
+    chip.schedule(none)
+
+    if image_of(chip) == samples.old_image.bytes {
+      install(edit chip, second)
+      expect sha256.sha256(image_of(chip)) == second.header.new_digest
+    } else {
+      expect_refusal(chip, second, :wrong_image)
+      install(edit chip, first)
+      expect sha256.sha256(image_of(chip)) == first.header.new_digest
+    }
+  }
+}
+
+test "one update follows another, and the first can be made again after a rollback" {
+  rollback = Plan.of(
+    Header {
+      ..samples.header(),
+      old_digest: samples.header().new_digest,
+      new_digest: samples.header().old_digest,
+    },
+    literal_plan(samples.old_image).steps,
+  )
+
+  var chip = chip_with(samples.old_image)
+  for _ in 0..2 {
+    install(edit chip, samples.plan())
+    expect image_of(chip) == samples.new_image.bytes
+    install(edit chip, rollback)
+    expect image_of(chip) == samples.old_image.bytes
+  }
+}

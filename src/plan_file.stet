@@ -25,6 +25,7 @@ const magic = "SLP1"
 const checksum_size = 4
 
 type Kind = literal | fill | same_shift | new_shift
+type Shift = Int where -2 * plans.max_slot_size <= it <= plans.max_slot_size
 
 pub type Damaged = not_a_plan | bad_checksum | malformed(Size) | unsound(plans.Unsound)
 
@@ -39,8 +40,12 @@ Damaged is Shown {
   }
 }
 
-pub fn encode(plan: Plan) -> List<u8> {
-  header = plan.header
+pub fn encode(plan: Plan) -> List<u8> { write(plan.header, plan.steps) }
+
+// This is for `Plan.of`, which needs the file's digest before there's a plan.
+pub fn write(header: Header, steps: [Step]) -> List<u8> {
+  proved require is_writable(header, steps)
+
   var out = copy magic.bytes
   for number in [header.sector_size, header.sector_count, header.spare_count, header.new_size] {
     leb128.put(edit out, u64(number))
@@ -49,8 +54,8 @@ pub fn encode(plan: Plan) -> List<u8> {
   out.extend(header.old_digest)
   out.extend(header.new_digest)
 
-  var previous = 0, stash = 0, shift = 0
-  for step in plan.steps {
+  var previous: Count = 0, stash = 0, shift: Shift = 0
+  for step in steps {
     match step {
       :stash(_, spare) => stash = 1 + spare
       :rewrite(sector, pieces) => {
@@ -66,15 +71,42 @@ pub fn encode(plan: Plan) -> List<u8> {
   out
 }
 
+// The format has no way to write steps that break these rules, which every plan keeps.
+pub spec fn is_writable(header: Header, steps: [Step]) -> Bool {
+  every index in 0..steps.size {
+    match steps[index] {
+      :stash(sector, spare) => spare < plans.max_slot_size
+        and index + 1 < steps.size
+        and plans.rewrites(steps[index + 1], sector)
+      :rewrite(sector, pieces) => (sector + 1) * header.sector_size <= plans.max_slot_size
+        and fill_sector(pieces, header.sector_size)
+    }
+  }
+}
+
+spec fn fill_sector(pieces: [Piece], sector_size: Int) -> Bool {
+  pieces.sum(piece => piece.length()) == sector_size
+    and every piece in pieces { is_in_slot(piece, sector_size) }
+}
+
+spec fn is_in_slot(piece: Piece, sector_size: Int) -> Bool {
+  :reuse(sector, at, _) = piece else return true
+  at < sector_size and sector * sector_size + at <= plans.max_slot_size
+}
+
 fn put_pieces(
   edit out: List<u8>,
   pieces: [Piece],
   start: Size,
   sector_size: SectorSize,
-  edit shift: Int,
+  edit shift: Shift,
 ) {
+  proved require start + sector_size <= plans.max_slot_size and fill_sector(pieces, sector_size)
+
   var offset = start
-  for piece in pieces {
+  for index, piece in pieces {
+    invariant offset == start + pieces[..index].sum(each => each.length())
+
     match piece {
       :literal(bytes) => {
         put_tag(edit out, :literal, bytes.size)
@@ -144,8 +176,6 @@ fn read_plan(edit input: Cursor) -> Plan {
 
   Plan.of(header, steps)
 }
-
-type Shift = Int where -2 * plans.max_slot_size <= it <= plans.max_slot_size
 
 fn read_pieces(
   edit input: Cursor,

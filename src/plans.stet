@@ -2,6 +2,8 @@
 //
 // The image lives in a slot of whole sectors, padded with blank bytes. On the chip, the slot's
 // sectors are the first blocks, and the spare sectors come next.
+import sha256 { sha256 }
+import ./plan_file
 
 // Offsets in an image have to fit in 32 bits, with room for their differences.
 pub const max_slot_size = 1 << 30
@@ -12,7 +14,7 @@ pub const max_sector_count = 1 << 20
 pub type SectorSize = Int where 1 <= it <= max_slot_size, "has to be from 1 to 1073741824"
 pub type Count = Int where 0 <= it <= max_slot_size, "has to be from 0 to 1073741824"
 
-// The SHA-256 of a whole slot.
+// The SHA-256 of a whole slot, or of a plan's file.
 pub type Digest = [u8; 32]
 
 pub data Header {
@@ -52,6 +54,7 @@ pub type Plan {
   pub readonly header: Header,
   pub readonly steps: List<Step>,
   pub readonly fates: List<Fate>,
+  pub readonly digest: Digest,  // of its file, which is how the journal tells it from other plans
 }
   claim @fates.size == @header.sector_count
   claim @header.new_size <= @header.sector_count * @header.sector_size <= max_slot_size
@@ -152,7 +155,8 @@ pub fn Plan.of(header: Header, take steps: List<Step>) -> Plan fails Unsound {
     if not is_kept(steps, sector, fates[sector]) { fail :erases_needed_sector(sector) }
   }
 
-  Plan { header, steps, fates }
+  digest = sha256(plan_file.write(header, steps))
+  Plan { header, steps, fates, digest }
 }
 
 // The block that holds an old sector during the given step, if the sector is still needed then.
