@@ -196,7 +196,7 @@ fn preview(chip: Chip, plan: Plan, first: Size) -> Preview {
 
     hash.add(bytes)
     image_end = (plan.header.new_size - sector * plan.header.sector_size).clamp(0, bytes.size)
-    if not bytes[image_end..].all(byte => byte == blank) { is_padded = false }
+    if not is_blank(bytes[image_end..]) { is_padded = false }
 
     prove bytes == final_sector(chip.blocks, plan, first, sector)
     proof blank_from_join(input, bytes, plan.header.new_size)
@@ -204,6 +204,20 @@ fn preview(chip: Chip, plan: Plan, first: Size) -> Preview {
   }
 
   Preview { digest: hash.digest(), is_padded }
+}
+
+// This has no early exit, so that it's compiled to vector instructions. Every boot runs it.
+fn is_blank(bytes: [u8]) -> Bool {
+  claim result == is_blank_from(bytes, 0)
+
+  var common = blank
+  for at, byte in bytes {
+    invariant (common == blank) == is_blank_from(bytes[..at], 0)
+
+    common &= byte
+  }
+
+  common == blank
 }
 
 fn begin(edit chip: Chip, plan: Plan) fails PowerLost {
