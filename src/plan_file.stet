@@ -16,6 +16,8 @@
 //   1  a fill, followed by its byte
 //   2  a reused range with the same shift as the last one
 //   3  a reused range, followed by the change in shift (signed)
+part proofs/plan_file
+
 import crc
 import cursor { Cursor }
 import leb128
@@ -40,46 +42,38 @@ Damaged is Shown {
   }
 }
 
-pub fn encode(plan: Plan) -> List<u8> { write(plan.header, plan.steps) }
+pub fn encode(plan: Plan) -> List<u8> {
+  claim result == file_bytes(plan.header, plan.steps)
+
+  write(plan.header, plan.steps)
+}
 
 // This is for `Plan.of`, which needs the file's digest before there's a plan.
 pub fn write(header: Header, steps: [Step]) -> List<u8> {
-  proved require is_writable(header, steps)
+  proved require is_writable(steps, header.sector_size)
+  claim result == file_bytes(header, steps)
 
-  var out = copy magic.bytes
-  for number in [header.sector_size, header.sector_count, header.spare_count, header.new_size] {
-    leb128.put(edit out, u64(number))
-  }
-
-  out.extend(header.old_digest)
-  out.extend(header.new_digest)
-
-  var previous: Count = 0, stash = 0, shift: Shift = 0
-  for step in steps {
-    match step {
-      :stash(_, spare) => stash = 1 + spare
-      :rewrite(sector, pieces) => {
-        leb128.put_zigzag(edit out, sector - previous)
-        leb128.put(edit out, u64(stash))
-        put_pieces(edit out, pieces, sector * header.sector_size, header.sector_size, edit shift)
-        (previous, stash) = (sector, 0)
-      }
-    }
-  }
-
+  var out = List<u8>()
+  put_header(edit out, header)
+  put_steps(edit out, steps, header.sector_size)
   out.put_le32(crc.crc32(0, out))
   out
 }
 
+pub spec fn file_bytes(header: Header, steps: [Step]) -> [u8] {
+  opaque
+  with_checksum(header_bytes(header) + steps_bytes(steps, header.sector_size, 0, 0, 0))
+}
+
 // The format has no way to write steps that break these rules, which every plan keeps.
-pub spec fn is_writable(header: Header, steps: [Step]) -> Bool {
+pub spec fn is_writable(steps: [Step], sector_size: Int) -> Bool {
   every index in 0..steps.size {
     match steps[index] {
       :stash(sector, spare) => spare < plans.max_slot_size
         and index + 1 < steps.size
         and plans.rewrites(steps[index + 1], sector)
-      :rewrite(sector, pieces) => (sector + 1) * header.sector_size <= plans.max_slot_size
-        and fill_sector(pieces, header.sector_size)
+      :rewrite(sector, pieces) =>
+        (sector + 1) * sector_size <= plans.max_slot_size and fill_sector(pieces, sector_size)
     }
   }
 }
@@ -94,6 +88,39 @@ spec fn is_in_slot(piece: Piece, sector_size: Int) -> Bool {
   at < sector_size and sector * sector_size + at <= plans.max_slot_size
 }
 
+fn put_header(edit out: List<u8>, header: Header) {
+  claim out == old out + header_bytes(header)
+
+  out.extend(magic)
+  leb128.put(edit out, u64(header.sector_size))
+  leb128.put(edit out, u64(header.sector_count))
+  leb128.put(edit out, u64(header.spare_count))
+  leb128.put(edit out, u64(header.new_size))
+  out.extend(header.old_digest)
+  out.extend(header.new_digest)
+}
+
+fn put_steps(edit out: List<u8>, steps: [Step], sector_size: SectorSize) {
+  proved require is_writable(steps, sector_size)
+  claim out == old out + steps_bytes(steps, sector_size, 0, 0, 0)
+
+  var previous: Count = 0, stash: Size = 0, shift: Shift = 0
+  for index, step in steps {
+    invariant out + steps_bytes(steps[index..], sector_size, previous, stash, shift)
+      == old out + steps_bytes(steps, sector_size, 0, 0, 0)
+
+    match step {
+      :stash(_, spare) => stash = 1 + spare
+      :rewrite(sector, pieces) => {
+        put_offset(edit out, sector - previous)
+        leb128.put(edit out, u64(stash))
+        put_pieces(edit out, pieces, sector * sector_size, sector_size, edit shift)
+        (previous, stash) = (sector, 0)
+      }
+    }
+  }
+}
+
 fn put_pieces(
   edit out: List<u8>,
   pieces: [Piece],
@@ -102,30 +129,55 @@ fn put_pieces(
   edit shift: Shift,
 ) {
   proved require start + sector_size <= plans.max_slot_size and fill_sector(pieces, sector_size)
+  claim out == old out + pieces_bytes(pieces, sector_size, start, old shift)
+  claim shift == shift_after_all(pieces, sector_size, start, old shift)
 
   var offset = start
   for index, piece in pieces {
     invariant offset == start + pieces[..index].sum(each => each.length())
+    invariant out + pieces_bytes(pieces[index..], sector_size, offset, shift)
+      == old out + pieces_bytes(pieces, sector_size, start, old shift)
+    invariant shift_after_all(pieces[index..], sector_size, offset, shift)
+      == shift_after_all(pieces, sector_size, start, old shift)
 
-    match piece {
-      :literal(bytes) => {
-        put_tag(edit out, :literal, bytes.size)
-        out.extend(bytes)
-      }
-      :fill(byte, size) => {
-        put_tag(edit out, :fill, size)
-        out.push(byte)
-      }
-      :reuse(sector, at, size) => {
-        change = sector * sector_size + at - offset - shift
-        put_tag(edit out, if change == 0 { :same_shift } else { :new_shift }, size)
-        if change != 0 { leb128.put_zigzag(edit out, change) }
-        shift += change
-      }
-    }
-
+    put_piece(edit out, piece, offset, sector_size, edit shift)
     offset += piece.length()
   }
+}
+
+fn put_piece(
+  edit out: List<u8>,
+  piece: Piece,
+  offset: Count,
+  sector_size: SectorSize,
+  edit shift: Shift,
+) {
+  proved require is_in_slot(piece, sector_size)
+  claim out == old out + piece_bytes(piece, sector_size, offset, old shift)
+  claim shift == shift_after(piece, sector_size, offset, old shift)
+
+  match piece {
+    :literal(bytes) => {
+      put_tag(edit out, :literal, bytes.size)
+      out.extend(bytes)
+    }
+    :fill(byte, size) => {
+      put_tag(edit out, :fill, size)
+      out.push(byte)
+    }
+    :reuse(sector, at, size) => {
+      change = sector * sector_size + at - offset - shift
+      put_tag(edit out, if change == 0 { :same_shift } else { :new_shift }, size)
+      if change != 0 { put_offset(edit out, change) }
+      shift += change
+    }
+  }
+}
+
+fn put_offset(edit out: List<u8>, difference: Int) {
+  claim out == old out + signed(difference)
+
+  leb128.put_zigzag(edit out, difference)
 }
 
 fn put_tag(edit out: List<u8>, kind: Kind, length: Length) {

@@ -2,7 +2,7 @@
 //
 // The image lives in a slot of whole sectors, padded with blank bytes. On the chip, the slot's
 // sectors are the first blocks, and the spare sectors come next.
-import sha256 { sha256 }
+import sha256 { sha256, sha256_of }
 import ./plan_file
 
 // Offsets in an image have to fit in 32 bits, with room for their differences.
@@ -60,6 +60,7 @@ pub type Plan {
   claim @header.new_size <= @header.sector_count * @header.sector_size <= max_slot_size
   claim every index in 0..@steps.size { is_sound_step(@header, @steps, @fates, index) }
   claim every sector in 0..@fates.size { is_sound_fate(@steps, sector, @fates[sector]) }
+  claim @digest[..] == sha256_of(plan_file.file_bytes(@header, @steps))
 
 // Steps and sectors are counted from 0.
 pub type Unsound = bad_sizes | bad_step(Size) | erases_needed_sector(Size)
