@@ -44,6 +44,7 @@ Damaged is Shown {
 
 pub fn encode(plan: Plan) -> List<u8> {
   claim result == file_bytes(plan.header, plan.steps)
+  claim never panics
 
   write(plan.header, plan.steps)
 }
@@ -62,7 +63,7 @@ pub fn write(header: Header, steps: [Step]) -> List<u8> {
 
 pub spec fn file_bytes(header: Header, steps: [Step]) -> [u8] {
   opaque
-  with_checksum(header_bytes(header) + steps_bytes(steps, header.sector_size, 0, 0, 0))
+  with_checksum(body_bytes(header, steps))
 }
 
 // The format has no way to write steps that break these rules, which every plan keeps.
@@ -189,7 +190,13 @@ pub fn decode(bytes: [u8]) -> Plan fails Damaged {
     bytes.le32(bytes.size - checksum_size) == crc.crc32(0, bytes[..bytes.size - checksum_size])
   }
 
+  // Every plan's file is accepted, and gives that plan.
+  claim every plan: Plan {
+    if bytes == file_bytes(plan.header, plan.steps) { succeeds and result == plan }
+  }
+
   claim never panics
+  claim terminates
 
   if not bytes.starts_with(magic) { fail :not_a_plan }
   body = bytes.slice(0, bytes.size - checksum_size) else fail :bad_checksum
@@ -205,28 +212,60 @@ pub fn decode(bytes: [u8]) -> Plan fails Damaged {
   }
 }
 
+// The plan that's read from an upload is the plan that was written to it.
+pub proof fn reads_back(plan: Plan) { claim decode(encode(plan)) == plan }
+
 type OutOfRange {}
 
 fn read_plan(edit input: Cursor) -> Plan {
+  claim every plan: Plan {
+    if old input.rest == body_bytes(plan.header, plan.steps) { succeeds and result == plan }
+  }
+
+  header = read_header(edit input)
+  Plan.of(header, read_steps(edit input, header.sector_size))
+}
+
+fn read_header(edit input: Cursor) -> Header {
+  claim every header: Header, after: List<u8> {
+    if old input.rest == header_bytes(header) + after {
+      succeeds and result == header and input.rest == after
+    }
+  }
+
   _ = input.bytes(magic.size)
-  header = Header {
-    sector_size: SectorSize.of(input.varint_size()) else fail OutOfRange {},
+  Header {
+    sector_size: SectorSize.of(read_size(edit input)) else fail OutOfRange {},
     sector_count: read_count(edit input),
     spare_count: read_count(edit input),
     new_size: read_count(edit input),
     old_digest: read_digest(edit input),
     new_digest: read_digest(edit input),
   }
+}
+
+fn read_steps(edit input: Cursor, sector_size: SectorSize) -> List<Step> {
+  claim every written: List<Step> {
+    if has_steps(old input.rest, written, sector_size, 0, 0) { succeeds and result == written }
+  }
 
   var steps = List<Step>(), sector: Count = 0, shift: Shift = 0
   while not input.is_at_end() {
+    decreases input.remaining()
+    invariant every written: List<Step> {
+      if has_steps(old input.rest, written, sector_size, 0, 0) {
+        steps.is_prefix_of(written)
+          and has_steps(input.rest, written[steps.size..], sector_size, sector, shift)
+      }
+    }
+
     sector = read_offset(edit input, sector)
     if Count.of(read_count(edit input) - 1) is some(spare) { steps.push(:stash(sector, spare)) }
-    start = Count.of(sector * header.sector_size) else fail OutOfRange {}
-    steps.push(:rewrite(sector, read_pieces(edit input, start, header.sector_size, edit shift)))
+    start = Count.of(sector * sector_size) else fail OutOfRange {}
+    steps.push(:rewrite(sector, read_pieces(edit input, start, sector_size, edit shift)))
   }
 
-  Plan.of(header, steps)
+  steps
 }
 
 fn read_pieces(
@@ -235,44 +274,122 @@ fn read_pieces(
   sector_size: SectorSize,
   edit shift: Shift,
 ) -> List<Piece> {
+  claim input.remaining() <= old input.remaining()
+  claim every written: List<Piece>, after: List<u8> {
+    if fill_sector(written, sector_size)
+        and old input.rest == pieces_bytes(written, sector_size, start, old shift) + after {
+      succeeds
+        and result == written
+        and input.rest == after
+        and shift == shift_after_all(written, sector_size, start, old shift)
+    }
+  }
+
   var pieces = List<Piece>(), filled = 0
   while filled < sector_size {
-    tag = input.varint_size()
-    length = tag / 4 + 1
-    if length > sector_size - filled { fail OutOfRange {} }
-
-    kind = Kind.all[tag % 4]
-    pieces.push(match kind {
-      :literal => :literal(copy input.bytes(length))
-      :fill => :fill(input.u8(), length)
-      :same_shift | :new_shift => {
-        expected = start + filled + shift
-        source = if kind == :new_shift {
-          read_offset(edit input, expected)
-        } else {
-          Count.of(expected) else fail OutOfRange {}
-        }
-
-        shift = source - start - filled
-        :reuse(source / sector_size, source % sector_size, length)
+    invariant 0 <= filled <= sector_size and filled == pieces.sum(piece => piece.length())
+    invariant every written: List<Piece>, after: List<u8> {
+      if fill_sector(written, sector_size)
+          and old input.rest == pieces_bytes(written, sector_size, start, old shift) + after {
+        pieces.is_prefix_of(written)
+          and input.rest
+            == pieces_bytes(written[pieces.size..], sector_size, start + filled, shift) + after
+          and shift_after_all(written[pieces.size..], sector_size, start + filled, shift)
+            == shift_after_all(written, sector_size, start, old shift)
       }
-    })
+    }
 
-    filled += length
+    piece = read_piece(edit input, start + filled, sector_size - filled, sector_size, edit shift)
+    filled += piece.length()
+    pieces.push(piece)
   }
 
   pieces
 }
 
-fn read_count(edit input: Cursor) -> Count { Count.of(input.varint_size()) else fail OutOfRange {} }
+// `room` is how much of the sector is left to fill.
+fn read_piece(
+  edit input: Cursor,
+  offset: Size,
+  room: Length,
+  sector_size: SectorSize,
+  edit shift: Shift,
+) -> Piece {
+  require offset <= 2 * plans.max_slot_size
+  claim if succeeds { result.length() <= room }
+  claim every written: Piece, after: List<u8> {
+    if written.length() <= room
+        and is_in_slot(written, sector_size)
+        and old input.rest == piece_bytes(written, sector_size, offset, old shift) + after {
+      succeeds
+        and result == written
+        and input.rest == after
+        and shift == shift_after(written, sector_size, offset, old shift)
+    }
+  }
+
+  tag = read_size(edit input)
+  length = tag / 4 + 1
+  if length > room { fail OutOfRange {} }
+
+  kind = Kind.all[tag % 4]
+  match kind {
+    :literal => :literal(copy input.bytes(length))
+    :fill => :fill(input.u8(), length)
+    :same_shift | :new_shift => {
+      expected = offset + shift
+      source = if kind == :new_shift {
+        read_offset(edit input, expected)
+      } else {
+        Count.of(expected) else fail OutOfRange {}
+      }
+
+      shift = source - offset
+      :reuse(source / sector_size, source % sector_size, length)
+    }
+  }
+}
+
+fn read_size(edit input: Cursor) -> Size {
+  claim every written: Size, after: List<u8> {
+    if old input.rest == unsigned(written) + after {
+      succeeds and result == written and input.rest == after
+    }
+  }
+
+  input.varint_size()
+}
+
+fn read_count(edit input: Cursor) -> Count {
+  claim every written: Count, after: List<u8> {
+    if old input.rest == unsigned(written) + after {
+      succeeds and result == written and input.rest == after
+    }
+  }
+
+  Count.of(read_size(edit input)) else fail OutOfRange {}
+}
 
 // Reads a number that's written as its difference from `base`.
 fn read_offset(edit input: Cursor, base: Int) -> Count {
+  proved require -2 * plans.max_slot_size <= base <= 3 * plans.max_slot_size
+  claim every written: Count, after: List<u8> {
+    if old input.rest == signed(written - base) + after {
+      succeeds and result == written and input.rest == after
+    }
+  }
+
   sum = base.checked_add(input.zigzag_varint()) else fail OutOfRange {}
   Count.of(sum) else fail OutOfRange {}
 }
 
 fn read_digest(edit input: Cursor) -> Digest {
+  claim every written: Digest, after: List<u8> {
+    if old input.rest == written[..] + after {
+      succeeds and result == written and input.rest == after
+    }
+  }
+
   var digest = [u8(0); 32]
   digest.copy_from(input.bytes(32))
   digest

@@ -56,7 +56,8 @@ pub type Plan {
   pub readonly fates: List<Fate>,
   pub readonly digest: Digest,  // of its file, which is how the journal tells it from other plans
 }
-  claim @fates.size == @header.sector_count
+  claim @fates.size == @header.sector_count and @fates == trace_fates(@header, @steps)
+  claim @header.spare_count <= @header.sector_count <= max_sector_count
   claim @header.new_size <= @header.sector_count * @header.sector_size <= max_slot_size
   claim every index in 0..@steps.size { is_sound_step(@header, @steps, @fates, index) }
   claim every sector in 0..@fates.size { is_sound_fate(@steps, sector, @fates[sector]) }
@@ -145,6 +146,9 @@ pub proof fn nothing_needed_is_erased(plan: Plan, sector: Count, eraser: Size, r
 // of a sector that's still needed.
 pub fn Plan.of(header: Header, take steps: List<Step>) -> Plan fails Unsound {
   claim if succeeds { result.header == header and result.steps == old steps }
+  claim every plan: Plan {
+    if plan.header == header and plan.steps == old steps { succeeds and result == plan }
+  }
 
   if not header.is_possible() { fail :bad_sizes }
   fates = trace_fates(header, steps)

@@ -1,6 +1,16 @@
 // The format, for proofs. Each part has a spec function that gives its bytes, and its writer claims
-// to append those.
+// to append those. Its reader claims that if they come next, it returns what was written and moves
+// past them.
 part of plan_file
+
+spec fn body_bytes(header: Header, steps: [Step]) -> [u8] {
+  header_bytes(header) + steps_bytes(steps, header.sector_size, 0, 0, 0)
+}
+
+// The bytes are these steps, written from a point where no stash is waiting for its rewrite.
+spec fn has_steps(bytes: [u8], steps: [Step], sector_size: Int, previous: Int, shift: Int) -> Bool {
+  is_writable(steps, sector_size) and bytes == steps_bytes(steps, sector_size, previous, 0, shift)
+}
 
 spec fn header_bytes(header: Header) -> [u8] {
   magic.bytes
