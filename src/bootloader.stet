@@ -28,6 +28,13 @@ pub fn install(edit chip: Chip, plan: Plan) fails Refusal | PowerLost {
     fails Refusal(_) or journal.names(old chip.blocks, plan.digest)
   }
 
+  // Each refusal gives the true reason.
+  claim (fails Refusal(:wrong_chip)) == not has_layout(old chip.blocks, plan)
+  claim if fails Refusal(_) and has_layout(old chip.blocks, plan) {
+    (fails Refusal(:wrong_image))
+      == (sha256_of(slot(old chip.blocks, plan)) != plan.header.old_digest[..])
+  }
+
   // Wherever the power fails, the next boot is accepted too, and no step that's done is lost.
   claim if is_accepted(old chip.blocks, plan) { is_accepted(chip.blocks, plan) }
   claim every done: Int {

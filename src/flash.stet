@@ -25,10 +25,15 @@ type Power { cut: Cut?, rng: random.Rng }
 // What `size` bytes of blank flash hold once the image has been written to them.
 pub fn padded(image: [u8], size: Size) -> List<u8> {
   require image.size <= size
+  claim result == with_blanks(image, size)
 
   var bytes = copy image
   bytes.grow_to(size, blank)
   bytes
+}
+
+pub spec fn with_blanks(image: [u8], size: Int) -> [u8] {
+  image + repeated_byte(blank, max(size - image.size, 0))
 }
 
 // The seed decides which bytes and bits a torn operation changes.

@@ -3,6 +3,7 @@
 // The image lives in a slot of whole sectors, padded with blank bytes. On the chip, the slot's
 // sectors are the first blocks, and the spare sectors come next.
 import sha256 { sha256, sha256_of }
+import ./flash { with_blanks }
 import ./plan_file
 
 // Offsets in an image have to fit in 32 bits, with room for their differences.
@@ -77,6 +78,15 @@ Unsound is Shown {
 }
 
 pub fn Header.slot_size(self) -> Int { @sector_count * @sector_size }
+
+// Whether these are the images that the header names. Only the new one has a size of its own.
+pub spec fn Header.is_old_image(self, image: [u8]) -> Bool {
+  image.size <= @slot_size() and sha256_of(with_blanks(image, @slot_size())) == @old_digest[..]
+}
+
+pub spec fn Header.is_new_image(self, image: [u8]) -> Bool {
+  image.size == @new_size and sha256_of(with_blanks(image, @slot_size())) == @new_digest[..]
+}
 
 pub fn Piece.length(self) -> Length {
   match self {

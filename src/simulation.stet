@@ -2,7 +2,7 @@
 import parallel
 import random
 import ./bootloader { Refusal }
-import ./flash { Chip, Cut, PowerLost, Tear }
+import ./flash { Chip, Cut, PowerLost, Tear, with_blanks }
 import ./journal
 import ./plans { Plan }
 
@@ -12,6 +12,18 @@ pub data Outcome { image: List<u8>, resets: Size }
 
 // Installs the plan once, with no resets.
 pub fn run_once(plan: Plan, image: [u8], page_size: PageSize) -> Outcome fails Refusal {
+  claim if succeeds {
+    plan.header.is_new_image(result.image) and result.resets == 0
+  }
+
+  claim (fails :wrong_image) == not plan.header.is_old_image(image)
+  claim never fails :wrong_chip
+  claim if load(plan, image, page_size) returns chip {
+    succeeds == bootloader.is_accepted(chip.blocks, plan)
+  }
+
+  claim never panics
+
   var chip = load(plan, image, page_size)
   bootloader.install(edit chip, plan) catch PowerLost {} { panic("no cut was scheduled") }
   Outcome { image: read_image(chip, plan), resets: 0 }
@@ -19,12 +31,14 @@ pub fn run_once(plan: Plan, image: [u8], page_size: PageSize) -> Outcome fails R
 
 // Installs the plan once for each kind of tear, and returns the image that they all make.
 pub fn run_with_resets(plan: Plan, image: [u8], page_size: PageSize) -> Outcome fails Refusal {
+  claim if succeeds { plan.header.is_new_image(result.image) }
+  claim (fails :wrong_image) == not plan.header.is_old_image(image)
+
+  // The resets never change whether the plan is accepted, or what it makes.
+  claim if run_once(plan, image, page_size) returns once { succeeds and result.image == once.image }
+
   var total = run_once(plan, image, page_size)
-  outcomes = parallel.map(Tear.all, tear => {
-    var chip = load(plan, image, page_size)
-    resets = reset_every_operation(edit chip, plan, tear)
-    Outcome { image: read_image(chip, plan), resets }
-  })
+  outcomes = parallel.map(Tear.all, tear => run_torn(plan, image, page_size, tear))
 
   for outcome in outcomes {
     if outcome.image != total.image { panic("resets changed the finished image") }
@@ -32,6 +46,15 @@ pub fn run_with_resets(plan: Plan, image: [u8], page_size: PageSize) -> Outcome 
   }
 
   total
+}
+
+fn run_torn(plan: Plan, image: [u8], page_size: PageSize, tear: Tear) -> Outcome fails Refusal {
+  claim if succeeds { plan.header.is_new_image(result.image) }
+  claim if run_once(plan, image, page_size) returns _ { succeeds }
+
+  var chip = load(plan, image, page_size)
+  resets = reset_every_operation(edit chip, plan, tear)
+  Outcome { image: read_image(chip, plan), resets }
 }
 
 // Each boot gets one operation further into the step than the last did, so every operation is torn,
@@ -42,6 +65,9 @@ fn reset_every_operation(edit chip: Chip, plan: Plan, tear: Tear) -> Size fails 
   claim if succeeds {
     bootloader.is_new_slot(bootloader.slot(chip.blocks, plan), plan)
   }
+
+  claim if succeeds { bootloader.has_layout(chip.blocks, plan) }
+  claim if succeeds { bootloader.install.calls.size == result + 1 }
 
   var resets: Size = 0, operations: Size = 0
   loop {
@@ -59,18 +85,65 @@ fn reset_every_operation(edit chip: Chip, plan: Plan, tear: Tear) -> Size fails 
 
 // The spares and the journal start with noise in them, as if left by an earlier update.
 fn load(plan: Plan, image: [u8], page_size: PageSize) -> Chip fails Refusal {
+  claim if image.size > plan.header.slot_size() { fails :wrong_image } else { succeeds }
+  claim if succeeds {
+    bootloader.has_layout(result.blocks, plan)
+      and bootloader.slot(result.blocks, plan) == with_blanks(image, plan.header.slot_size())
+      and not journal.names(result.blocks, plan.digest)
+      and result.has_steady_power()
+  }
+
   header = plan.header
   if image.size > header.slot_size() { fail :wrong_image }
 
   slot = flash.padded(image, header.slot_size())
-  var blocks = slot.chunks(header.sector_size).map(sector => copy sector), rng = random.new(0)
-  for _ in 0..header.spare_count { blocks.push(rng.bytes(header.sector_size)) }
-  blocks.push(rng.bytes(journal.size_needed(plan)))
+  var blocks = List<List<u8>>(), rng = random.new(0)
+  for sector in 0..header.sector_count {
+    invariant blocks.size == sector and every block in blocks { block.size == header.sector_size }
+    invariant blocks.flat_map(block => block) == slot[..sector * header.sector_size]
+
+    blocks.push(copy slot.chunk(sector, header.sector_size))
+  }
+
+  spec sectors = blocks
+  for spare in 0..header.spare_count {
+    invariant blocks.size == header.sector_count + spare
+      and blocks[..header.sector_count] == sectors
+
+    blocks.push(rng.bytes(header.sector_size))
+  }
+
+  // The noise must never say that this plan has begun, or its starting image wouldn't be checked.
+  var record = rng.bytes(journal.size_needed(plan))
+  record[0] = ~plan.digest[0]
+  blocks.push(record)
+  prove blocks[..header.sector_count] == sectors
+  prove sectors.flat_map(block => block) == slot
   Chip.new(blocks, page_size)
 }
 
 fn read_image(chip: Chip, plan: Plan) -> List<u8> {
+  proved require bootloader.has_layout(chip.blocks, plan)
+  proved require bootloader.is_new_slot(bootloader.slot(chip.blocks, plan), plan)
+  claim plan.header.is_new_image(result)
+
+  // Only blank bytes are cut off.
+  claim with_blanks(result, plan.header.slot_size()) == bootloader.slot(chip.blocks, plan)
+
   var image = chip.blocks[..plan.header.sector_count].flatten()
+  proof sectors_add_up(chip.blocks[..plan.header.sector_count], plan.header.sector_size)
+  prove image == bootloader.slot(chip.blocks, plan)
+  proof only_blanks_follow(image, plan.header.new_size)
   image.truncate(plan.header.new_size)
   image
+}
+
+proof fn sectors_add_up(sectors: [List<u8>], sector_size: Int) {
+  require every sector in sectors { sector.size == sector_size }
+  claim sectors.flat_map(sector => sector).size == sectors.size * sector_size
+}
+
+proof fn only_blanks_follow(slot: [u8], end: Size) {
+  require end <= slot.size, every i in end..slot.size { slot[i] == flash.blank }
+  claim with_blanks(slot[..end], slot.size) == slot
 }
