@@ -87,12 +87,41 @@ fn try_upload(upload: [u8], old_image: [u8], new_image: [u8], options: PlanOptio
 }
 
 fn run_plan(image_path: Path, plan_path: Path, options: RunOptions) {
+  claim before io.save(_, saved, _) { is_the_target(saved, image_path, plan_path) }
+  claim before io.save(path, _, _) { options.out is some(out) and path == out.path() }
+  claim before io.save(path, _, _) { is_apart(path, image_path) and is_apart(path, plan_path) }
+
+  // The verdict is about the target too, and comes only after that's saved, if it was asked for.
+  claim before io.write_stdout(text) {
+    any simulate_plan(_, _, _, no_resets) returned outcome {
+      text == report.verdict(outcome).bytes
+        and no_resets == options.no_resets
+        and is_the_target(outcome.image, image_path, plan_path)
+        and (options.out is none or any io.save(_, saved, _) returned _ { saved == outcome.image })
+    }
+  }
+
+  claim if succeeds { io.write_stdout returned _ }
+
   out_path = options.out?.path()
   if out_path is some(path) { check_output(path, inputs: [image_path, plan_path]) }
   plan = plan_file.decode(io.read(plan_path))
   outcome = simulate_plan(plan, read_image(image_path), options.page_size, options.no_resets)
   if out_path is some(path) { io.save(path, outcome.image) }
   io.write_stdout(report.verdict(outcome))
+}
+
+// The files held a sound plan and the image that it starts from, and `made` is the one that it
+// names.
+spec fn is_the_target(made: [u8], image_path: Path, plan_path: Path) -> Bool {
+  any io.read(first, _) returned upload {
+    first == plan_path
+      and plan_file.decode(upload) returns plan
+      and plan.header.is_new_image(made)
+      and any io.read(second, _) returned image {
+        second == image_path and plan.header.is_old_image(image)
+      }
+  }
 }
 
 fn show_plan(plan_path: Path) {
@@ -102,6 +131,12 @@ fn show_plan(plan_path: Path) {
 }
 
 fn simulate_plan(plan: Plan, image: [u8], page_size: PageSize, no_resets: Bool) -> Outcome {
+  claim if succeeds {
+    plan.header.is_old_image(image) and plan.header.is_new_image(result.image)
+  }
+
+  claim if succeeds { simulation.run_with_resets called == not no_resets }
+
   if no_resets {
     simulation.run_once(plan, image, page_size)
   } else {
@@ -110,6 +145,10 @@ fn simulate_plan(plan: Plan, image: [u8], page_size: PageSize, no_resets: Bool) 
 }
 
 fn read_image(path: Path) -> List<u8> { io.read(path, max_bytes: plans.max_slot_size) }
+
+spec fn is_apart(output: Path, input: Path) -> Bool {
+  io.is_same_file(output, input) returned false
+}
 
 fn check_output(output: Path, inputs: [Path]) {
   for input in inputs {

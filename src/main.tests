@@ -78,15 +78,36 @@ test "run makes the new image from the old one and the plan" with scenarios {
     expect run_command("run old patch -o out")
       == CommandResult { stdout: "simulated  the image matches the target after 91 resets\n" }
     expect read_file_bytes("out") == new_image()
-    expect run_command("run old patch -o old") == error(2, "the output would overwrite an input")
+    expect run_command("run old patch -o quick --no-resets")
+      == CommandResult { stdout: "simulated  the image matches the target after no resets\n" }
+    expect read_file_bytes("quick") == new_image()
+
+    for input in ["old", "patch", "./patch"] {
+      expect run_command("run old patch -o {input}")
+        == error(2, "the output would overwrite an input")
+    }
   })
+}
+
+test "run gives no verdict if it can't save the image" with scenarios {
+  with_patch(() => {
+    failed = run_command("run old patch -o gone/out")
+    expect failed.exit_code == 2 and failed.stdout == ""
+  })
+}
+
+test "whatever fails, an image is saved whole or not at all" with scenarios {
+  with_patch(() => check_all_or_nothing("run old patch -o out --no-resets"))
 }
 
 test "run refuses a wrong image or a damaged plan, and writes nothing" with scenarios {
   with_patch(() => {
     refused = "refused before any erase"
-    expect run_command("run new patch -o out")
-      == error(1, "{refused}: the starting image isn't the one that the plan was made for")
+    for option in ["", " --no-resets"] {
+      expect run_command("run new patch -o out{option}")
+        == error(1, "{refused}: the starting image isn't the one that the plan was made for")
+    }
+
     expect run_command("run old new -o out") == error(1, "{refused}: it isn't a plan")
 
     patch = read_file_bytes("patch") else panic("there's no plan")
