@@ -41,6 +41,10 @@ RunOptions is cli.Cli { out as "-o --out FILE", page_size as "--page-size BYTES"
 
 data OutputIsInput {}
 
+// The claims on `make_plan` and `run_plan` cover every file that's written.
+claim never uses files except [files.read, io.save]
+claim never uses io.save except [make_plan, run_plan]
+
 fn main() -> u8 {
   command = cli.read<Command>("slotless") catch e { return cli.report(e) }
   match command {
@@ -64,25 +68,76 @@ fn main() -> u8 {
 fn make_plan(old_path: Path, new_path: Path, plan_path: Path, options: PlanOptions) {
   // What's saved is an upload that has been tried against these two images.
   claim before io.save(_, saved, _) { try_upload(upload: saved) returned _ }
+  claim before io.save(_, saved, _) {
+    any io.read(first, _) returned old_image {
+      first == old_path and any io.read(second, _) returned new_image {
+        second == new_path and is_the_patch(saved, old_image, new_image, options)
+      }
+    }
+  }
+
+  claim before io.save(path, _, _) {
+    path == plan_path and is_apart(path, old_path) and is_apart(path, new_path)
+  }
+
+  claim before io.write_stdout(_) { io.save returned _ }
+  claim if succeeds { io.write_stdout returned _ }
 
   check_output(plan_path, inputs: [old_path, new_path])
   old_image = read_image(old_path)
   new_image = read_image(new_path)
   plan = planner.make(old_image, new_image, options.sector_size, options.spares)
   upload = plan_file.encode(plan)
-  outcome = try_upload(upload, old_image, new_image, options)
+  outcome = try_upload(upload, old_image, new_image, options) catch e { panic("a new plan {e}") }
   io.save(plan_path, upload)
   io.write_stdout(report.summary(plan, upload.size) + report.verdict(outcome))
 }
 
-// Reads the upload as the satellite will, and panics unless it makes the new image.
-fn try_upload(upload: [u8], old_image: [u8], new_image: [u8], options: PlanOptions) -> Outcome {
-  plan = plan_file.decode(upload) catch e { panic("a new plan can't be read back: {e}") }
-  outcome = simulate_plan(plan, old_image, options.page_size, options.no_resets) catch Refusal(e) {
-    panic("a new plan was refused: {e.message}")
+// The upload reads back as a plan for this satellite, which turns the one image into the other.
+spec fn is_the_patch(upload: [u8], old_image: [u8], new_image: [u8], options: PlanOptions) -> Bool {
+  plan_file.decode(upload) returns plan
+    and plan.header.sector_size == options.sector_size
+    and plan.header.spare_count <= options.spares
+    and makes(plan, old_image, new_image, options.page_size)
+}
+
+spec fn makes(plan: Plan, old_image: [u8], new_image: [u8], page_size: PageSize) -> Bool {
+  plan.header.is_old_image(old_image)
+    and plan.header.is_new_image(new_image)
+    and simulation.run_once(plan, old_image, page_size) returns outcome
+    and outcome.image == new_image
+}
+
+// What can be wrong with a plan that has just been made. Each would be a bug in the planner.
+type Flaw = unreadable(plan_file.Damaged) | refused(Refusal) | wrong_image
+
+Flaw is Shown {
+  fn text(self) -> LogLine {
+    match self {
+      :unreadable(reason) => "can't be read back: {reason}"
+      :refused(reason) => "was refused: {reason.message}"
+      :wrong_image => "makes the wrong image"
+    }
+  }
+}
+
+// Reads the upload as the satellite will, and fails unless it makes the new image, byte for byte.
+fn try_upload(upload: [u8], old_image: [u8], new_image: [u8], options: PlanOptions) -> Outcome
+    fails Flaw {
+  claim if succeeds {
+    plan_file.decode(upload) returns plan
+      and makes(plan, old_image, new_image, options.page_size)
+      and result.image == new_image
   }
 
-  if outcome.image != new_image { panic("a new plan makes the wrong image") }
+  claim if succeeds { simulation.run_with_resets called == not options.no_resets }
+
+  plan = plan_file.decode(upload) catch e { fail :unreadable(e) }
+  outcome = simulate_plan(plan, old_image, options.page_size, options.no_resets) catch e {
+    fail :refused(e)
+  }
+
+  if outcome.image != new_image { fail :wrong_image }
   outcome
 }
 
@@ -136,6 +191,9 @@ fn simulate_plan(plan: Plan, image: [u8], page_size: PageSize, no_resets: Bool) 
   }
 
   claim if succeeds { simulation.run_with_resets called == not no_resets }
+  claim if succeeds {
+    simulation.run_once(plan, image, page_size) returns once and result.image == once.image
+  }
 
   if no_resets {
     simulation.run_once(plan, image, page_size)

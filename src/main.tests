@@ -48,6 +48,35 @@ test "plan saves a plan that survived its resets" with scenarios {
   })
 }
 
+fn upload_for(target: [u8]) -> List<u8> {
+  plan_file.encode(planner.make(old_image(), target, sector_size: 256, spare_count: 1))
+}
+
+test "a new plan's trial notices an image that's wrong by one byte, or by its length" {
+  options = PlanOptions { no_resets: each(false, true) }
+  expect try_upload(upload_for(new_image()), old_image(), new_image(), options).image == new_image()
+
+  // The plan is sound and matches its own digests, so only the comparison can refuse it.
+  var other = new_image()
+  match each(0..4) {
+    0 => other[0] ^= 1
+    1 => other[other.size - 1] ^= 1
+    2 => other.truncate(other.size - 1)
+    else => other.push(0xff)
+  }
+
+  expect try_upload(upload_for(other), old_image(), new_image(), options) fails :wrong_image
+}
+
+test "a new plan's trial notices one that can't be read, or that starts from another image" {
+  options = PlanOptions { no_resets: each(false, true) }
+  upload = upload_for(new_image())
+  expect try_upload(upload[..upload.size - 1], old_image(), new_image(), options) fails :unreadable(
+    :bad_checksum
+  )
+  expect try_upload(upload, new_image(), new_image(), options) fails :refused(:wrong_image)
+}
+
 test "plan writes nothing if its arguments are wrong" with scenarios {
   with_images(() => {
     expect run_command("plan old gone patch") == error(2, "\"gone\": no such file or folder")

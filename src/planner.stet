@@ -21,6 +21,10 @@ data Change { sector: Size, pieces: List<Piece> }
 pub fn make(old_image: [u8], new_image: [u8], sector_size: SectorSize, spare_count: Count) -> Plan
     fails TooLarge {
   claim if succeeds { result.header.spare_count <= spare_count }
+  claim if succeeds { result.header.sector_size == sector_size }
+  claim if succeeds {
+    result.header.is_old_image(old_image) and result.header.is_new_image(new_image)
+  }
 
   sector_count = max(old_image.size, new_image.size).ceil_div(sector_size)
   slot_size = sector_count * sector_size

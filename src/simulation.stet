@@ -23,6 +23,7 @@ pub fn run_once(plan: Plan, image: [u8], page_size: PageSize) -> Outcome fails R
   }
 
   claim never panics
+  claim terminates
 
   var chip = load(plan, image, page_size)
   bootloader.install(edit chip, plan) catch PowerLost {} { panic("no cut was scheduled") }
@@ -35,7 +36,10 @@ pub fn run_with_resets(plan: Plan, image: [u8], page_size: PageSize) -> Outcome 
   claim (fails :wrong_image) == not plan.header.is_old_image(image)
 
   // The resets never change whether the plan is accepted, or what it makes.
-  claim if run_once(plan, image, page_size) returns once { succeeds and result.image == once.image }
+  claim if fails { not (run_once(plan, image, page_size) returns _) }
+  claim if succeeds {
+    run_once(plan, image, page_size) returns once and result.image == once.image
+  }
 
   var total = run_once(plan, image, page_size)
   outcomes = parallel.map(Tear.all, tear => run_torn(plan, image, page_size, tear))
