@@ -43,6 +43,17 @@ pub fn install(edit chip: Chip, plan: Plan) fails Refusal | PowerLost {
     }
   }
 
+  // It erases only its journal and what the steps name, and leaves every other block as it was.
+  claim before Chip.erase(_, block) { block == (old chip.blocks).size - 1 or plan.erases(block) }
+  claim keeps_the_rest(old chip.blocks, chip.blocks, plan)
+
+  // A boot that carries on doesn't begin the journal again, or go back to a step that's done.
+  claim before Chip.erase(_, block) {
+    every done: Size {
+      if is_under_way(old chip.blocks, plan, done) { plan.erases_from(done, block) }
+    }
+  }
+
   // A boot whose power holds finishes, and a boot that finishes leaves the target in the slot.
   claim if old chip.has_steady_power() { never fails PowerLost(_) }
   claim if succeeds { is_new_slot(slot(chip.blocks, plan), plan) }
@@ -89,6 +100,11 @@ pub spec fn is_under_way(blocks: [List<u8>], plan: Plan, done: Int) -> Bool {
   has_layout(blocks, plan)
     and journal.records(blocks, plan, done)
     and is_new_slot(final_slot(blocks, plan, done), plan)
+}
+
+spec fn keeps_the_rest(before: [List<u8>], after: [List<u8>], plan: Plan) -> Bool {
+  after.size == before.size
+    and every block in 0..before.size - 1 { plan.erases(block) or after[block] == before[block] }
 }
 
 // The digest is of the whole slot, so only the blank bytes show that the image's size leaves none
@@ -231,6 +247,7 @@ fn begin(edit chip: Chip, plan: Plan) fails PowerLost {
   proved require has_layout(chip.blocks, plan) and is_right_start(chip.blocks, plan)
   claim has_layout(chip.blocks, plan) and is_right_start(chip.blocks, plan)
   claim if succeeds { is_under_way(chip.blocks, plan, 0) }
+  claim differs_only_in(old chip.blocks, chip.blocks, chip.blocks.size - 1)
   claim if old chip.has_steady_power() { succeeds and chip.has_steady_power() }
 
   proof the_journal_is_apart(chip.blocks, plan, 0)
@@ -243,11 +260,14 @@ fn finish(edit chip: Chip, plan: Plan, first: Size) fails PowerLost {
   claim if succeeds { is_new_slot(slot(chip.blocks, plan), plan) }
 
   claim if old chip.has_steady_power() { succeeds }
+  claim before Chip.erase(_, block) { plan.erases_from(first, block) }
+  claim keeps_the_rest(old chip.blocks, chip.blocks, plan)
 
   for step in first..plan.steps.size {
     // This is just what the next boot checks, if the power fails here.
     invariant is_under_way(chip.blocks, plan, step)
     invariant if old chip.has_steady_power() { chip.has_steady_power() }
+    invariant keeps_the_rest(old chip.blocks, chip.blocks, plan)
 
     carry_out(edit chip, plan, step)
   }
@@ -260,6 +280,8 @@ fn carry_out(edit chip: Chip, plan: Plan, step: Size) fails PowerLost {
   claim is_under_way(chip.blocks, plan, step + 1)
     or (fails and is_under_way(chip.blocks, plan, step))
   claim if old chip.has_steady_power() { succeeds and chip.has_steady_power() }
+  claim before Chip.erase(_, block) { block == plan.target(step) }
+  claim keeps_the_rest(old chip.blocks, chip.blocks, plan)
 
   var buffer = List<u8>()
   match plan.steps[step] {

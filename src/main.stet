@@ -98,6 +98,7 @@ spec fn is_the_patch(upload: [u8], old_image: [u8], new_image: [u8], options: Pl
   plan_file.decode(upload) returns plan
     and plan.header.sector_size == options.sector_size
     and plan.header.spare_count <= options.spares
+    and plan.erases_only_changes(old_image, new_image)
     and makes(plan, old_image, new_image, options.page_size)
 }
 

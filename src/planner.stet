@@ -22,6 +22,7 @@ pub fn make(old_image: [u8], new_image: [u8], sector_size: SectorSize, spare_cou
     fails TooLarge {
   claim if succeeds { result.header.spare_count <= spare_count }
   claim if succeeds { result.header.sector_size == sector_size }
+  claim if succeeds { result.erases_only_changes(old_image, new_image) }
   claim if succeeds {
     result.header.is_old_image(old_image) and result.header.is_new_image(new_image)
   }
@@ -34,9 +35,7 @@ pub fn make(old_image: [u8], new_image: [u8], sector_size: SectorSize, spare_cou
 
   // First each sector is matched as if the whole old image could always be read.
   index = Index.new(old_slot, sector_size)
-  changed = List
-    .filled_by(sector_count, sector => sector)
-    .filter(sector => old_slot.chunk(sector, sector_size) != new_slot.chunk(sector, sector_size))
+  changed = changed_sectors(old_slot, new_slot, sector_count, sector_size)
   wished = parallel.map(changed, sector => Change {
     sector,
     pieces: index.pieces(sector, new_slot.chunk(sector, sector_size), _ => true),
@@ -49,6 +48,10 @@ pub fn make(old_image: [u8], new_image: [u8], sector_size: SectorSize, spare_cou
   // A sector that wanted bytes that will be gone is matched again, against those that will be left.
   turns = turns_of(changes, sector_count)
   changes.parallel_each((turn, edit change) => {
+    invariant every each in changes {
+      plans.differ_in(old_image, new_image, each.sector, sector_size)
+    }
+
     is_late = change.pieces.any(
       piece => piece is :reuse(source, _, _) and not can_read(source, turn, turns, kept_until)
     )
@@ -71,6 +74,15 @@ pub fn make(old_image: [u8], new_image: [u8], sector_size: SectorSize, spare_cou
   Plan.of(header, steps_of(changes, spares)) catch e {
     panic("the planner made a plan that's unsafe: {e}")
   }
+}
+
+fn changed_sectors(old_slot: [u8], new_slot: [u8], count: Count, size: SectorSize) -> List<Int> {
+  require old_slot.size == new_slot.size == count * size
+  claim every sector in result { plans.differ_in(old_slot, new_slot, sector, size) }
+
+  List
+    .filled_by(count, sector => sector)
+    .filter(sector => old_slot.chunk(sector, size) != new_slot.chunk(sector, size))
 }
 
 // `lost` is the upload that's expected for the reads that come too late.
@@ -147,6 +159,12 @@ fn last_needs(changes: [Change], turns: [Size?]) -> List<Size> {
 }
 
 fn steps_of(take changes: List<Change>, spares: [Size?]) -> List<Step> {
+  claim every step in result {
+    if step is :rewrite(sector, _) {
+      any change in old changes { change.sector == sector }
+    }
+  }
+
   var steps = List<Step>()
   for turn, change in take changes {
     if spares[turn] is some(spare) { steps.push(:stash(change.sector, spare)) }

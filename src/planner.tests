@@ -21,7 +21,31 @@ fn checked(
   expect plan.header == made.header and plan.steps == made.steps
   expect plan.header.spare_count <= spare_count
   expect simulation.run_with_resets(plan, old_image, page_size: 64).image == new_image
+
+  // It erases just the sectors that differ, once each, and uses every spare that it asks for.
+  var rewritten = List<Int>(), spares = Set<Int>()
+  for step in plan.steps {
+    match step {
+      :rewrite(number, _) => rewritten.push(number)
+      :stash(_, spare) => _ = spares.add(spare)
+    }
+  }
+
+  expect rewritten.sorted() == differing_sectors(old_image, new_image, sector_size)
+  expect spares.size == plan.header.spare_count
+  expect make(old_image, new_image, sector_size, spare_count) == made
   plan
+}
+
+fn differing_sectors(one: [u8], other: [u8], sector_size: SectorSize) -> List<Int> {
+  var sectors = List<Int>()
+  for at in 0..max(one.size, other.size) {
+    if (one.get(at) else 0xff) != (other.get(at) else 0xff) {
+      sectors.push_unique(at / sector_size)
+    }
+  }
+
+  sectors
 }
 
 fn literal_size(plan: Plan) -> Int {

@@ -3,7 +3,7 @@
 // The image lives in a slot of whole sectors, padded with blank bytes. On the chip, the slot's
 // sectors are the first blocks, and the spare sectors come next.
 import sha256 { sha256, sha256_of }
-import ./flash { with_blanks }
+import ./flash { blank, with_blanks }
 import ./plan_file
 
 // Offsets in an image have to fit in 32 bits, with room for their differences.
@@ -189,6 +189,26 @@ pub fn Plan.target(self, step: Size) -> Size {
   match @steps[step] {
     :stash(_, spare) => @header.sector_count + spare
     :rewrite(sector, _) => sector
+  }
+}
+
+pub spec fn Plan.erases(self, block: Int) -> Bool { @erases_from(0, block) }
+
+// Whether any step from `first` on erases the block.
+pub spec fn Plan.erases_from(self, first: Size, block: Int) -> Bool {
+  any step in first..@steps.size { @target(step) == block }
+}
+
+// The plan erases no sector that's the same in both images.
+pub spec fn Plan.erases_only_changes(self, old_image: [u8], new_image: [u8]) -> Bool {
+  every sector in 0..@header.sector_count {
+    if @erases(sector) { differ_in(old_image, new_image, sector, @header.sector_size) }
+  }
+}
+
+pub spec fn differ_in(one: [u8], other: [u8], sector: Int, sector_size: Int) -> Bool {
+  any at in sector * sector_size..(sector + 1) * sector_size {
+    (one.get(at) else blank) != (other.get(at) else blank)
   }
 }
 
