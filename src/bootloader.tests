@@ -1,4 +1,5 @@
 import ./flash { Cut, Tear }
+import ./plan_file
 import ./plans { Header }
 import ./samples
 
@@ -22,6 +23,13 @@ test "it installs the new image, and a later boot leaves that alone" {
 
   chip.schedule(Cut { after: 0, tear: :some_bits })
   install(edit chip, samples.plan())
+}
+
+test "the journal is the SHA-256 of the upload, and then a mark for each step" {
+  var chip = chip_with(samples.old_image)
+  install(edit chip, samples.plan())
+  upload = plan_file.encode(samples.plan())
+  expect chip.blocks[5] == concat([sha256.sha256(upload), [0, 0, 0, 0, 0], [0xff, 0xff, 0xff]])
 }
 
 test "it finishes after any two resets" {

@@ -20,6 +20,10 @@ data Change { sector: Size, pieces: List<Piece> }
 
 pub fn make(old_image: [u8], new_image: [u8], sector_size: SectorSize, spare_count: Count) -> Plan
     fails TooLarge {
+  // It gives up only on images that are over the limits in README.md.
+  spec sectors = max(old_image.size, new_image.size).ceil_div(sector_size)
+  claim fails == (sectors > 1_048_576 or sectors * sector_size > 1_073_741_824)
+
   claim if succeeds { result.header.spare_count <= spare_count }
   claim if succeeds { result.header.sector_size == sector_size }
   claim if succeeds { result.erases_only_changes(old_image, new_image) }
