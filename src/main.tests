@@ -147,6 +147,16 @@ test "run refuses a wrong image or a damaged plan, and writes nothing" with scen
   })
 }
 
+test "run says why it refuses a plan that would erase what it needs" with scenarios {
+  with_patch(() => {
+    plan = plan_file.decode(read_file_bytes("patch") else panic("there's no plan"))
+    scenarios.write_file("patch", plan_file.write(plan.header, plan.steps[1..]))
+    reason = "the plan is unsafe: it would erase old sector 3 while it's still needed"
+    expect run_command("run old patch -o out") == error(1, "refused before any erase: {reason}")
+    expect read_file_bytes("out") is none
+  })
+}
+
 test "run refuses a plan whose size was cut down, although its checksum is right" with scenarios {
   with_patch(() => {
     plan = plan_file.decode(read_file_bytes("patch") else panic("there's no plan"))

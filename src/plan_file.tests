@@ -52,3 +52,15 @@ test "a right checksum doesn't excuse a bad plan" {
   expect decode(with_steps([0, 0, 12, 1, 2])) fails :malformed(75)
   expect decode(sealed(concat(["SLP1", [0]]))) fails :malformed(5)
 }
+
+test "a number that's out of range is refused, and isn't wrapped" {
+  too_large: [u8] = [0x82, 0x80, 0x80, 0x80, 0x08]  // 2^31 + 2, or signed, 2^30 + 1
+  largest: [u8] = [0xfe, 0xff, 0xff, 0xff, 0xff, 0xff, 0xff, 0xff, 0xff, 0x01]  // signed, 2^63 - 1
+  expect decode(sealed(concat(["SLP1", [4], too_large]))) fails :malformed(10)
+  expect decode(with_steps(too_large)) fails :malformed(77)
+  expect decode(with_steps(concat([[0], too_large]))) fails :malformed(78)
+  expect decode(with_steps(concat([[2, 0, 15], largest]))) fails :malformed(85)
+
+  // Sector 1 reads from a shift of -4, which sector 0 then carries on with.
+  expect decode(with_steps([2, 0, 15, 7, 1, 0, 14])) fails :malformed(79)
+}
