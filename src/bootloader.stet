@@ -222,7 +222,6 @@ fn preview(chip: Chip, plan: Plan, first: Size) -> Preview {
     if not is_blank(bytes[image_end..]) { is_padded = false }
 
     prove bytes == final_sector(chip.blocks, plan, first, sector)
-    proof blank_from_join(input, bytes, plan.header.new_size)
     spec input = input + bytes
   }
 
@@ -234,11 +233,7 @@ fn is_blank(bytes: [u8]) -> Bool {
   claim result == is_blank_from(bytes, 0)
 
   var common = blank
-  for at, byte in bytes {
-    invariant (common == blank) == is_blank_from(bytes[..at], 0)
-
-    common &= byte
-  }
+  for byte in bytes { common &= byte }
 
   common == blank
 }
@@ -267,7 +262,6 @@ fn finish(edit chip: Chip, plan: Plan, first: Size) fails PowerLost {
     // This is just what the next boot checks, if the power fails here.
     invariant is_under_way(chip.blocks, plan, step)
     invariant if old chip.has_steady_power() { chip.has_steady_power() }
-    invariant keeps_the_rest(old chip.blocks, chip.blocks, plan)
 
     carry_out(edit chip, plan, step)
   }

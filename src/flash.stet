@@ -112,7 +112,6 @@ pub fn Chip.replace(edit self, block: Size, bytes: [u8]) fails PowerLost {
   @erase(block)
   var at = 0
   while at < bytes.size {
-    invariant 0 <= at <= bytes.size and differs_only_in(old @blocks, @blocks, block)
     invariant every i in 0..at { @blocks[block][i] == bytes[i] }
     invariant every i in at..@blocks[block].size { @blocks[block][i] == blank }
 

@@ -136,10 +136,12 @@ fn put_pieces(
   var offset = start
   for index, piece in pieces {
     invariant offset == start + pieces[..index].sum(each => each.length())
-    invariant out + pieces_bytes(pieces[index..], sector_size, offset, shift)
-      == old out + pieces_bytes(pieces, sector_size, start, old shift)
     invariant shift_after_all(pieces[index..], sector_size, offset, shift)
       == shift_after_all(pieces, sector_size, start, old shift)
+
+    // What's been written, followed by what's left to write, is the whole sector's bytes.
+    invariant out + pieces_bytes(pieces[index..], sector_size, offset, shift)
+      == old out + pieces_bytes(pieces, sector_size, start, old shift)
 
     put_piece(edit out, piece, offset, sector_size, edit shift)
     offset += piece.length()

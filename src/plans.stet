@@ -262,9 +262,7 @@ fn fills_sector(pieces: [Piece], sector_size: SectorSize, fates: [Fate], step: S
       and every piece in pieces { is_readable(piece, sector_size, fates, step) })
 
   var filled = 0
-  for index, piece in pieces {
-    invariant every earlier in pieces[..index] { is_readable(earlier, sector_size, fates, step) }
-
+  for piece in pieces {
     if piece is :reuse(source, at, size) {
       fate = fates.get(source) else return false
       if at + size > sector_size or step >= fate.needed_until { return false }

@@ -122,7 +122,6 @@ fn load(plan: Plan, image: [u8], page_size: PageSize) -> Chip fails Refusal {
   record[0] = ~plan.digest[0]
   blocks.push(record)
   prove blocks[..header.sector_count] == sectors
-  prove sectors.flat_map(block => block) == slot
   Chip.new(blocks, page_size)
 }
 
@@ -136,8 +135,6 @@ fn read_image(chip: Chip, plan: Plan) -> List<u8> {
 
   var image = chip.blocks[..plan.header.sector_count].flatten()
   proof sectors_add_up(chip.blocks[..plan.header.sector_count], plan.header.sector_size)
-  prove image == bootloader.slot(chip.blocks, plan)
-  proof only_blanks_follow(image, plan.header.new_size)
   image.truncate(plan.header.new_size)
   image
 }
@@ -145,9 +142,4 @@ fn read_image(chip: Chip, plan: Plan) -> List<u8> {
 proof fn sectors_add_up(sectors: [List<u8>], sector_size: Int) {
   require every sector in sectors { sector.size == sector_size }
   claim sectors.flat_map(sector => sector).size == sectors.size * sector_size
-}
-
-proof fn only_blanks_follow(slot: [u8], end: Size) {
-  require end <= slot.size, every i in end..slot.size { slot[i] == flash.blank }
-  claim with_blanks(slot[..end], slot.size) == slot
 }

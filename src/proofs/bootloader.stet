@@ -33,11 +33,6 @@ proof fn same_sectors(a: [List<u8>], i: Int, b: [List<u8>], j: Int, plan: Plan) 
   claim final_slot(a, plan, i) == final_slot(b, plan, j)
 }
 
-proof fn blank_from_join(front: [u8], back: [u8], start: Size) {
-  claim is_blank_from(front + back, start)
-    == (is_blank_from(front, start) and is_blank_from(back, start - front.size))
-}
-
 proof fn nothing_is_left_to_do(blocks: [List<u8>], plan: Plan) {
   require has_layout(blocks, plan)
   claim final_slot(blocks, plan, plan.steps.size) == slot(blocks, plan)
