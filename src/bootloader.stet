@@ -28,6 +28,10 @@ pub fn install(edit chip: Chip, plan: Plan) fails Refusal | PowerLost {
     fails Refusal(_) or journal.names(old chip.blocks, plan.digest)
   }
 
+  claim if journal.names(chip.blocks, plan.digest) {
+    journal.names(old chip.blocks, plan.digest) or is_right_start(old chip.blocks, plan)
+  }
+
   // Each refusal gives the true reason.
   claim (fails Refusal(:wrong_chip)) == not has_layout(old chip.blocks, plan)
   claim if fails Refusal(_) and has_layout(old chip.blocks, plan) {

@@ -159,6 +159,15 @@ fn run_plan(image_path: Path, plan_path: Path, options: RunOptions) {
 
   claim if succeeds { io.write_stdout returned _ }
 
+  // It never calls the right starting image wrong.
+  claim if fails Refusal(:wrong_image) {
+    any plan_file.decode(_) returned plan {
+      any io.read(path, _) returned image {
+        path == image_path and not plan.header.is_old_image(image)
+      }
+    }
+  }
+
   out_path = options.out?.path()
   if out_path is some(path) { check_output(path, inputs: [image_path, plan_path]) }
   plan = plan_file.decode(io.read(plan_path))
@@ -191,6 +200,7 @@ fn simulate_plan(plan: Plan, image: [u8], page_size: PageSize, no_resets: Bool) 
     plan.header.is_old_image(image) and plan.header.is_new_image(result.image)
   }
 
+  claim (fails :wrong_image) == not plan.header.is_old_image(image)
   claim if succeeds { simulation.run_with_resets called == not no_resets }
   claim if succeeds {
     simulation.run_once(plan, image, page_size) returns once and result.image == once.image

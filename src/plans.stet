@@ -185,6 +185,8 @@ pub fn Plan.block_of(self, sector: Size, step: Size) -> Size {
 // The block that a step erases.
 pub fn Plan.target(self, step: Size) -> Size {
   require step < @steps.size
+  claim result < @header.sector_count + @header.spare_count
+  claim (result < @header.sector_count) == rewrites(@steps[step], result)
 
   match @steps[step] {
     :stash(_, spare) => @header.sector_count + spare
