@@ -29,7 +29,7 @@ The spec names no chip and no radio link, so these are guesses that the owner sh
   plan that would leave anything else past its new image's size is refused before any erase.
 - Flash that already holds the new image is refused as a wrong start, unless its journal shows that
   this very plan has begun. Another plan between the same two images doesn't count.
-- An update that has changed the slot has to be finished by the plan that began it.
+- Once an update has changed the slot, no other plan from the same old image can finish it.
 - A sector that's the same in both images is never erased.
 - The spares are used in turn, to spread their wear. A plan needs only as many as it uses.
 - The same images and options always give the same plan, and the same simulated resets.
