@@ -42,7 +42,9 @@ pub fn run_with_resets(plan: Plan, image: [u8], page_size: PageSize) -> Outcome 
   }
 
   var total = run_once(plan, image, page_size)
-  outcomes = parallel.map(Tear.all, tear => run_torn(plan, image, page_size, tear))
+  outcomes = parallel.map(Tear.all, tear => run_torn(plan, image, page_size, tear)) catch _ {
+    panic("resets made an accepted plan be refused")  // `run_torn` is proved not to.
+  }
 
   for outcome in outcomes {
     if outcome.image != total.image { panic("resets changed the finished image") }
