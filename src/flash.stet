@@ -112,6 +112,7 @@ pub fn Chip.replace(edit self, block: Size, bytes: [u8]) fails PowerLost {
   @erase(block)
   var at = 0
   while at < bytes.size {
+    // The bytes before `at` are written, and the rest are still blank.
     invariant every i in 0..at { @blocks[block][i] == bytes[i] }
     invariant every i in at..@blocks[block].size { @blocks[block][i] == blank }
 
