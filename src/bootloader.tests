@@ -11,7 +11,7 @@ fn chip_with(image: [u8]) -> Chip {
   Chip.new(blocks, page_size: 2)
 }
 
-fn image_of(chip: Chip) -> List<u8> { chip.blocks[..4].flatten() }
+fn image_of(chip: Chip) -> List<u8> { chip.blocks[..chip.blocks.size - 2].flatten() }
 
 // Beginning the journal takes 17 operations, and each of the five steps takes 4.
 const operation_count = 37
@@ -65,6 +65,10 @@ test "one wrong bit is refused, even in a byte that the plan doesn't read" {
   var image = copy samples.old_image.bytes
   image[each(0..16)] ^= 1
   expect_refusal(chip_with(image), samples.plan(), :wrong_image)
+}
+
+test "an image that only begins with the right one is refused" {
+  expect_refusal(chip_with(concat([samples.old_image, "qrst"])), samples.plan(), :wrong_image)
 }
 
 test "steps that make some other image are refused" {
@@ -179,4 +183,21 @@ test "one update follows another, and the first can be made again after a rollba
     install(edit chip, rollback)
     expect image_of(chip) == samples.old_image.bytes
   }
+}
+
+test "an image can grow into the room that an earlier update didn't need" {
+  var chip = chip_with(flash.padded(samples.old_image, 20))
+  install(edit chip, samples.plan())
+
+  longer = concat([samples.new_image, "qrst"])
+  header = Header {
+    ..samples.header(),
+    sector_count: 5,
+    new_size: 20,
+    old_digest: sha256.sha256(flash.padded(samples.new_image, 20)),
+    new_digest: sha256.sha256(longer),
+  }
+
+  install(edit chip, Plan.of(header, [:rewrite(4, [:literal(copy "qrst".bytes)])]))
+  expect image_of(chip) == longer
 }
