@@ -32,6 +32,10 @@ pub fn install(edit chip: Chip, plan: Plan) fails Refusal | PowerLost {
     journal.names(old chip.blocks, plan.digest) or is_right_start(old chip.blocks, plan)
   }
 
+  // However short the plan's slot is, the rest of the image's area is blank, before and after.
+  claim if not is_blank_past_slot(old chip, plan) { fails Refusal(_) }
+  claim if succeeds { is_blank_past_slot(chip, plan) }
+
   // Each refusal gives the true reason.
   claim (fails Refusal(:wrong_chip)) == not has_layout(old chip.blocks, plan)
   claim if fails Refusal(_) and has_layout(old chip.blocks, plan) {
@@ -50,6 +54,13 @@ pub fn install(edit chip: Chip, plan: Plan) fails Refusal | PowerLost {
   // It erases only its journal and what the steps name, and leaves every other block as it was.
   claim before Chip.erase(_, block) { block == (old chip.blocks).size - 1 or plan.erases(block) }
   claim keeps_the_rest(old chip.blocks, chip.blocks, plan)
+
+  // A stash never lands in the image's area.
+  claim before Chip.erase(_, block) {
+    if block < (old chip).image_sectors {
+      any step in plan.steps { plans.rewrites(step, block) }
+    }
+  }
 
   // A boot that carries on doesn't begin the journal again, or go back to a step that's done.
   claim before Chip.erase(_, block) {
@@ -115,6 +126,12 @@ spec fn keeps_the_rest(before: [List<u8>], after: [List<u8>], plan: Plan) -> Boo
 // of it out.
 pub spec fn is_new_slot(bytes: [u8], plan: Plan) -> Bool {
   sha256_of(bytes) == plan.header.new_digest[..] and is_blank_from(bytes, plan.header.new_size)
+}
+
+spec fn is_blank_past_slot(chip: Chip, plan: Plan) -> Bool {
+  every block in plan.header.sector_count..min(chip.image_sectors, chip.blocks.size) {
+    is_blank_from(chip.blocks[block], 0)
+  }
 }
 
 spec fn is_blank_from(bytes: [u8], start: Int) -> Bool {

@@ -1,5 +1,7 @@
+import random
 import ./flash { Cut, Tear }
 import ./plan_file
+import ./planner
 import ./plans { Header }
 import ./samples
 
@@ -8,10 +10,10 @@ fn chip_with(image: [u8]) -> Chip {
   var blocks = image.chunks(4).map(sector => copy sector)
   blocks.push(List.filled(4, u8(0x55)))
   blocks.push(List.filled(40, u8(0x55)))
-  Chip.new(blocks, page_size: 2)
+  Chip.new(blocks, image_sectors: image.size / 4, page_size: 2)
 }
 
-fn image_of(chip: Chip) -> List<u8> { chip.blocks[..chip.blocks.size - 2].flatten() }
+fn image_of(chip: Chip) -> List<u8> { chip.blocks[..chip.image_sectors].flatten() }
 
 // Beginning the journal takes 17 operations, and each of the five steps takes 4.
 const operation_count = 37
@@ -109,7 +111,7 @@ test "a chip with other sectors, too few spares or too short a journal is refuse
     else => blocks[5].truncate(36)
   }
 
-  expect_refusal(Chip.new(blocks, 2), samples.plan(), :wrong_chip)
+  expect_refusal(Chip.new(blocks, 4, 2), samples.plan(), :wrong_chip)
 }
 
 // A chip whose slot was written by other means after an update had done some operations.
@@ -200,4 +202,45 @@ test "an image can grow into the room that an earlier update didn't need" {
 
   install(edit chip, Plan.of(header, [:rewrite(4, [:literal(copy "qrst".bytes)])]))
   expect image_of(chip) == longer
+}
+
+// The satellite of the tests below has room for four of the planner's sectors, and two spares.
+const area_size = 64
+
+type ImageSize = Int where 0 <= it <= area_size
+type Release { size: ImageSize, rotation: ImageSize, reset_after: u8, tear: Tear }
+
+// Releases are rotations of the same bytes, so that their plans need stashes.
+fn Release.image(self) -> List<u8> {
+  var rng = random.new(1)
+  var image = rng.bytes(@size)
+  image.rotate_left(min(@rotation, @size))
+  image
+}
+
+fn satellite_with(image: [u8]) -> Chip {
+  var blocks = flash.padded(image, area_size).chunks(16).map(sector => copy sector)
+  blocks.grow_by(3, List.filled(16, u8(0x55)))
+  blocks[6].grow_to(40, 0x55)
+  Chip.new(blocks, image_sectors: 4, page_size: 8)
+}
+
+test "one satellite takes any run of releases, and holds just the latest" (releases: [Release; 4]) {
+  var chip = satellite_with([]), installed = List<u8>()
+  for release in releases {
+    plan = planner.make(installed, release.image(), sector_size: 16, spare_count: 2)
+    chip.schedule(Cut { after: release.reset_after % 40, tear: release.tear })
+    install(edit chip, plan) catch PowerLost {} { install(edit chip, plan) }
+    installed = release.image()
+    expect image_of(chip) == flash.padded(installed, area_size)
+  }
+}
+
+test "one wrong bit anywhere in the image's area is refused" (from: Release, to: Release) {
+  plan = planner.make(from.image(), to.image(), sector_size: 16, spare_count: 2)
+  for at in 0..area_size {
+    var area = flash.padded(from.image(), area_size)
+    area[at] ^= 1
+    expect_refusal(satellite_with(area), plan, :wrong_image)
+  }
 }

@@ -16,6 +16,7 @@ pub data PowerLost {}
 
 pub type Chip {
   pub readonly blocks: List<List<u8>>,
+  pub readonly image_sectors: Size,  // how many of the first blocks are set aside for the image
   pub readonly page_size: Size,  // the most that one operation can program
   power: Power,
 } where page_size > 0
@@ -37,10 +38,10 @@ pub spec fn with_blanks(image: [u8], size: Int) -> [u8] {
 }
 
 // The seed decides which bytes and bits a torn operation changes.
-pub fn Chip.new(take blocks: List<List<u8>>, page_size: Size, seed: Int = 0) -> Chip {
+pub fn Chip.new(take blocks: List<List<u8>>, image_sectors: Size, page_size: Size, seed: Int = 0) -> Chip {
   require page_size > 0
 
-  Chip { blocks, page_size, power: Power { cut: none, rng: random.new(seed) } }
+  Chip { blocks, image_sectors, page_size, power: Power { cut: none, rng: random.new(seed) } }
 }
 
 pub fn Chip.schedule(edit self, cut: Cut?) {

@@ -1,5 +1,5 @@
 fn used_chip() -> Chip {
-  Chip.new([List.filled(64, u8(0)), List.filled(64, u8(7))], 64)
+  Chip.new([List.filled(64, u8(0)), List.filled(64, u8(7))], image_sectors: 2, page_size: 64)
 }
 
 test "erasing and programming change only their own bytes" {

@@ -124,7 +124,7 @@ fn load(plan: Plan, image: [u8], page_size: PageSize) -> Chip fails Refusal {
   record[0] = ~plan.digest[0]
   blocks.push(record)
   prove blocks[..header.sector_count] == sectors
-  Chip.new(blocks, page_size)
+  Chip.new(blocks, header.sector_count, page_size)
 }
 
 fn read_image(chip: Chip, plan: Plan) -> List<u8> {
