@@ -8,7 +8,7 @@ part proofs/bootloader
 import sha256 { Sha256, sha256_of }
 import ./flash { Chip, PowerLost, blank, differs_only_in }
 import ./journal
-import ./plans { Digest, Piece, Plan }
+import ./plans { Digest, Piece, Place, Plan }
 
 pub table Refusal | message: LogLine {
   wrong_chip      | "the plan doesn't fit this flash"
@@ -19,17 +19,17 @@ pub table Refusal | message: LogLine {
 // One boot. It returns when the new image is in place.
 pub fn install(edit chip: Chip, plan: Plan) fails Refusal | PowerLost {
   // It refuses just the flash that's neither the right start nor an update under way.
-  claim (fails Refusal(_)) == not is_accepted(old chip.blocks, plan)
+  claim (fails Refusal(_)) == not is_accepted(old chip, plan)
   claim if fails Refusal(_) { identical(chip, old chip) }
-  claim before Chip.erase(_, _) { is_accepted(old chip.blocks, plan) }
+  claim before Chip.erase(_, _) { is_accepted(old chip, plan) }
 
   // A wrong starting image is refused, unless the journal says that this very plan has begun.
-  claim if sha256_of(slot(old chip.blocks, plan)) != plan.header.old_digest[..] {
+  claim if sha256_of(slot(old chip, plan)) != plan.header.old_digest[..] {
     fails Refusal(_) or journal.names(old chip.blocks, plan.digest)
   }
 
   claim if journal.names(chip.blocks, plan.digest) {
-    journal.names(old chip.blocks, plan.digest) or is_right_start(old chip.blocks, plan)
+    journal.names(old chip.blocks, plan.digest) or is_right_start(old chip, plan)
   }
 
   // However short the plan's slot is, the rest of the image's area is blank, before and after.
@@ -37,46 +37,49 @@ pub fn install(edit chip: Chip, plan: Plan) fails Refusal | PowerLost {
   claim if succeeds { is_blank_past_slot(chip, plan) }
 
   // Each refusal gives the true reason.
-  claim (fails Refusal(:wrong_chip)) == not has_layout(old chip.blocks, plan)
-  claim if fails Refusal(_) and has_layout(old chip.blocks, plan) {
+  claim (fails Refusal(:wrong_chip)) == not has_layout(old chip, plan)
+  claim if fails Refusal(_) and has_layout(old chip, plan) {
     (fails Refusal(:wrong_image))
-      == (sha256_of(slot(old chip.blocks, plan)) != plan.header.old_digest[..])
+      == (sha256_of(slot(old chip, plan)) != plan.header.old_digest[..]
+        or not is_blank_past_slot(old chip, plan))
   }
 
   // Wherever the power fails, the next boot is accepted too, and no step that's done is lost.
-  claim if is_accepted(old chip.blocks, plan) { is_accepted(chip.blocks, plan) }
+  claim if is_accepted(old chip, plan) { is_accepted(chip, plan) }
   claim every done: Int {
-    if is_under_way(old chip.blocks, plan, done) {
-      any later in done..=plan.steps.size { is_under_way(chip.blocks, plan, later) }
+    if is_under_way(old chip, plan, done) {
+      any later in done..=plan.steps.size { is_under_way(chip, plan, later) }
     }
   }
 
   // It erases only its journal and what the steps name, and leaves every other block as it was.
-  claim before Chip.erase(_, block) { block == (old chip.blocks).size - 1 or plan.erases(block) }
-  claim keeps_the_rest(old chip.blocks, chip.blocks, plan)
+  claim before Chip.erase(_, block) {
+    block == (old chip.blocks).size - 1 or erases_from(old chip, plan, 0, block)
+  }
+
+  claim keeps_the_rest(old chip, chip, plan)
 
   // A stash never lands in the image's area.
   claim before Chip.erase(_, block) {
-    if block < (old chip).image_sectors {
-      any step in plan.steps { plans.rewrites(step, block) }
-    }
+    if block < (old chip).image_sectors { plan.rewrites(block) }
   }
 
   // A boot that carries on doesn't begin the journal again, or go back to a step that's done.
   claim before Chip.erase(_, block) {
     every done: Size {
-      if is_under_way(old chip.blocks, plan, done) { plan.erases_from(done, block) }
+      if is_under_way(old chip, plan, done) { erases_from(old chip, plan, done, block) }
     }
   }
 
   // A boot whose power holds finishes, and a boot that finishes leaves the target in the slot.
   claim if old chip.has_steady_power() { never fails PowerLost(_) }
-  claim if succeeds { is_new_slot(slot(chip.blocks, plan), plan) }
+  claim if succeeds { is_new_slot(slot(chip, plan), plan) }
 
   claim never panics
   claim terminates
 
   if not fits(chip, plan) { fail Refusal.wrong_chip }
+  if not holds_nothing_more(chip, plan) { fail Refusal.wrong_image }
   if resume_point(chip, plan) is some(done) { return finish(edit chip, plan, done) }
 
   if image_digest(chip, plan) != plan.header.old_digest { fail Refusal.wrong_image }
@@ -85,41 +88,53 @@ pub fn install(edit chip: Chip, plan: Plan) fails Refusal | PowerLost {
   finish(edit chip, plan, 0)
 }
 
-pub spec fn is_accepted(blocks: [List<u8>], plan: Plan) -> Bool {
-  has_layout(blocks, plan)
-    and (is_right_start(blocks, plan)
-      or any done in 0..=plan.steps.size { is_under_way(blocks, plan, done) })
+pub spec fn is_accepted(chip: Chip, plan: Plan) -> Bool {
+  has_layout(chip, plan)
+    and is_blank_past_slot(chip, plan)
+    and (is_right_start(chip, plan)
+      or any done in 0..=plan.steps.size { is_under_way(chip, plan, done) })
 }
 
 // Finished or part way, one plan's update never excuses another plan from the check on its start.
-pub proof fn another_plan_starts_afresh(blocks: [List<u8>], first: Plan, done: Int, second: Plan) {
-  require is_under_way(blocks, first, done), first.digest != second.digest
-  claim is_accepted(blocks, second)
-    == (has_layout(blocks, second) and is_right_start(blocks, second))
+pub proof fn another_plan_starts_afresh(chip: Chip, first: Plan, done: Int, second: Plan) {
+  require is_under_way(chip, first, done), first.digest != second.digest
+  claim is_accepted(chip, second)
+    == (has_layout(chip, second)
+      and is_blank_past_slot(chip, second)
+      and is_right_start(chip, second))
 }
 
-// The chip has the plan's sectors and spares, and then a journal that's long enough.
-pub spec fn has_layout(blocks: [List<u8>], plan: Plan) -> Bool {
-  used = plan.header.sector_count + plan.header.spare_count
-  used < blocks.size
-    and every block in 0..used { blocks[block].size == plan.header.sector_size }
-    and blocks[blocks.size - 1].size >= journal.size_needed(plan)
+// The plan's slot fits in the image's area, and the chip has its spares and a long enough journal.
+pub spec fn has_layout(chip: Chip, plan: Plan) -> Bool {
+  used = chip.image_sectors + plan.header.spare_count
+  plan.header.sector_count <= chip.image_sectors
+    and used < chip.blocks.size
+    and every block in 0..used { chip.blocks[block].size == plan.header.sector_size }
+    and chip.blocks[chip.blocks.size - 1].size >= journal.size_needed(plan)
 }
 
-pub spec fn is_right_start(blocks: [List<u8>], plan: Plan) -> Bool {
-  sha256_of(slot(blocks, plan)) == plan.header.old_digest[..]
-    and is_new_slot(final_slot(blocks, plan, 0), plan)
+pub spec fn is_right_start(chip: Chip, plan: Plan) -> Bool {
+  sha256_of(slot(chip, plan)) == plan.header.old_digest[..]
+    and is_new_slot(final_slot(chip, plan, 0), plan)
 }
 
-pub spec fn is_under_way(blocks: [List<u8>], plan: Plan, done: Int) -> Bool {
-  has_layout(blocks, plan)
-    and journal.records(blocks, plan, done)
-    and is_new_slot(final_slot(blocks, plan, done), plan)
+pub spec fn is_under_way(chip: Chip, plan: Plan, done: Int) -> Bool {
+  has_layout(chip, plan)
+    and journal.records(chip.blocks, plan, done)
+    and is_new_slot(final_slot(chip, plan, done), plan)
 }
 
-spec fn keeps_the_rest(before: [List<u8>], after: [List<u8>], plan: Plan) -> Bool {
-  after.size == before.size
-    and every block in 0..before.size - 1 { plan.erases(block) or after[block] == before[block] }
+// Whether any step from `first` on erases the block.
+spec fn erases_from(chip: Chip, plan: Plan, first: Size, block: Int) -> Bool {
+  any step in first..plan.steps.size { block_at(chip, plan.target(step)) == block }
+}
+
+spec fn keeps_the_rest(before: Chip, after: Chip, plan: Plan) -> Bool {
+  after.image_sectors == before.image_sectors
+    and after.blocks.size == before.blocks.size
+    and every block in 0..before.blocks.size - 1 {
+      erases_from(before, plan, 0, block) or after.blocks[block] == before.blocks[block]
+    }
 }
 
 // The digest is of the whole slot, so only the blank bytes show that the image's size leaves none
@@ -138,33 +153,33 @@ spec fn is_blank_from(bytes: [u8], start: Int) -> Bool {
   every i in max(start, 0)..bytes.size { bytes[i] == blank }
 }
 
-pub spec fn slot(blocks: [List<u8>], plan: Plan) -> [u8] {
-  blocks[..min(plan.header.sector_count, blocks.size)].flat_map(block => block)
+pub spec fn slot(chip: Chip, plan: Plan) -> [u8] {
+  chip.blocks[..min(plan.header.sector_count, chip.blocks.size)].flat_map(block => block)
 }
 
 // What the slot would hold after the steps from `first` on.
-pub spec fn final_slot(blocks: [List<u8>], plan: Plan, first: Int) -> [u8] {
+pub spec fn final_slot(chip: Chip, plan: Plan, first: Int) -> [u8] {
   opaque
-  range_list(0, plan.fates.size).flat_map(sector => final_sector(blocks, plan, first, sector))
+  range_list(0, plan.fates.size).flat_map(sector => final_sector(chip, plan, first, sector))
 }
 
-spec fn final_sector(blocks: [List<u8>], plan: Plan, first: Int, sector: Int) -> [u8] {
+spec fn final_sector(chip: Chip, plan: Plan, first: Int, sector: Int) -> [u8] {
   fate = plan.fates.get(sector) else return []
   if fate.rewritten_at >= first and plan.steps.get(fate.rewritten_at) is some(:rewrite(_, pieces)) {
-    return assembled(blocks, plan, first, pieces)
+    return assembled(chip, plan, first, pieces)
   }
 
-  blocks.get(sector) else []
+  chip.blocks.get(sector) else []
 }
 
-spec fn assembled(blocks: [List<u8>], plan: Plan, step: Int, pieces: [Piece]) -> [u8] {
-  pieces.flat_map(piece => piece_bytes(blocks, plan, step, piece))
+spec fn assembled(chip: Chip, plan: Plan, step: Int, pieces: [Piece]) -> [u8] {
+  pieces.flat_map(piece => piece_bytes(chip, plan, step, piece))
 }
 
-spec fn piece_bytes(blocks: [List<u8>], plan: Plan, step: Int, piece: Piece) -> [u8] {
+spec fn piece_bytes(chip: Chip, plan: Plan, step: Int, piece: Piece) -> [u8] {
   match piece {
     :reuse(sector, at, size) => {
-      source = old_sector(blocks, plan, step, sector)
+      source = old_sector(chip, plan, step, sector)
       if at + size <= source.size { source[at..at + size] } else { [] }
     }
     :literal(bytes) => bytes
@@ -172,41 +187,57 @@ spec fn piece_bytes(blocks: [List<u8>], plan: Plan, step: Int, piece: Piece) -> 
   }
 }
 
-spec fn old_sector(blocks: [List<u8>], plan: Plan, step: Int, sector: Int) -> [u8] {
+spec fn old_sector(chip: Chip, plan: Plan, step: Int, sector: Int) -> [u8] {
   fate = plan.fates.get(sector) else return []
-  block = if step < fate.rewritten_at { sector } else { plan.header.sector_count + fate.spare }
-  blocks.get(block) else []
+  block = if step < fate.rewritten_at { sector } else { chip.image_sectors + fate.spare }
+  chip.blocks.get(block) else []
 }
 
 fn fits(chip: Chip, plan: Plan) -> Bool {
-  claim result == has_layout(chip.blocks, plan)
+  claim result == has_layout(chip, plan)
 
-  used = plan.header.sector_count + plan.header.spare_count
-  used < chip.blocks.size
+  used = chip.image_sectors + plan.header.spare_count
+  plan.header.sector_count <= chip.image_sectors
+    and used < chip.blocks.size
     and chip.blocks[..used].all(block => block.size == plan.header.sector_size)
     and journal.fits(chip, plan)
 }
 
+// The digests cover only the plan's slot, and a longer image may begin with the same bytes.
+fn holds_nothing_more(chip: Chip, plan: Plan) -> Bool {
+  proved require has_layout(chip, plan)
+  claim result == is_blank_past_slot(chip, plan)
+
+  chip.blocks[plan.header.sector_count..chip.image_sectors].all(block => is_blank(block))
+}
+
+fn block_at(chip: Chip, place: Place) -> Int {
+  match place {
+    :sector(sector) => sector
+    :spare(spare) => chip.image_sectors + spare
+  }
+}
+
 // The step to go on from, if this plan has begun and the flash is still as it left it.
 fn resume_point(chip: Chip, plan: Plan) -> Size? {
-  proved require has_layout(chip.blocks, plan)
-  claim every done: Int { is_under_way(chip.blocks, plan, done) == (result == done) }
+  proved require has_layout(chip, plan)
+  claim every done: Int { is_under_way(chip, plan, done) == (result == done) }
 
   done = try journal.steps_done(chip, plan)
   if makes_target(chip, plan, done) { done } else { none }
 }
 
 fn image_digest(chip: Chip, plan: Plan) -> Digest {
-  proved require has_layout(chip.blocks, plan)
-  claim result[..] == sha256_of(slot(chip.blocks, plan))
+  proved require has_layout(chip, plan)
+  claim result[..] == sha256_of(slot(chip, plan))
 
-  proof nothing_is_left_to_do(chip.blocks, plan)
+  proof nothing_is_left_to_do(chip, plan)
   preview(chip, plan, plan.steps.size).digest
 }
 
 fn makes_target(chip: Chip, plan: Plan, first: Size) -> Bool {
-  proved require has_layout(chip.blocks, plan)
-  claim result == is_new_slot(final_slot(chip.blocks, plan, first), plan)
+  proved require has_layout(chip, plan)
+  claim result == is_new_slot(final_slot(chip, plan, first), plan)
 
   Preview { digest, is_padded } = preview(chip, plan, first)
   digest == plan.header.new_digest and is_padded
@@ -217,17 +248,15 @@ data Preview { digest: Digest, is_padded: Bool }
 
 // What the slot would be like after the steps from `first` on. It only reads.
 fn preview(chip: Chip, plan: Plan, first: Size) -> Preview {
-  proved require has_layout(chip.blocks, plan)
-  claim result.digest[..] == sha256_of(final_slot(chip.blocks, plan, first))
-  claim result.is_padded
-    == is_blank_from(final_slot(chip.blocks, plan, first), plan.header.new_size)
+  proved require has_layout(chip, plan)
+  claim result.digest[..] == sha256_of(final_slot(chip, plan, first))
+  claim result.is_padded == is_blank_from(final_slot(chip, plan, first), plan.header.new_size)
 
   var hash = Sha256.new(), is_padded = true, buffer = List<u8>()
   spec var input: List<u8> = []
   for sector in 0..plan.fates.size {
     invariant hash.has_input(input) and input.size == sector * plan.header.sector_size
-    invariant input
-      == range_list(0, sector).flat_map(each => final_sector(chip.blocks, plan, first, each))
+    invariant input == range_list(0, sector).flat_map(each => final_sector(chip, plan, first, each))
     invariant is_padded == is_blank_from(input, plan.header.new_size)
 
     step = plan.fates[sector].rewritten_at
@@ -242,7 +271,7 @@ fn preview(chip: Chip, plan: Plan, first: Size) -> Preview {
     image_end = (plan.header.new_size - sector * plan.header.sector_size).clamp(0, bytes.size)
     if not is_blank(bytes[image_end..]) { is_padded = false }
 
-    prove bytes == final_sector(chip.blocks, plan, first, sector)
+    prove bytes == final_sector(chip, plan, first, sector)
     spec input = input + bytes
   }
 
@@ -260,43 +289,42 @@ fn is_blank(bytes: [u8]) -> Bool {
 }
 
 fn begin(edit chip: Chip, plan: Plan) fails PowerLost {
-  proved require has_layout(chip.blocks, plan) and is_right_start(chip.blocks, plan)
-  claim has_layout(chip.blocks, plan) and is_right_start(chip.blocks, plan)
-  claim if succeeds { is_under_way(chip.blocks, plan, 0) }
-  claim differs_only_in(old chip.blocks, chip.blocks, chip.blocks.size - 1)
+  proved require has_layout(chip, plan) and is_right_start(chip, plan)
+  claim has_layout(chip, plan) and is_right_start(chip, plan)
+  claim if succeeds { is_under_way(chip, plan, 0) }
+  claim differs_only_in(old chip, chip, chip.blocks.size - 1)
   claim if old chip.has_steady_power() { succeeds and chip.has_steady_power() }
 
-  proof the_journal_is_apart(chip.blocks, plan, 0)
+  proof the_journal_is_apart(chip, plan, 0)
   journal.begin(edit chip, plan)
 }
 
 fn finish(edit chip: Chip, plan: Plan, first: Size) fails PowerLost {
-  proved require is_under_way(chip.blocks, plan, first)
-  claim any later in first..=plan.steps.size { is_under_way(chip.blocks, plan, later) }
-  claim if succeeds { is_new_slot(slot(chip.blocks, plan), plan) }
+  proved require is_under_way(chip, plan, first)
+  claim any later in first..=plan.steps.size { is_under_way(chip, plan, later) }
+  claim if succeeds { is_new_slot(slot(chip, plan), plan) }
 
   claim if old chip.has_steady_power() { succeeds }
-  claim before Chip.erase(_, block) { plan.erases_from(first, block) }
-  claim keeps_the_rest(old chip.blocks, chip.blocks, plan)
+  claim before Chip.erase(_, block) { erases_from(old chip, plan, first, block) }
+  claim keeps_the_rest(old chip, chip, plan)
 
   for step in first..plan.steps.size {
     // This is just what the next boot checks, if the power fails here.
-    invariant is_under_way(chip.blocks, plan, step)
+    invariant is_under_way(chip, plan, step)
     invariant if old chip.has_steady_power() { chip.has_steady_power() }
 
     carry_out(edit chip, plan, step)
   }
 
-  proof nothing_is_left_to_do(chip.blocks, plan)
+  proof nothing_is_left_to_do(chip, plan)
 }
 
 fn carry_out(edit chip: Chip, plan: Plan, step: Size) fails PowerLost {
-  proved require step < plan.steps.size and is_under_way(chip.blocks, plan, step)
-  claim is_under_way(chip.blocks, plan, step + 1)
-    or (fails and is_under_way(chip.blocks, plan, step))
+  proved require step < plan.steps.size and is_under_way(chip, plan, step)
+  claim is_under_way(chip, plan, step + 1) or (fails and is_under_way(chip, plan, step))
   claim if old chip.has_steady_power() { succeeds and chip.has_steady_power() }
-  claim before Chip.erase(_, block) { block == plan.target(step) }
-  claim keeps_the_rest(old chip.blocks, chip.blocks, plan)
+  claim before Chip.erase(_, block) { block == block_at(old chip, plan.target(step)) }
+  claim keeps_the_rest(old chip, chip, plan)
 
   var buffer = List<u8>()
   match plan.steps[step] {
@@ -304,30 +332,30 @@ fn carry_out(edit chip: Chip, plan: Plan, step: Size) fails PowerLost {
     :rewrite(_, pieces) => assemble(chip, plan, step, pieces, edit buffer)
   }
 
-  proof the_target_is_not_needed(chip.blocks, plan, step)
-  chip.replace(plan.target(step), buffer)
+  proof the_target_is_not_needed(chip, plan, step)
+  chip.replace(block_at(chip, plan.target(step)), buffer)
 
-  proof a_step_keeps_the_course(chip.blocks, plan, step)
-  proof the_journal_is_apart(chip.blocks, plan, step)
-  proof the_journal_is_apart(chip.blocks, plan, step + 1)
+  proof a_step_keeps_the_course(chip, plan, step)
+  proof the_journal_is_apart(chip, plan, step)
+  proof the_journal_is_apart(chip, plan, step + 1)
   journal.mark_done(edit chip, plan, step)
 }
 
 // Puts a new sector in the buffer, reading each old sector from where it is during `step`.
 fn assemble(chip: Chip, plan: Plan, step: Size, pieces: [Piece], edit buffer: List<u8>) {
-  proved require has_layout(chip.blocks, plan)
+  proved require has_layout(chip, plan)
   proved require every piece in pieces {
     plans.is_readable(piece, plan.header.sector_size, plan.fates, step)
   }
 
-  claim buffer == assembled(chip.blocks, plan, step, pieces)
+  claim buffer == assembled(chip, plan, step, pieces)
   claim buffer.size == pieces.sum(piece => piece.length())
 
   buffer.clear()
   for piece in pieces {
     match piece {
       :reuse(sector, at, size) => {
-        buffer.extend(chip.blocks[plan.block_of(sector, step)][at..at + size])
+        buffer.extend(chip.blocks[block_at(chip, plan.place_of(sector, step))][at..at + size])
       }
       :literal(bytes) => buffer.extend(bytes)
       :fill(byte, size) => buffer.grow_by(size, byte)

@@ -103,6 +103,15 @@ test "only blank bytes may follow the image, in a sector that's rewritten or one
   expect image_of(chip) == new_slot
 }
 
+test "the room past the slot doesn't stand in for a spare, nor a spare for room" {
+  blocks = chip_with(flash.padded(samples.old_image, 20)).blocks
+  expect_refusal(
+    Chip.new(blocks, image_sectors: each(3, 6), page_size: 2),
+    samples.plan(),
+    :wrong_chip,
+  )
+}
+
 test "a chip with other sectors, too few spares or too short a journal is refused" {
   var blocks = copy chip_with(samples.old_image).blocks
   match each(0..3) {

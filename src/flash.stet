@@ -1,7 +1,8 @@
 // A simulated NOR flash chip, whose power can be cut in the middle of any operation.
 //
 // The chip is a list of blocks. Erasing a block sets all of its bytes to 0xff, and a byte can be
-// programmed only while it's blank.
+// programmed only while it's blank. The first blocks are the image's area, the spare sectors come
+// next, and the last block is the journal.
 import random
 
 pub const blank: u8 = 0xff
@@ -16,8 +17,8 @@ pub data PowerLost {}
 
 pub type Chip {
   pub readonly blocks: List<List<u8>>,
-  pub readonly image_sectors: Size,  // how many of the first blocks are set aside for the image
-  pub readonly page_size: Size,  // the most that one operation can program
+  pub readonly image_sectors: Size,  // the size of the image's area
+  pub readonly page_size: Size,      // the most that one operation can program
   power: Power,
 } where page_size > 0
 
@@ -38,7 +39,12 @@ pub spec fn with_blanks(image: [u8], size: Int) -> [u8] {
 }
 
 // The seed decides which bytes and bits a torn operation changes.
-pub fn Chip.new(take blocks: List<List<u8>>, image_sectors: Size, page_size: Size, seed: Int = 0) -> Chip {
+pub fn Chip.new(
+  take blocks: List<List<u8>>,
+  image_sectors: Size,
+  page_size: Size,
+  seed: Int = 0,
+) -> Chip {
   require page_size > 0
 
   Chip { blocks, image_sectors, page_size, power: Power { cut: none, rng: random.new(seed) } }
@@ -54,15 +60,18 @@ pub spec fn Chip.has_steady_power(self) -> Bool { @power.cut is none }
 
 // The claims below promise nothing about the bytes that a torn operation was writing, so what's
 // proved from them holds for any tear, and not just for those that are simulated.
-pub spec fn differs_only_in(before: [List<u8>], after: [List<u8>], block: Int) -> Bool {
-  after.size == before.size and every i in 0..before.size {
-    after[i].size == before[i].size and (i == block or after[i] == before[i])
-  }
+pub spec fn differs_only_in(before: Chip, after: Chip, block: Int) -> Bool {
+  after.image_sectors == before.image_sectors
+    and after.blocks.size == before.blocks.size
+    and every i in 0..before.blocks.size {
+      after.blocks[i].size == before.blocks[i].size
+        and (i == block or after.blocks[i] == before.blocks[i])
+    }
 }
 
 pub fn Chip.erase(edit self, block: Size) fails PowerLost {
   require block < @blocks.size
-  claim differs_only_in(old @blocks, @blocks, block)
+  claim differs_only_in(old self, self, block)
   claim if succeeds {
     every byte in @blocks[block] { byte == blank }
   }
@@ -83,7 +92,7 @@ pub fn Chip.program(edit self, block: Size, at: Size, bytes: [u8]) fails PowerLo
   require block < @blocks.size, at + bytes.size <= @blocks[block].size
   require bytes.size <= @page_size
   proved require every i in at..at + bytes.size { @blocks[block][i] == blank }
-  claim differs_only_in(old @blocks, @blocks, block)
+  claim differs_only_in(old self, self, block)
   claim every i in 0..@blocks[block].size {
     if i < at or i >= at + bytes.size { @blocks[block][i] == (old @blocks)[block][i] }
   }
@@ -102,7 +111,7 @@ pub fn Chip.program(edit self, block: Size, at: Size, bytes: [u8]) fails PowerLo
 // Erases a block, and programs its first bytes a page at a time.
 pub fn Chip.replace(edit self, block: Size, bytes: [u8]) fails PowerLost {
   require block < @blocks.size, bytes.size <= @blocks[block].size
-  claim differs_only_in(old @blocks, @blocks, block)
+  claim differs_only_in(old self, self, block)
   claim if succeeds { @blocks[block][..bytes.size] == bytes }
   claim if succeeds {
     every i in bytes.size..@blocks[block].size { @blocks[block][i] == blank }

@@ -46,7 +46,7 @@ pub fn steps_done(chip: Chip, plan: Plan) -> Size? {
 
 pub fn begin(edit chip: Chip, plan: Plan) {
   require fits(chip, plan)
-  claim differs_only_in(old chip.blocks, chip.blocks, chip.blocks.size - 1)
+  claim differs_only_in(old chip, chip, chip.blocks.size - 1)
   claim if succeeds { records(chip.blocks, plan, 0) }
   claim if old chip.has_steady_power() { succeeds and chip.has_steady_power() }
 
@@ -56,7 +56,7 @@ pub fn begin(edit chip: Chip, plan: Plan) {
 pub fn mark_done(edit chip: Chip, plan: Plan, step: Size) {
   require fits(chip, plan), step < plan.steps.size
   proved require records(chip.blocks, plan, step)
-  claim differs_only_in(old chip.blocks, chip.blocks, chip.blocks.size - 1)
+  claim differs_only_in(old chip, chip, chip.blocks.size - 1)
   claim records(chip.blocks, plan, step + 1) or (fails and records(chip.blocks, plan, step))
   claim if old chip.has_steady_power() { succeeds and chip.has_steady_power() }
 

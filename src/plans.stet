@@ -1,7 +1,7 @@
 // What a plan is, and the check that it never erases bytes that it still needs.
 //
-// The image lives in a slot of whole sectors, padded with blank bytes. On the chip, the slot's
-// sectors are the first blocks, and the spare sectors come next.
+// The image lives in a slot of whole sectors, padded with blank bytes. A plan numbers its sectors
+// and its spares separately, since only the chip knows where its spares are.
 import sha256 { sha256, sha256_of }
 import ./flash { blank, with_blanks }
 import ./plan_file
@@ -42,6 +42,8 @@ pub type LiteralBytes = List<u8> where 1 <= it.size <= max_slot_size
 pub type Step =
   | stash(sector: Count, spare: Count)  // saves an old sector, which the next step rewrites
   | rewrite(sector: Count, pieces: List<Piece>)
+
+pub type Place = sector(Size) | spare(Size)
 
 // What the steps do with one sector of the old image.
 pub data Fate {
@@ -174,37 +176,36 @@ pub fn Plan.of(header: Header, take steps: List<Step>) -> Plan fails Unsound {
   Plan { header, steps, fates, digest }
 }
 
-// The block that holds an old sector during the given step, if the sector is still needed then.
-pub fn Plan.block_of(self, sector: Size, step: Size) -> Size {
+// Where an old sector is during the given step, if it's still needed then.
+pub fn Plan.place_of(self, sector: Size, step: Size) -> Place {
   require sector < @fates.size
 
   fate = @fates[sector]
-  if step < fate.rewritten_at { sector } else { @header.sector_count + fate.spare }
+  if step < fate.rewritten_at { :sector(sector) } else { :spare(fate.spare) }
 }
 
-// The block that a step erases.
-pub fn Plan.target(self, step: Size) -> Size {
+// What a step erases.
+pub fn Plan.target(self, step: Size) -> Place {
   require step < @steps.size
-  claim result < @header.sector_count + @header.spare_count
-  claim (result < @header.sector_count) == rewrites(@steps[step], result)
+  claim match result {
+    :sector(sector) => sector < @header.sector_count and rewrites(@steps[step], sector)
+    :spare(spare) => spare < @header.spare_count and @steps[step] is :stash(_, _)
+  }
 
   match @steps[step] {
-    :stash(_, spare) => @header.sector_count + spare
-    :rewrite(sector, _) => sector
+    :stash(_, spare) => :spare(spare)
+    :rewrite(sector, _) => :sector(sector)
   }
 }
 
-pub spec fn Plan.erases(self, block: Int) -> Bool { @erases_from(0, block) }
-
-// Whether any step from `first` on erases the block.
-pub spec fn Plan.erases_from(self, first: Size, block: Int) -> Bool {
-  any step in first..@steps.size { @target(step) == block }
+pub spec fn Plan.rewrites(self, sector: Int) -> Bool {
+  any step in @steps { rewrites(step, sector) }
 }
 
 // The plan erases no sector that's the same in both images.
 pub spec fn Plan.erases_only_changes(self, old_image: [u8], new_image: [u8]) -> Bool {
   every sector in 0..@header.sector_count {
-    if @erases(sector) { differ_in(old_image, new_image, sector, @header.sector_size) }
+    if @rewrites(sector) { differ_in(old_image, new_image, sector, @header.sector_size) }
   }
 }
 

@@ -24,8 +24,8 @@ test "a swap needs a stash" {
   expect refusal([move(1, 0), move(0, 1)]) == :erases_needed_sector(0)
 
   plan = Plan.of(header, [:stash(0, 1), move(1, 0), move(0, 1)])
-  expect [0, 1, 2].map(step => plan.target(step)) == [4, 0, 1]
-  expect [0, 1, 2].map(step => plan.block_of(0, step)) == [0, 4, 4]
+  expect [0, 1, 2].map(step => plan.target(step)) == [:spare(1), :sector(0), :sector(1)]
+  expect [0, 1, 2].map(step => plan.place_of(0, step)) == [:sector(0), :spare(1), :spare(1)]
 }
 
 test "a sector that reuses its own bytes needs a stash, since a reset empties RAM" {

@@ -78,9 +78,9 @@ fn sources(plan: Plan, step: Size, pieces: [Piece]) -> Text {
     if piece is :reuse(sector, _, _) { sectors.add(sector) }
   }
 
-  names = sectors.keys().sorted().map(sector => {
-    spare = plan.block_of(sector, step) - plan.header.sector_count
-    if spare < 0 { "{sector}" } else { "{sector} (in spare {spare})" }
+  names = sectors.keys().sorted().map(sector => match plan.place_of(sector, step) {
+    :sector(_) => "{sector}"
+    :spare(spare) => "{sector} (in spare {spare})"
   })
 
   if names.is_empty() { "" } else { "; reads {names.join(", ")}" }

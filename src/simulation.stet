@@ -19,7 +19,7 @@ pub fn run_once(plan: Plan, image: [u8], page_size: PageSize) -> Outcome fails R
   claim (fails :wrong_image) == not plan.header.is_old_image(image)
   claim never fails :wrong_chip
   claim if load(plan, image, page_size) returns chip {
-    succeeds == bootloader.is_accepted(chip.blocks, plan)
+    succeeds == bootloader.is_accepted(chip, plan)
   }
 
   claim never panics
@@ -67,12 +67,10 @@ fn run_torn(plan: Plan, image: [u8], page_size: PageSize, tear: Tear) -> Outcome
 // and every retry starts from what a torn one left. Returns the number of resets.
 fn reset_every_operation(edit chip: Chip, plan: Plan, tear: Tear) -> Size fails Refusal {
   require journal.fits(chip, plan)
-  claim if bootloader.is_accepted(old chip.blocks, plan) { succeeds }
-  claim if succeeds {
-    bootloader.is_new_slot(bootloader.slot(chip.blocks, plan), plan)
-  }
+  claim if bootloader.is_accepted(old chip, plan) { succeeds }
+  claim if succeeds { bootloader.is_new_slot(bootloader.slot(chip, plan), plan) }
 
-  claim if succeeds { bootloader.has_layout(chip.blocks, plan) }
+  claim if succeeds { bootloader.has_layout(chip, plan) }
   claim if succeeds { bootloader.install.calls.size == result + 1 }
 
   var resets: Size = 0, operations: Size = 0
@@ -93,8 +91,9 @@ fn reset_every_operation(edit chip: Chip, plan: Plan, tear: Tear) -> Size fails 
 fn load(plan: Plan, image: [u8], page_size: PageSize) -> Chip fails Refusal {
   claim if image.size > plan.header.slot_size() { fails :wrong_image } else { succeeds }
   claim if succeeds {
-    bootloader.has_layout(result.blocks, plan)
-      and bootloader.slot(result.blocks, plan) == with_blanks(image, plan.header.slot_size())
+    bootloader.has_layout(result, plan)
+      and result.image_sectors == plan.header.sector_count
+      and bootloader.slot(result, plan) == with_blanks(image, plan.header.slot_size())
       and not journal.names(result.blocks, plan.digest)
       and result.has_steady_power()
   }
@@ -128,12 +127,12 @@ fn load(plan: Plan, image: [u8], page_size: PageSize) -> Chip fails Refusal {
 }
 
 fn read_image(chip: Chip, plan: Plan) -> List<u8> {
-  proved require bootloader.has_layout(chip.blocks, plan)
-  proved require bootloader.is_new_slot(bootloader.slot(chip.blocks, plan), plan)
+  proved require bootloader.has_layout(chip, plan)
+  proved require bootloader.is_new_slot(bootloader.slot(chip, plan), plan)
   claim plan.header.is_new_image(result)
 
   // Only blank bytes are cut off.
-  claim with_blanks(result, plan.header.slot_size()) == bootloader.slot(chip.blocks, plan)
+  claim with_blanks(result, plan.header.slot_size()) == bootloader.slot(chip, plan)
 
   var image = chip.blocks[..plan.header.sector_count].flatten()
   proof sectors_add_up(chip.blocks[..plan.header.sector_count], plan.header.sector_size)

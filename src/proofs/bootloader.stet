@@ -1,16 +1,16 @@
 // Why an update survives any reset: no operation changes what the slot would hold in the end.
 part of bootloader
 
-spec fn written_by(blocks: [List<u8>], plan: Plan, step: Int) -> [u8] {
+spec fn written_by(chip: Chip, plan: Plan, step: Int) -> [u8] {
   match plan.steps.get(step) {
-    some(:stash(sector, _)) => blocks.get(sector) else []
-    some(:rewrite(_, pieces)) => assembled(blocks, plan, step, pieces)
+    some(:stash(sector, _)) => chip.blocks.get(sector) else []
+    some(:rewrite(_, pieces)) => assembled(chip, plan, step, pieces)
     none => []
   }
 }
 
 // Each old sector that's needed at step `j` or later reads the same there as at step `i`.
-spec fn has_same_sources(a: [List<u8>], i: Int, b: [List<u8>], j: Int, plan: Plan) -> Bool {
+spec fn has_same_sources(a: Chip, i: Int, b: Chip, j: Int, plan: Plan) -> Bool {
   every sector in 0..plan.fates.size {
     if j < plan.fates[sector].needed_until {
       old_sector(a, plan, i, sector) == old_sector(b, plan, j, sector)
@@ -18,14 +18,14 @@ spec fn has_same_sources(a: [List<u8>], i: Int, b: [List<u8>], j: Int, plan: Pla
   }
 }
 
-proof fn same_pieces(a: [List<u8>], i: Int, b: [List<u8>], j: Int, plan: Plan, step: Int) {
+proof fn same_pieces(a: Chip, i: Int, b: Chip, j: Int, plan: Plan, step: Int) {
   require has_same_sources(a, i, b, j, plan), j <= step
   claim if plan.steps.get(step) is some(:rewrite(_, pieces)) {
     assembled(a, plan, i, pieces) == assembled(b, plan, j, pieces)
   }
 }
 
-proof fn same_sectors(a: [List<u8>], i: Int, b: [List<u8>], j: Int, plan: Plan) {
+proof fn same_sectors(a: Chip, i: Int, b: Chip, j: Int, plan: Plan) {
   require every sector in 0..plan.fates.size {
     final_sector(a, plan, i, sector) == final_sector(b, plan, j, sector)
   }
@@ -33,22 +33,22 @@ proof fn same_sectors(a: [List<u8>], i: Int, b: [List<u8>], j: Int, plan: Plan) 
   claim final_slot(a, plan, i) == final_slot(b, plan, j)
 }
 
-proof fn nothing_is_left_to_do(blocks: [List<u8>], plan: Plan) {
-  require has_layout(blocks, plan)
-  claim final_slot(blocks, plan, plan.steps.size) == slot(blocks, plan)
+proof fn nothing_is_left_to_do(chip: Chip, plan: Plan) {
+  require has_layout(chip, plan)
+  claim final_slot(chip, plan, plan.steps.size) == slot(chip, plan)
 
   flat_map_same(
     range_list(0, plan.fates.size),
-    sector => final_sector(blocks, plan, plan.steps.size, sector),
-    blocks[..plan.fates.size],
+    sector => final_sector(chip, plan, plan.steps.size, sector),
+    chip.blocks[..plan.fates.size],
     block => block,
   )
 }
 
-proof fn the_journal_is_apart(before: [List<u8>], plan: Plan, step: Size) {
+proof fn the_journal_is_apart(before: Chip, plan: Plan, step: Size) {
   require has_layout(before, plan)
-  claim every after: List<List<u8>> {
-    if differs_only_in(before, after, before.size - 1) {
+  claim every after: Chip {
+    if differs_only_in(before, after, before.blocks.size - 1) {
       slot(after, plan) == slot(before, plan)
         and final_slot(after, plan, step) == final_slot(before, plan, step)
     }
@@ -57,12 +57,12 @@ proof fn the_journal_is_apart(before: [List<u8>], plan: Plan, step: Size) {
   }
 }
 
-proof fn one_journal_write(before: [List<u8>], after: [List<u8>], plan: Plan, step: Size) {
-  require has_layout(before, plan), differs_only_in(before, after, before.size - 1)
+proof fn one_journal_write(before: Chip, after: Chip, plan: Plan, step: Size) {
+  require has_layout(before, plan), differs_only_in(before, after, before.blocks.size - 1)
   claim slot(after, plan) == slot(before, plan)
   claim final_slot(after, plan, step) == final_slot(before, plan, step)
 
-  prove after[..plan.fates.size] == before[..plan.fates.size]
+  prove after.blocks[..plan.fates.size] == before.blocks[..plan.fates.size]
 
   prove every sector in 0..plan.fates.size {
     final_sector(before, plan, step, sector) == final_sector(after, plan, step, sector)
@@ -74,10 +74,10 @@ proof fn one_journal_write(before: [List<u8>], after: [List<u8>], plan: Plan, st
 }
 
 // Whatever a torn step leaves in its block, the update can go on from that step.
-proof fn the_target_is_not_needed(before: [List<u8>], plan: Plan, step: Size) {
+proof fn the_target_is_not_needed(before: Chip, plan: Plan, step: Size) {
   require has_layout(before, plan), step < plan.steps.size
-  claim every after: List<List<u8>> {
-    if differs_only_in(before, after, plan.target(step)) {
+  claim every after: Chip {
+    if differs_only_in(before, after, block_at(before, plan.target(step))) {
       final_slot(after, plan, step) == final_slot(before, plan, step)
         and written_by(after, plan, step) == written_by(before, plan, step)
     }
@@ -86,15 +86,15 @@ proof fn the_target_is_not_needed(before: [List<u8>], plan: Plan, step: Size) {
   }
 }
 
-proof fn one_target_write(before: [List<u8>], after: [List<u8>], plan: Plan, step: Size) {
+proof fn one_target_write(before: Chip, after: Chip, plan: Plan, step: Size) {
   require has_layout(before, plan), step < plan.steps.size
-  require differs_only_in(before, after, plan.target(step))
+  require differs_only_in(before, after, block_at(before, plan.target(step)))
   claim final_slot(after, plan, step) == final_slot(before, plan, step)
   claim written_by(after, plan, step) == written_by(before, plan, step)
 
   // The plan's check is what matters here: no sector that's needed is in the block being erased.
   prove every sector in 0..plan.fates.size {
-    if step < plan.fates[sector].needed_until { plan.block_of(sector, step) != plan.target(step) }
+    if step < plan.fates[sector].needed_until { plan.place_of(sector, step) != plan.target(step) }
   }
 
   prove every sector in 0..plan.fates.size {
@@ -105,16 +105,16 @@ proof fn one_target_write(before: [List<u8>], after: [List<u8>], plan: Plan, ste
 }
 
 // Once a step's block is written, the update can go on from the next step.
-proof fn a_step_keeps_the_course(blocks: [List<u8>], plan: Plan, step: Size) {
-  require has_layout(blocks, plan), step < plan.steps.size
-  require blocks[plan.target(step)] == written_by(blocks, plan, step)
-  claim final_slot(blocks, plan, step + 1) == final_slot(blocks, plan, step)
+proof fn a_step_keeps_the_course(chip: Chip, plan: Plan, step: Size) {
+  require has_layout(chip, plan), step < plan.steps.size
+  require chip.blocks[block_at(chip, plan.target(step))] == written_by(chip, plan, step)
+  claim final_slot(chip, plan, step + 1) == final_slot(chip, plan, step)
 
   prove every sector in 0..plan.fates.size {
-    final_sector(blocks, plan, step, sector) == final_sector(blocks, plan, step + 1, sector)
+    final_sector(chip, plan, step, sector) == final_sector(chip, plan, step + 1, sector)
   } by {
     if plan.fates[sector].rewritten_at > step {
-      same_pieces(blocks, step, blocks, step + 1, plan, plan.fates[sector].rewritten_at)
+      same_pieces(chip, step, chip, step + 1, plan, plan.fates[sector].rewritten_at)
     }
   }
 }
