@@ -118,6 +118,15 @@ test "run makes the new image from the old one and the plan" with scenarios {
   })
 }
 
+test "run takes a dump of flash that's blank past the image" with scenarios {
+  with_patch(() => {
+    scenarios.write_file("dump", old_image() + List.filled(3096, u8(0xff)))
+    expect run_command("run dump patch -o out")
+      == CommandResult { stdout: "simulated  the image matches the target after 91 resets\n" }
+    expect read_file_bytes("out") == new_image()
+  })
+}
+
 test "run gives no verdict if it can't save the image" with scenarios {
   with_patch(() => {
     failed = run_command("run old patch -o gone/out")
