@@ -6,7 +6,7 @@
 part proofs/bootloader
 
 import sha256 { Sha256, sha256_of }
-import ./flash { Chip, PowerLost, blank, differs_only_in }
+import ./flash { Chip, PowerLost, blank, differs_only_in, is_blank_from }
 import ./journal
 import ./plans { Digest, Piece, Place, Plan }
 
@@ -147,10 +147,6 @@ spec fn is_blank_past_slot(chip: Chip, plan: Plan) -> Bool {
   every block in plan.header.sector_count..min(chip.image_sectors, chip.blocks.size) {
     is_blank_from(chip.blocks[block], 0)
   }
-}
-
-spec fn is_blank_from(bytes: [u8], start: Int) -> Bool {
-  every i in max(start, 0)..bytes.size { bytes[i] == blank }
 }
 
 pub spec fn slot(chip: Chip, plan: Plan) -> [u8] {

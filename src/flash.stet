@@ -38,6 +38,10 @@ pub spec fn with_blanks(image: [u8], size: Int) -> [u8] {
   image + repeated_byte(blank, max(size - image.size, 0))
 }
 
+pub spec fn is_blank_from(bytes: [u8], start: Int) -> Bool {
+  every i in max(start, 0)..bytes.size { bytes[i] == blank }
+}
+
 // The seed decides which bytes and bits a torn operation changes.
 pub fn Chip.new(
   take blocks: List<List<u8>>,

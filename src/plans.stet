@@ -3,7 +3,7 @@
 // The image lives in a slot of whole sectors, padded with blank bytes. A plan numbers its sectors
 // and its spares separately, since only the chip knows where its spares are.
 import sha256 { sha256, sha256_of }
-import ./flash { blank, with_blanks }
+import ./flash { blank, is_blank_from, with_blanks }
 import ./plan_file
 
 // Offsets in an image have to fit in 32 bits, with room for their differences.
@@ -81,9 +81,12 @@ Unsound is Shown {
 
 pub fn Header.slot_size(self) -> Int { @sector_count * @sector_size }
 
-// Whether these are the images that the header names. Only the new one has a size of its own.
+// Whether these are the images that the header names. Only the new one has a size of its own,
+// so the old one may end in any number of blank bytes.
 pub spec fn Header.is_old_image(self, image: [u8]) -> Bool {
-  image.size <= @slot_size() and sha256_of(with_blanks(image, @slot_size())) == @old_digest[..]
+  in_slot = min(image.size, @slot_size())
+  sha256_of(with_blanks(image[..in_slot], @slot_size())) == @old_digest[..]
+    and is_blank_from(image, in_slot)
 }
 
 pub spec fn Header.is_new_image(self, image: [u8]) -> Bool {
