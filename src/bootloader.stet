@@ -6,7 +6,7 @@
 part proofs/bootloader
 
 import sha256 { Sha256, sha256_of }
-import ./flash { Chip, PowerLost, blank, differs_only_in, is_blank_from }
+import ./flash { Chip, PowerLost, differs_only_in, is_blank, is_blank_from }
 import ./journal
 import ./plans { Digest, Piece, Place, Plan }
 
@@ -272,16 +272,6 @@ fn preview(chip: Chip, plan: Plan, first: Size) -> Preview {
   }
 
   Preview { digest: hash.digest(), is_padded }
-}
-
-// This has no early exit, so that it's compiled to vector instructions. Every boot runs it.
-fn is_blank(bytes: [u8]) -> Bool {
-  claim result == is_blank_from(bytes, 0)
-
-  var common = blank
-  for byte in bytes { common &= byte }
-
-  common == blank
 }
 
 fn begin(edit chip: Chip, plan: Plan) fails PowerLost {

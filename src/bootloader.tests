@@ -1,5 +1,5 @@
 import random
-import ./flash { Cut, Tear }
+import ./flash { Cut, Tear, blank }
 import ./plan_file
 import ./planner
 import ./plans { Header }

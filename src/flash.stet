@@ -42,6 +42,16 @@ pub spec fn is_blank_from(bytes: [u8], start: Int) -> Bool {
   every i in max(start, 0)..bytes.size { bytes[i] == blank }
 }
 
+// This has no early exit, so that it's compiled to vector instructions. Every boot runs it.
+pub fn is_blank(bytes: [u8]) -> Bool {
+  claim result == is_blank_from(bytes, 0)
+
+  var common = blank
+  for byte in bytes { common &= byte }
+
+  common == blank
+}
+
 // The seed decides which bytes and bits a torn operation changes.
 pub fn Chip.new(
   take blocks: List<List<u8>>,

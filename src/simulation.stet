@@ -2,7 +2,7 @@
 import parallel
 import random
 import ./bootloader { Refusal }
-import ./flash { Chip, Cut, PowerLost, Tear, with_blanks }
+import ./flash { Chip, Cut, PowerLost, Tear, is_blank_from, with_blanks }
 import ./journal
 import ./plans { Plan }
 
@@ -87,21 +87,25 @@ fn reset_every_operation(edit chip: Chip, plan: Plan, tear: Tear) -> Size fails 
   }
 }
 
-// The spares and the journal start with noise in them, as if left by an earlier update.
+// The spares and the journal start with noise in them, as if left by an earlier update. A dump of
+// flash may go on past the slot. That part is checked as the bootloader would check it, but isn't
+// put on the chip, where it could be a billion tiny sectors.
 fn load(plan: Plan, image: [u8], page_size: PageSize) -> Chip fails Refusal {
-  claim if image.size > plan.header.slot_size() { fails :wrong_image } else { succeeds }
+  claim if is_blank_from(image, plan.header.slot_size()) { succeeds } else { fails :wrong_image }
   claim if succeeds {
     bootloader.has_layout(result, plan)
       and result.image_sectors == plan.header.sector_count
-      and bootloader.slot(result, plan) == with_blanks(image, plan.header.slot_size())
+      and bootloader.slot(result, plan)
+        == with_blanks(image.first_items(plan.header.slot_size()), plan.header.slot_size())
       and not journal.names(result.blocks, plan.digest)
       and result.has_steady_power()
   }
 
   header = plan.header
-  if image.size > header.slot_size() { fail :wrong_image }
+  in_slot = image.first_items(header.slot_size())
+  if not flash.is_blank(image[in_slot.size..]) { fail :wrong_image }
 
-  slot = flash.padded(image, header.slot_size())
+  slot = flash.padded(in_slot, header.slot_size())
   var blocks = List<List<u8>>(), rng = random.new(0)
   for sector in 0..header.sector_count {
     invariant blocks.size == sector and every block in blocks { block.size == header.sector_size }

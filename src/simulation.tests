@@ -22,3 +22,10 @@ test "a wrong, short or long image is refused" {
   image = each("Abcdefghijklmnop", "abcdefghijklmno", "abcdefghijklmnopq", "", samples.new_image)
   expect run_with_resets(samples.plan(), image, 256) fails :wrong_image
 }
+
+test "any number of blanks may follow the image, and nothing else" {
+  var dump = flash.padded(samples.old_image, 16 + each(1..=9))
+  expect run_with_resets(samples.plan(), dump, 256).image == samples.new_image.bytes
+  dump[dump.size - 1] = 0xfe
+  expect run_with_resets(samples.plan(), dump, 256) fails :wrong_image
+}
