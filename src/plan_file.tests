@@ -64,3 +64,25 @@ test "a number that's out of range is refused, and isn't wrapped" {
   // Sector 1 reads from a shift of -4, which sector 0 then carries on with.
   expect decode(with_steps([2, 0, 15, 7, 1, 0, 14])) fails :malformed(79)
 }
+
+test "a plan that holds many stashes at once is read in good time" {
+  set_time_limit(30s)
+
+  // It reverses the image's bytes, and keeps each of the first half in a spare of its own.
+  count = 1 << 18
+  var steps = List<Step>()
+  for sector in 0..count {
+    if sector < count / 2 { steps.push(:stash(sector, sector)) }
+    steps.push(:rewrite(sector, [:reuse(count - 1 - sector, 0, 1)]))
+  }
+
+  header = Header {
+    ..samples.header(),
+    sector_size: 1,
+    sector_count: count,
+    spare_count: count / 2,
+    new_size: count,
+  }
+
+  expect decode(write(header, steps)).steps.size == steps.size
+}
