@@ -2,6 +2,7 @@
 //
 // The image lives in a slot of whole sectors, padded with blank bytes. A plan numbers its sectors
 // and its spares separately, since only the chip knows where its spares are.
+import cost
 import sha256 { sha256, sha256_of }
 import ./flash { blank, is_blank_from, with_blanks }
 import ./plan_file
@@ -166,8 +167,20 @@ pub fn Plan.of(header: Header, take steps: List<Step>) -> Plan fails Unsound {
   }
 
   if not header.is_possible() { fail :bad_sizes }
+  fates = checked_fates(header, steps)
+  digest = sha256(plan_file.write(header, steps))
+  Plan { header, steps, fates, digest }
+}
+
+fn checked_fates(header: Header, steps: [Step]) -> List<Fate> fails Unsound {
+  // An upload isn't trusted, so checking it takes work only in proportion to what it names.
+  claim cost.steps() <= 8 * (header.sector_count + header.spare_count + part_count(steps))
+
   fates = trace_fates(header, steps)
   for index in 0..steps.size {
+    invariant cost.steps()
+      <= 4 * header.sector_count + part_count(steps) + part_count(steps[..index])
+
     if not is_possible_step(header, steps, fates, index) { fail :bad_step(index) }
   }
 
@@ -175,8 +188,14 @@ pub fn Plan.of(header: Header, take steps: List<Step>) -> Plan fails Unsound {
     if not is_kept(steps, sector, fates[sector]) { fail :erases_needed_sector(sector) }
   }
 
-  digest = sha256(plan_file.write(header, steps))
-  Plan { header, steps, fates, digest }
+  fates
+}
+
+// The steps and their pieces, each of which takes at least a byte of the upload.
+spec fn part_count(steps: [Step]) -> Int { steps.sum(step => 1 + piece_count(step)) }
+
+spec fn piece_count(step: Step) -> Size {
+  if step is :rewrite(_, pieces) { pieces.size } else { 0 }
 }
 
 // Where an old sector is during the given step, if it's still needed then.
@@ -226,10 +245,13 @@ fn Header.is_possible(self) -> Bool {
 // sector that's out of range, whose step is refused afterward.
 fn trace_fates(header: Header, steps: [Step]) -> List<Fate> {
   claim result.size == header.sector_count
+  claim cost.steps() <= 4 * header.sector_count + part_count(steps)
 
   untouched = Fate { rewritten_at: steps.size, needed_until: 0, spare: 0 }
   var fates = List.filled(header.sector_count, untouched)
   for index, step in steps {
+    invariant cost.steps() <= 4 * header.sector_count + part_count(steps[..index])
+
     match step {
       :stash(sector, spare) => if edit fates.get(sector) is some(fate) { fate.spare = spare }
       :rewrite(sector, pieces) => {
@@ -248,6 +270,7 @@ fn trace_fates(header: Header, steps: [Step]) -> List<Fate> {
 fn is_possible_step(header: Header, steps: [Step], fates: [Fate], index: Size) -> Bool {
   require index < steps.size
   claim result == is_sound_step(header, steps, fates, index)
+  claim cost.steps() <= piece_count(steps[index])
 
   match steps[index] {
     :stash(sector, spare) => {
