@@ -184,8 +184,9 @@ fn checked_fates(header: Header, steps: [Step]) -> List<Fate> fails Unsound {
     if not is_possible_step(header, steps, fates, index) { fail :bad_step(index) }
   }
 
+  ends = stash_ends(steps, header.spare_count)
   for sector in 0..fates.size {
-    if not is_kept(steps, sector, fates[sector]) { fail :erases_needed_sector(sector) }
+    if not is_kept(steps, ends, sector, fates[sector]) { fail :erases_needed_sector(sector) }
   }
 
   fates
@@ -304,8 +305,48 @@ fn fills_sector(pieces: [Piece], sector_size: SectorSize, fates: [Fate], step: S
   filled == sector_size
 }
 
+// For each stash, the next step that erases its spare, or else the number of steps.
+fn stash_ends(steps: [Step], spare_count: Count) -> List<Size> {
+  proved require every step in steps {
+    if step is :stash(_, spare) { spare < spare_count }
+  }
+
+  claim are_stash_ends(steps, result, 0)
+
+  var ends = List.filled(steps.size, Size(0)), next_erase = List.filled(spare_count, steps.size)
+  for index, step in reverse steps {
+    invariant are_stash_ends(steps, ends, index)
+    invariant every spare in 0..spare_count {
+      is_next_erase(steps, spare, index, next_erase[spare])
+    }
+
+    :stash(_, spare) = step else continue
+    ends[index] = next_erase[spare]
+    next_erase[spare] = index
+  }
+
+  ends
+}
+
+spec fn are_stash_ends(steps: [Step], ends: [Size], first: Size) -> Bool {
+  ends.size == steps.size and every index in first..steps.size {
+    if steps[index] is :stash(_, spare) { is_next_erase(steps, spare, index + 1, ends[index]) }
+  }
+}
+
+spec fn is_next_erase(steps: [Step], spare: Int, from: Int, end: Int) -> Bool {
+  0 <= from <= end <= steps.size
+    and (end == steps.size or erases_spare(steps[end], spare))
+    and every index in from..end { not erases_spare(steps[index], spare) }
+}
+
+spec fn erases_spare(step: Step, spare: Int) -> Bool {
+  step is :stash(_, erased) and erased == spare
+}
+
 // Whether an old sector is somewhere in flash for as long as it's needed.
-fn is_kept(steps: [Step], sector: Size, fate: Fate) -> Bool {
+fn is_kept(steps: [Step], ends: [Size], sector: Size, fate: Fate) -> Bool {
+  proved require are_stash_ends(steps, ends, 0)
   claim result == is_sound_fate(steps, sector, fate)
 
   if fate.rewritten_at > steps.size or fate.needed_until > steps.size { return false }
@@ -316,11 +357,5 @@ fn is_kept(steps: [Step], sector: Size, fate: Fate) -> Bool {
 
   if fate.needed_until <= fate.rewritten_at { return true }
   some(:stash(stashed, spare)) = steps.get(fate.rewritten_at - 1) else return false
-  if stashed != sector or spare != fate.spare { return false }
-
-  for step in steps[fate.rewritten_at..fate.needed_until] {
-    if step is :stash(_, overwritten) and overwritten == spare { return false }
-  }
-
-  true
+  stashed == sector and spare == fate.spare and fate.needed_until <= ends[fate.rewritten_at - 1]
 }
