@@ -4,7 +4,11 @@
 The spec names no chip and no radio link, so these are guesses that the owner should confirm.
 - **Is the uploaded plan kept outside the image, where a reset can't harm it?** It's assumed to be.
 - **How much flash is there beside the image?** It's assumed that there's a small journal, and any
-  number of spare sectors, including none.
+  number of spare sectors, including none, all outside a fixed area that's set aside for the image.
+- **Is the image's area used for anything else?** It's assumed not to be. Settings that were kept
+  there, past the image's end, would make the starting image count as wrong.
+- **Can the chip program a single byte?** It's assumed that it can. On one that writes whole words,
+  each of the journal's marks needs a word.
 - **Does a bit that was half written read the same way each time?** It's assumed to. On a chip where
   it may not, the journal needs error correction.
 - **Does a plan have to be signed?** It's assumed that the link does that. A plan has only checksums.
@@ -12,6 +16,14 @@ The spec names no chip and no radio link, so these are guesses that the owner sh
   can't tell them from the padding. So a plan whose size is changed only over such bytes is the plan
   for that longer or shorter image, and `run -o` saves that many. If they matter, the digest has to
   cover the size, which changes the upload's format.
+- **May a plan that has begun carry on after something else has changed the flash?** It's assumed
+  that it may, if it would still make the target (rule 3). Refusing that needs a digest in the
+  upload for each step, and would leave the satellite with half an image.
+- **Is an empty new image a mistake?** It's assumed not to be, so the empty file from a failed build
+  gives a plan that erases the firmware, and passes its simulation. `plan` could refuse it.
+- **Does each simulated reset need a whole boot?** It's assumed to, so that the simulation runs the
+  real bootloader. That takes minutes for a few megabytes, or with small pages. Leaving out the
+  check that's proved to pass after a reset would save most of that.
 
 ## Rules that must always hold
 1. No step erases bytes that a later step still needs, unless they've been saved elsewhere in flash.
@@ -21,12 +33,15 @@ The spec names no chip and no radio link, so these are guesses that the owner sh
    plan isn't a start but comes under rule 4, and is refused unless it would still make the target.
 4. A reset never strands the satellite: the next boot carries on from the step that was cut short.
 5. A plan that was damaged on its way up is refused before any erase.
-6. A plan uses no more spare sectors than the satellite has.
+6. A plan uses no more spare sectors than the satellite has, and never stashes in the image's area.
 
 ## Other rules
-- The slot is the longer image, rounded up to whole sectors. Bytes past an image's end have to be
-  blank (0xff), or the starting image counts as wrong. They're blank after the update too: a
-  plan that would leave anything else past its new image's size is refused before any erase.
+- The slot is the longer image, rounded up to whole sectors. A plan is refused if its slot is larger
+  than the image's area.
+- Bytes past an image's end have to be blank (0xff), to the end of that area, or the starting image
+  counts as wrong. They're blank after the update too: a plan that would leave anything else past
+  its new image's size is refused before any erase.
+- `run` takes a starting image that ends in any number of blank bytes, such as a dump of the area.
 - Flash that already holds the new image is refused as a wrong start, unless its journal shows that
   this very plan has begun. Another plan between the same two images doesn't count.
 - Once an update has changed the slot, no other plan from the same old image can finish it.
