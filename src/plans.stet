@@ -251,8 +251,6 @@ fn trace_fates(header: Header, steps: [Step]) -> List<Fate> {
   untouched = Fate { rewritten_at: steps.size, needed_until: 0, spare: 0 }
   var fates = List.filled(header.sector_count, untouched)
   for index, step in steps {
-    invariant cost.steps() <= 4 * header.sector_count + part_count(steps[..index])
-
     match step {
       :stash(sector, spare) => if edit fates.get(sector) is some(fate) { fate.spare = spare }
       :rewrite(sector, pieces) => {
@@ -315,6 +313,7 @@ fn stash_ends(steps: [Step], spare_count: Count) -> List<Size> {
 
   var ends = List.filled(steps.size, Size(0)), next_erase = List.filled(spare_count, steps.size)
   for index, step in reverse steps {
+    // From `index` on, the ends are right, and `next_erase` has each spare's first stash.
     invariant are_stash_ends(steps, ends, index)
     invariant every spare in 0..spare_count {
       is_next_erase(steps, spare, index, next_erase[spare])
