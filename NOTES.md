@@ -18,7 +18,7 @@ The spec names no chip and no radio link, so these are guesses that the owner sh
   cover the size, which changes the upload's format.
 - **May a plan that has begun carry on after something else has changed the flash?** It's assumed
   that it may, if it would still make the target (rule 3). Refusing that needs a digest in the
-  upload for each step, and would leave the satellite with half an image.
+  upload for each step.
 - **Is an empty new image a mistake?** It's assumed not to be, so the empty file from a failed build
   gives a plan that erases the firmware, and passes its simulation. `plan` could refuse it.
 - **Does each simulated reset need a whole boot?** It's assumed to, so that the simulation runs the
