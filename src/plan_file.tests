@@ -86,3 +86,21 @@ test "a plan that holds many stashes at once is read in good time" {
 
   expect decode(write(header, steps)).steps.size == steps.size
 }
+
+// With plans this large, work that grows with the square of any of these sizes runs out of time.
+test "a large plan is read in good time, whatever its shape" {
+  set_time_limit(30s)
+  (sector_count, sector_size) = each((1 << 18, 1), (1 << 9, 1 << 9), (1, 1 << 18))
+  spare_count = each(1, sector_count.ceil_div(2), sector_count)
+
+  // Every sector is stashed, and is read a byte at a time just before its spare is used again.
+  var steps = List<Step>()
+  for sector in 0..sector_count {
+    source = max(sector - spare_count + 1, 0)
+    steps.push(:stash(sector, sector % spare_count))
+    steps.push(:rewrite(sector, List.filled_by(sector_size, at => :reuse(source, at, 1))))
+  }
+
+  header = Header { ..samples.header(), sector_size, sector_count, spare_count }
+  expect decode(write(header, steps)).steps.size == steps.size
+}

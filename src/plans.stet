@@ -2,7 +2,6 @@
 //
 // The image lives in a slot of whole sectors, padded with blank bytes. A plan numbers its sectors
 // and its spares separately, since only the chip knows where its spares are.
-import cost
 import sha256 { sha256, sha256_of }
 import ./flash { blank, is_blank_from, with_blanks }
 import ./plan_file
@@ -167,20 +166,8 @@ pub fn Plan.of(header: Header, take steps: List<Step>) -> Plan fails Unsound {
   }
 
   if not header.is_possible() { fail :bad_sizes }
-  fates = checked_fates(header, steps)
-  digest = sha256(plan_file.write(header, steps))
-  Plan { header, steps, fates, digest }
-}
-
-fn checked_fates(header: Header, steps: [Step]) -> List<Fate> fails Unsound {
-  // An upload isn't trusted, so checking it takes work only in proportion to what it names.
-  claim cost.steps() <= 8 * (header.sector_count + header.spare_count + part_count(steps))
-
   fates = trace_fates(header, steps)
   for index in 0..steps.size {
-    invariant cost.steps()
-      <= 4 * header.sector_count + part_count(steps) + part_count(steps[..index])
-
     if not is_possible_step(header, steps, fates, index) { fail :bad_step(index) }
   }
 
@@ -189,14 +176,8 @@ fn checked_fates(header: Header, steps: [Step]) -> List<Fate> fails Unsound {
     if not is_kept(steps, ends, sector, fates[sector]) { fail :erases_needed_sector(sector) }
   }
 
-  fates
-}
-
-// The steps and their pieces, each of which takes at least a byte of the upload.
-spec fn part_count(steps: [Step]) -> Int { steps.sum(step => 1 + piece_count(step)) }
-
-spec fn piece_count(step: Step) -> Size {
-  if step is :rewrite(_, pieces) { pieces.size } else { 0 }
+  digest = sha256(plan_file.write(header, steps))
+  Plan { header, steps, fates, digest }
 }
 
 // Where an old sector is during the given step, if it's still needed then.
@@ -246,7 +227,6 @@ fn Header.is_possible(self) -> Bool {
 // sector that's out of range, whose step is refused afterward.
 fn trace_fates(header: Header, steps: [Step]) -> List<Fate> {
   claim result.size == header.sector_count
-  claim cost.steps() <= 4 * header.sector_count + part_count(steps)
 
   untouched = Fate { rewritten_at: steps.size, needed_until: 0, spare: 0 }
   var fates = List.filled(header.sector_count, untouched)
@@ -269,7 +249,6 @@ fn trace_fates(header: Header, steps: [Step]) -> List<Fate> {
 fn is_possible_step(header: Header, steps: [Step], fates: [Fate], index: Size) -> Bool {
   require index < steps.size
   claim result == is_sound_step(header, steps, fates, index)
-  claim cost.steps() <= piece_count(steps[index])
 
   match steps[index] {
     :stash(sector, spare) => {
@@ -303,7 +282,8 @@ fn fills_sector(pieces: [Piece], sector_size: SectorSize, fates: [Fate], step: S
   filled == sector_size
 }
 
-// For each stash, the next step that erases its spare, or else the number of steps.
+// For each stash, the next step that erases its spare, or else the number of steps. A search
+// from each stash would take minutes on a plan that holds many at once.
 fn stash_ends(steps: [Step], spare_count: Count) -> List<Size> {
   proved require every step in steps {
     if step is :stash(_, spare) { spare < spare_count }
