@@ -1,24 +1,6 @@
 # Notes
 
 ## Open questions about the spec
-The spec names no chip and no radio link, so these are guesses that the owner should confirm.
-- **Is the uploaded plan kept outside the image, where a reset can't harm it?** It's assumed to be.
-- **How much flash is there beside the image?** It's assumed that there's a small journal, and any
-  number of spare sectors, including none, all outside a fixed area that's set aside for the image.
-- **Is the image's area used for anything else?** It's assumed not to be. Settings that were kept
-  there, past the image's end, would make the starting image count as wrong.
-- **Can the chip program a single byte?** It's assumed that it can. On one that writes whole words,
-  each of the journal's marks needs a word.
-- **Does a bit that was half written read the same way each time?** It's assumed to. On a chip where
-  it may not, the journal needs error correction.
-- **Does a plan have to be signed?** It's assumed that the link does that. A plan has only checksums.
-- **Do blank bytes at the very end of an image matter?** It's assumed that they don't, since flash
-  can't tell them from the padding. So a plan whose size is changed only over such bytes is the plan
-  for that longer or shorter image, and `run -o` saves that many. If they matter, the digest has to
-  cover the size, which changes the upload's format.
-- **May a plan that has begun carry on after something else has changed the flash?** It's assumed
-  that it may, if it would still make the target (rule 3). Refusing that needs a digest in the
-  upload for each step.
 - **Is an empty new image a mistake?** It's assumed not to be, so the empty file from a failed build
   gives a plan that erases the firmware, and passes its simulation. `plan` could refuse it.
 - **Does each simulated reset need a whole boot?** It's assumed to, so that the simulation runs the
@@ -41,9 +23,14 @@ The spec names no chip and no radio link, so these are guesses that the owner sh
 - Bytes past an image's end have to be blank (0xff), to the end of that area, or the starting image
   counts as wrong. They're blank after the update too: a plan that would leave anything else past
   its new image's size is refused before any erase.
+- Blank bytes at an image's very end don't matter, since flash can't tell them from the padding. So
+  a plan whose size is changed only over such bytes is the plan for that longer or shorter image,
+  and `run -o` saves that many.
 - `run` takes a starting image that ends in any number of blank bytes, such as a dump of the area.
 - Flash that already holds the new image is refused as a wrong start, unless its journal shows that
   this very plan has begun. Another plan between the same two images doesn't count.
+- A plan that has begun carries on over flash that something else has changed, if it would still
+  make the target.
 - Once an update has changed the slot, no other plan from the same old image can finish it.
 - A sector that's the same in both images is never erased.
 - The spares are used in turn, to spread their wear. A plan needs only as many as it uses.
