@@ -91,6 +91,50 @@ test "plan writes nothing if its arguments are wrong" with scenarios {
   })
 }
 
+const blank_image = "the new image is empty or blank"
+
+test "plan refuses the empty or blank image that a failed build leaves" with scenarios {
+  with_images(() => {
+    scenarios.write_file("new", List.filled(each(0, 5000), u8(0xff)))
+    expect run_command("plan old new patch") == error(2, blank_image)
+    expect run_command("show patch") == error(2, "\"patch\": no such file or folder")
+
+    scenarios.write_file("old", "")
+    expect run_command("plan old new patch --no-resets --spares 0") == error(2, blank_image)
+  })
+}
+
+// What `seq first last` prints.
+fn numbers(first: Int, last: Int) -> Text {
+  var text = ""
+  for number in first..=last { text.add("{number}\n") }
+  text
+}
+
+test "a failed build leaves the last good plan as it was" with scenarios {
+  scenarios.run(main, autostart: false, () => {
+    scenarios.write_file("old", numbers(1, 200))
+    scenarios.write_file("new", numbers(1, 50) + "a new line\n" + numbers(51, 200))
+    scenarios.write_file("failed", "")
+    options = "--sector-size 128 --page-size 8"
+    report = """
+      upload     117 bytes, 16.6% of the new image
+      flash      6 sectors of 128 bytes, 1 spare, and a journal of 42 bytes
+      steps      5 rewrites and 5 stashes
+      bytes      630 reused, 10 literal, 0 filled
+      simulated  the image matches the target after 755 resets
+
+      """
+
+    expect run_command("plan old new patch {options}") == CommandResult { stdout: report }
+    good = read_file_bytes("patch")
+    expect run_command("plan old failed patch {options}") == error(2, blank_image)
+    expect read_file_bytes("patch") == good
+    expect run_command("run old patch --page-size 1")
+      == CommandResult { stdout: "simulated  the image matches the target after 5,349 resets\n" }
+  })
+}
+
 test "whatever fails, a plan is saved whole or not at all" with scenarios {
   with_images(() => check_all_or_nothing("{make_patch} --no-resets"))
 }
