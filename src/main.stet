@@ -76,6 +76,13 @@ fn make_plan(old_path: Path, new_path: Path, plan_path: Path, options: PlanOptio
     }
   }
 
+  // Whatever the files held, what's saved doesn't wipe the firmware.
+  claim before io.save(_, saved, _) {
+    any io.read(path, _) returned old_image {
+      path == old_path and leaves_firmware(saved, old_image, options.page_size)
+    }
+  }
+
   claim before io.save(path, _, _) {
     path == plan_path and is_apart(path, old_path) and is_apart(path, new_path)
   }
@@ -107,6 +114,12 @@ spec fn makes(plan: Plan, old_image: [u8], new_image: [u8], page_size: PageSize)
     and plan.header.is_new_image(new_image)
     and simulation.run_once(plan, old_image, page_size) returns outcome
     and outcome.image == new_image
+}
+
+spec fn leaves_firmware(upload: [u8], old_image: [u8], page_size: PageSize) -> Bool {
+  plan_file.decode(upload) returns plan
+    and simulation.run_once(plan, old_image, page_size) returns outcome
+    and any byte in outcome.image { byte != 0xff }
 }
 
 // What can be wrong with a plan that has just been made. Each would be a bug in the planner.
