@@ -1,8 +1,6 @@
 # Notes
 
 ## Open questions about the spec
-- **Is an empty new image a mistake?** It's assumed not to be, so the empty file from a failed build
-  gives a plan that erases the firmware, and passes its simulation. `plan` could refuse it.
 - **Does each simulated reset need a whole boot?** It's assumed to, so that the simulation runs the
   real bootloader. That takes minutes for a few megabytes, or with small pages. Leaving out the
   check that's proved to pass after a reset would save most of that.
@@ -16,6 +14,7 @@
 4. A reset never strands the satellite: the next boot carries on from the step that was cut short.
 5. A plan that was damaged on its way up is refused before any erase.
 6. A plan uses no more spare sectors than the satellite has, and never stashes in the image's area.
+7. `plan` never saves a plan that would leave the image's area wholly blank.
 
 ## Other rules
 - The slot is the longer image, rounded up to whole sectors. A plan is refused if its slot is larger
@@ -35,4 +34,6 @@
 - A sector that's the same in both images is never erased.
 - The spares are used in turn, to spread their wear. A plan needs only as many as it uses.
 - The same images and options always give the same plan, and the same simulated resets.
+- `plan` reads both images before it looks for a blank one, so a file that's missing or over 1 GiB
+  is reported first. `run` and `show` take a saved plan even if its image is blank.
 - A command refuses to write over one of its inputs.

@@ -3,6 +3,7 @@ import cli
 import io
 import system
 import ./bootloader { Refusal }
+import ./flash
 import ./plan_file
 import ./planner
 import ./plans { Count, Plan, SectorSize }
@@ -40,6 +41,7 @@ data RunOptions {
 RunOptions is cli.Cli { out as "-o --out FILE", page_size as "--page-size BYTES" }
 
 data OutputIsInput {}
+data BlankImage {}
 
 // The claims on `make_plan` and `run_plan` cover every file that's written.
 claim never uses files except [files.read, io.save]
@@ -57,6 +59,7 @@ fn main() -> u8 {
       Refusal(reason) => io.report(1, "slotless: refused before any erase: {reason.message}")
       plan_file.Damaged(reason) => io.report(1, "slotless: refused before any erase: {reason}")
       planner.TooLarge(reason) => io.report(2, "slotless: {reason}")
+      BlankImage(_) => io.report(2, "slotless: the new image is empty or blank")
       OutputIsInput(_) => io.report(2, "slotless: the output would overwrite an input")
       io.Error(reason) => io.report(2, "slotless: {reason}")
     }
@@ -83,6 +86,11 @@ fn make_plan(old_path: Path, new_path: Path, plan_path: Path, options: PlanOptio
     }
   }
 
+  // One byte that isn't blank is enough for a new image.
+  claim if fails BlankImage(_) {
+    any io.read(path, _) returned image { path == new_path and flash.is_blank_from(image, 0) }
+  }
+
   claim before io.save(path, _, _) {
     path == plan_path and is_apart(path, old_path) and is_apart(path, new_path)
   }
@@ -93,6 +101,8 @@ fn make_plan(old_path: Path, new_path: Path, plan_path: Path, options: PlanOptio
   check_output(plan_path, inputs: [old_path, new_path])
   old_image = read_image(old_path)
   new_image = read_image(new_path)
+  if flash.is_blank(new_image) { fail BlankImage {} }
+
   plan = planner.make(old_image, new_image, options.sector_size, options.spares)
   upload = plan_file.encode(plan)
   outcome = try_upload(upload, old_image, new_image, options) catch e { panic("a new plan {e}") }

@@ -104,6 +104,52 @@ test "plan refuses the empty or blank image that a failed build leaves" with sce
   })
 }
 
+test "a blank image is refused as blank, even if it has too many sectors" with scenarios {
+  with_images(() => {
+    scenarios.write_file("new", List.filled(plans.max_sector_count + 1, u8(0xff)))
+    expect run_command("plan old new patch --sector-size 1") == error(2, blank_image)
+  })
+}
+
+test "one byte that isn't blank is enough, and the old image may have none" with scenarios {
+  with_images(() => {
+    var image = List.filled(1000, u8(0xff))
+    scenarios.write_file("old", image[..each(0, 1000)])
+    image[each(0, 500, 999)] = 0xfe
+    scenarios.write_file("new", image)
+    expect run_command(make_patch).exit_code == 0
+    expect run_command("run old patch -o out").exit_code == 0
+    expect read_file_bytes("out") == image
+  })
+}
+
+test "a first load can be a single byte" with scenarios {
+  with_images(() => {
+    scenarios.write_file("old", "")
+    scenarios.write_file("new", "x")
+    report = """
+      upload     82 bytes, 8200.0% of the new image
+      flash      1 sector of 16 bytes, 0 spares, and a journal of 33 bytes
+      steps      1 rewrite and 0 stashes
+      bytes      0 reused, 1 literal, 15 filled
+      simulated  the image matches the target after no resets
+
+      """
+
+    expect run_command("plan old new patch --sector-size 16 --no-resets")
+      == CommandResult { stdout: report }
+  })
+}
+
+test "run and show still take a saved plan whose image is empty" with scenarios {
+  with_images(() => {
+    scenarios.write_file("patch", upload_for([]))
+    expect run_command("show patch").exit_code == 0
+    expect run_command("run old patch -o out").exit_code == 0
+    expect read_file_bytes("out") == List<u8>()
+  })
+}
+
 // What `seq first last` prints.
 fn numbers(first: Int, last: Int) -> Text {
   var text = ""
