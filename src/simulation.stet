@@ -73,6 +73,9 @@ fn reset_every_operation(edit chip: Chip, plan: Plan, tear: Tear) -> Size fails 
   claim if succeeds { bootloader.has_layout(chip, plan) }
   claim if succeeds { bootloader.install.calls.size == result + 1 }
 
+  // Once the update has been found to be under way, no reset costs a hash of the whole image.
+  claim before bootloader.preview(_, _, _) { bootloader.resume_point never returned some(_) }
+
   var resets: Size = 0, operations: Size = 0
   loop {
     done = journal.steps_done(chip, plan)
