@@ -1,9 +1,7 @@
 # Notes
 
 ## Open questions about the spec
-- **Does each simulated reset need a whole boot?** It's assumed to, so that the simulation runs the
-  real bootloader. That takes minutes for a few megabytes, or with small pages. Leaving out the
-  check that's proved to pass after a reset would save most of that.
+None.
 
 ## Rules that must always hold
 1. No step erases bytes that a later step still needs, unless they've been saved elsewhere in flash.
@@ -15,6 +13,8 @@
 5. A plan that was damaged on its way up is refused before any erase.
 6. A plan uses no more spare sectors than the satellite has, and never stashes in the image's area.
 7. `plan` never saves a plan that would leave the image's area wholly blank.
+8. Each simulated reset leaves the flash just as it would be if every boot had made all of its
+   checks. The boot that a satellite runs makes all of them.
 
 ## Other rules
 - The slot is the longer image, rounded up to whole sectors. A plan is refused if its slot is larger

@@ -88,6 +88,31 @@ pub fn install(edit chip: Chip, plan: Plan) fails Refusal | PowerLost {
   finish(edit chip, plan, 0)
 }
 
+// A boot with none of the checks, for a simulation that has proved that they'd pass. A satellite
+// can't know that about its flash, so it always runs `install`.
+pub fn resume(edit chip: Chip, plan: Plan) fails Refusal | PowerLost {
+  proved require is_resumable(chip, plan)
+  claim same as install
+  claim is_resumable(chip, plan)
+  claim never panics
+
+  done = journal.steps_done(chip, plan) else panic("the journal doesn't name this plan")
+  finish(edit chip, plan, done)
+}
+
+// Makes the checks that `resume` leaves out.
+pub fn can_resume(chip: Chip, plan: Plan) -> Bool {
+  claim result == is_resumable(chip, plan)
+
+  fits(chip, plan) and holds_nothing_more(chip, plan) and resume_point(chip, plan) is not none
+}
+
+// The next boot would pass every check, and go on from the journal.
+pub spec fn is_resumable(chip: Chip, plan: Plan) -> Bool {
+  is_blank_past_slot(chip, plan)
+    and any done in 0..=plan.steps.size { is_under_way(chip, plan, done) }
+}
+
 pub spec fn is_accepted(chip: Chip, plan: Plan) -> Bool {
   has_layout(chip, plan)
     and is_blank_past_slot(chip, plan)

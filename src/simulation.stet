@@ -71,16 +71,20 @@ fn reset_every_operation(edit chip: Chip, plan: Plan, tear: Tear) -> Size fails 
   claim if succeeds { bootloader.is_new_slot(bootloader.slot(chip, plan), plan) }
 
   claim if succeeds { bootloader.has_layout(chip, plan) }
-  claim if succeeds { bootloader.install.calls.size == result + 1 }
+  claim if succeeds { boot.calls.size == result + 1 }
 
   // Once the update has been found to be under way, no reset costs a hash of the whole image.
   claim before bootloader.preview(_, _, _) { bootloader.resume_point never returned some(_) }
 
-  var resets: Size = 0, operations: Size = 0
+  var resets: Size = 0, operations: Size = 0, is_checked = false
   loop {
+    invariant if bootloader.is_accepted(old chip, plan) { bootloader.is_accepted(chip, plan) }
+    invariant if is_checked { bootloader.is_resumable(chip, plan) }
+
+    if not is_checked { is_checked = bootloader.can_resume(chip, plan) }
     done = journal.steps_done(chip, plan)
     chip.schedule(Cut { after: operations, tear })
-    bootloader.install(edit chip, plan) catch PowerLost {} {
+    boot(edit chip, plan, is_checked) catch PowerLost {} {
       resets += 1
       operations = if journal.steps_done(chip, plan) == done { operations + 1 } else { 0 }
       continue
@@ -88,6 +92,22 @@ fn reset_every_operation(edit chip: Chip, plan: Plan, tear: Tear) -> Size fails 
 
     return resets
   }
+}
+
+// A whole boot hashes the image, which takes far longer than its erases and writes. But once the
+// checks have found the update under way, they pass after every reset, so they aren't made again.
+fn boot(edit chip: Chip, plan: Plan, is_checked: Bool) fails Refusal | PowerLost {
+  proved require if is_checked { bootloader.is_resumable(chip, plan) }
+
+  // It leaves the chip just as a boot that made all of its checks would.
+  claim same as bootloader.install
+
+  claim if is_checked { bootloader.is_resumable(chip, plan) }
+  claim if bootloader.is_accepted(old chip, plan) {
+    bootloader.is_accepted(chip, plan) and not (fails Refusal(_))
+  }
+
+  if is_checked { bootloader.resume(edit chip, plan) } else { bootloader.install(edit chip, plan) }
 }
 
 // The spares and the journal start with noise in them, as if left by an earlier update. A dump of

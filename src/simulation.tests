@@ -1,3 +1,4 @@
+import ./planner
 import ./samples
 
 test "with and without resets, it makes the new image" {
@@ -16,6 +17,58 @@ test "every operation is torn" {
   // If a mark isn't begun, the boot that makes it goes on, and is reset in the next step's erase.
   chip = load(samples.plan(), samples.old_image, 2)
   expect reset_every_operation(edit chip, samples.plan(), :not_begun) == 17 + 5 * (4 + 1)
+}
+
+// The slow model, in which every boot makes all of its checks.
+fn reset_with_whole_boots(edit chip: Chip, plan: Plan, tear: Tear) -> Int {
+  var resets = 0, cut = Cut { after: 0, tear }
+  loop {
+    before = journal.steps_done(chip, plan)
+    chip.schedule(cut)
+    bootloader.install(edit chip, plan) catch PowerLost {} {
+      resets += 1
+      cut.after = if journal.steps_done(chip, plan) == before { cut.after + 1 } else { 0 }
+      continue
+    }
+
+    return resets
+  }
+}
+
+fn expect_same_as_whole_boots(take chip: Chip, plan: Plan, tear: Tear) {
+  var model = copy chip
+  expect reset_every_operation(edit chip, plan, tear)
+    == reset_with_whole_boots(edit model, plan, tear)
+  expect chip.blocks == model.blocks
+}
+
+type Small = Int where 1 <= it <= 40
+
+test "the resets and the flash are those that whole boots would give" (
+  rotation: Small,
+  sector_size: Small,
+  page_size: Small,
+  has_spare: Bool,
+  tear: Tear,
+) {
+  var rng = random.new(1)
+  image = rng.bytes(100)
+  rotated = concat([image[rotation..], "new", image[..rotation]])
+  plan = planner.make(image, rotated, sector_size, spare_count: if has_spare { 1 } else { 0 })
+  expect_same_as_whole_boots(load(plan, image, page_size), plan, tear)
+}
+
+test "a journal that's left over from the same plan doesn't excuse the checks" {
+  var chip = load(samples.plan(), samples.old_image, 2)
+  bootloader.install(edit chip, samples.plan())
+  for sector in 0..4 {
+    chip.replace(sector, samples.old_image.bytes.chunk(sector, 4))
+  }
+
+  expect_same_as_whole_boots(copy chip, samples.plan(), each(Tear.all))
+
+  chip.replace(3, "MNOP")
+  expect reset_every_operation(edit chip, samples.plan(), :all_done) fails :wrong_image
 }
 
 test "a wrong, short or long image is refused" {
