@@ -38,5 +38,18 @@ expect_text err 'refused before any erase'
 expect_exit 2 "$PROGRAM" plan missing.bin new.bin update.plan
 expect_text err 'no such file or folder'
 
+# These files are sparse, so they take no room. A plan can have 2 GiB, and not a byte more.
+for size in 42949672960 2147483649; do
+  truncate -s $size huge.plan
+  expect_exit 2 "$PROGRAM" show huge.plan
+  expect_text err "it's too large"
+  expect_exit 2 "$PROGRAM" run old.bin huge.plan
+  expect_text err "it's too large"
+done
+
+truncate -s 2147483648 huge.plan
+expect_exit 1 "$PROGRAM" show huge.plan
+expect_text err "it isn't a plan"
+
 expect_exit 0 "$PROGRAM" --help
 expect_text out usage
