@@ -44,8 +44,11 @@ data OutputIsInput {}
 data BlankImage {}
 
 // The claims on `make_plan` and `run_plan` cover every file that's written.
-claim never uses files except [files.read, io.save]
+claim never uses files except [io.read, io.is_same_file, io.save]
 claim never uses io.save except [make_plan, run_plan]
+
+// No file is read into memory without a limit of at most 2 GiB.
+claim before io.read(_, max_bytes) { max_bytes <= 2_147_483_648 }
 
 fn main() -> u8 {
   command = cli.read<Command>("slotless") catch e { return cli.report(e) }
