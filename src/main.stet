@@ -40,6 +40,8 @@ data RunOptions {
 
 RunOptions is cli.Cli { out as "-o --out FILE", page_size as "--page-size BYTES" }
 
+const max_upload_size = 2 << 30
+
 data OutputIsInput {}
 data BlankImage {}
 
@@ -196,7 +198,7 @@ fn run_plan(image_path: Path, plan_path: Path, options: RunOptions) {
 
   out_path = options.out?.path()
   if out_path is some(path) { check_output(path, inputs: [image_path, plan_path]) }
-  plan = plan_file.decode(io.read(plan_path))
+  plan = plan_file.decode(read_upload(plan_path))
   outcome = simulate_plan(plan, read_image(image_path), options.page_size, options.no_resets)
   if out_path is some(path) { io.save(path, outcome.image) }
   io.write_stdout(report.verdict(outcome))
@@ -216,7 +218,7 @@ spec fn is_the_target(made: [u8], image_path: Path, plan_path: Path) -> Bool {
 }
 
 fn show_plan(plan_path: Path) {
-  upload = io.read(plan_path)
+  upload = read_upload(plan_path)
   plan = plan_file.decode(upload)
   io.write_stdout(report.summary(plan, upload.size) + report.listing(plan))
 }
@@ -240,6 +242,8 @@ fn simulate_plan(plan: Plan, image: [u8], page_size: PageSize, no_resets: Bool) 
 }
 
 fn read_image(path: Path) -> List<u8> { io.read(path, max_bytes: plans.max_slot_size) }
+
+fn read_upload(path: Path) -> List<u8> { io.read(path, max_bytes: max_upload_size) }
 
 spec fn is_apart(output: Path, input: Path) -> Bool {
   io.is_same_file(output, input) returned false
