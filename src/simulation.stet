@@ -79,7 +79,10 @@ fn reset_every_operation(edit chip: Chip, plan: Plan, tear: Tear) -> Size fails 
   var resets: Size = 0, operations: Size = 0, is_checked = false
   loop {
     invariant if bootloader.is_accepted(old chip, plan) { bootloader.is_accepted(chip, plan) }
+
+    // The checks are made before each boot until they first pass, and then they always would.
     invariant if is_checked { bootloader.is_resumable(chip, plan) }
+    invariant if not is_checked { bootloader.resume_point never returned some(_) }
 
     if not is_checked { is_checked = bootloader.can_resume(chip, plan) }
     done = journal.steps_done(chip, plan)
