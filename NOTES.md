@@ -15,10 +15,26 @@ None.
 7. `plan` never saves a plan that would leave the image's area wholly blank.
 8. Each simulated reset leaves the flash just as it would be if every boot had made all of its
    checks. The boot that a satellite runs makes all of them.
+9. Whatever the plan and the resets, no byte of a `keep` or `upload` sector ever changes.
+10. A plan that doesn't fit the chip's map is never saved by `plan`, and is refused by `run` before
+    any erase.
+
+These hold with a map or without one, and with sectors of one size or of several.
 
 ## Other rules
-- The slot is the longer image, rounded up to whole sectors. A plan is refused if its slot is larger
-  than the image's area.
+- The slot is the fewest sectors from the area's start that hold the longer image, with any blank
+  bytes that its file ends in. A plan is refused unless its sectors are the area's first ones.
+- A sector is stashed only if it's no larger than a spare.
+- `plan` makes the same plan however much room the journal and the upload have. It doesn't trade
+  stashes for literal bytes to make one fit.
+- A plan needs all the spares that its header asks for, even if it was made by hand and uses fewer.
+- A slot has just one spelling. An "SLP2" plan is malformed if it has fewer than two groups, an empty
+  one, or two neighbors of the same size.
+- A map's lines may end in CR LF, and its comments may be in any encoding. Its roles are in lower
+  case, and its numbers are just digits. If it lacks both `image` and `journal`, the error names
+  `image`.
+- A map is read before the images and the plan, so a wrong one is reported first. `run` checks that
+  the plan fits before it opens the starting image.
 - Bytes past an image's end have to be blank (0xff), to the end of that area, or the starting image
   counts as wrong. They're blank after the update too: a plan that would leave anything else past
   its new image's size is refused before any erase.
@@ -35,5 +51,6 @@ None.
 - The spares are used in turn, to spread their wear. A plan needs only as many as it uses.
 - The same images and options always give the same plan, and the same simulated resets.
 - `plan` reads both images before it looks for a blank one, so a file that's missing or over 1 GiB
-  is reported first. `run` and `show` take a saved plan even if its image is blank.
-- A command refuses to write over one of its inputs.
+  is reported first. A lack of room comes after both. `run` and `show` take a saved plan even if its
+  image is blank.
+- A command refuses to write over one of its inputs, and the map is one of those.
