@@ -6,7 +6,9 @@
 part proofs/bootloader
 
 import sha256 { Sha256, sha256_of }
-import ./flash { Chip, PowerLost, differs_only_in, is_blank, is_blank_from }
+import ./flash {
+  Chip, PowerLost, differs_only_in, has_same_reserved, has_same_roles, is_blank, is_blank_from,
+}
 import ./journal
 import ./plans { Digest, Piece, Place, Plan }
 
@@ -58,6 +60,11 @@ pub fn install(edit chip: Chip, plan: Plan) fails Refusal | PowerLost {
   }
 
   claim keeps_the_rest(old chip, chip, plan)
+
+  // Whatever the plan, and wherever the power fails, the reserved sectors are never touched.
+  claim has_same_reserved(old chip, chip)
+  claim before Chip.erase(_, block) { not (old chip).is_reserved(block) }
+  claim before Chip.program(_, block, _, _) { not (old chip).is_reserved(block) }
 
   // A stash never lands in the image's area.
   claim before Chip.erase(_, block) {
@@ -129,12 +136,20 @@ pub proof fn another_plan_starts_afresh(chip: Chip, first: Plan, done: Int, seco
       and is_right_start(chip, second))
 }
 
-// The plan's slot fits in the image's area, and the chip has its spares and a long enough journal.
+// The plan's sectors are the first ones of the image's area, and the chip has enough spares, room
+// for each stash in its spare, and a long enough journal.
 pub spec fn has_layout(chip: Chip, plan: Plan) -> Bool {
-  used = chip.image_sectors + plan.header.spare_count
   plan.header.sector_count <= chip.image_sectors
-    and used < chip.blocks.size
-    and every block in 0..used { chip.blocks[block].size == plan.header.sector_size }
+    and plan.header.spare_count <= chip.spare_sectors
+    and chip.image_sectors + chip.spare_sectors < chip.blocks.size
+    and every sector in 0..plan.header.sector_count {
+      chip.blocks[sector].size == plan.header.sector_size
+    }
+    and every step in plan.steps {
+      if step is :stash(sector, spare) {
+        chip.blocks[sector].size <= chip.blocks[chip.image_sectors + spare].size
+      }
+    }
     and chip.blocks[chip.blocks.size - 1].size >= journal.size_needed(plan)
 }
 
@@ -155,11 +170,9 @@ spec fn erases_from(chip: Chip, plan: Plan, first: Size, block: Int) -> Bool {
 }
 
 spec fn keeps_the_rest(before: Chip, after: Chip, plan: Plan) -> Bool {
-  after.image_sectors == before.image_sectors
-    and after.blocks.size == before.blocks.size
-    and every block in 0..before.blocks.size - 1 {
-      erases_from(before, plan, 0, block) or after.blocks[block] == before.blocks[block]
-    }
+  has_same_roles(before, after) and every block in 0..before.blocks.size - 1 {
+    erases_from(before, plan, 0, block) or after.blocks[block] == before.blocks[block]
+  }
 }
 
 // The digest is of the whole slot, so only the blank bytes show that the image's size leaves none
@@ -208,19 +221,26 @@ spec fn piece_bytes(chip: Chip, plan: Plan, step: Int, piece: Piece) -> [u8] {
   }
 }
 
+// A spare may be larger than the sector that it holds.
 spec fn old_sector(chip: Chip, plan: Plan, step: Int, sector: Int) -> [u8] {
   fate = plan.fates.get(sector) else return []
   block = if step < fate.rewritten_at { sector } else { chip.image_sectors + fate.spare }
-  chip.blocks.get(block) else []
+  bytes = chip.blocks.get(block) else return []
+  bytes[..min(plan.header.sector_size, bytes.size)]
 }
 
 fn fits(chip: Chip, plan: Plan) -> Bool {
   claim result == has_layout(chip, plan)
 
-  used = chip.image_sectors + plan.header.spare_count
   plan.header.sector_count <= chip.image_sectors
-    and used < chip.blocks.size
-    and chip.blocks[..used].all(block => block.size == plan.header.sector_size)
+    and plan.header.spare_count <= chip.spare_sectors
+    and chip.image_sectors + chip.spare_sectors < chip.blocks.size
+    and chip.blocks[..plan.header.sector_count].all(block => block.size == plan.header.sector_size)
+    and plan.steps.all(step => match step {
+      :stash(sector, spare) =>
+        chip.blocks[sector].size <= chip.blocks[block_at(chip, :spare(spare))].size
+      :rewrite(_, _) => true
+    })
     and journal.fits(chip, plan)
 }
 

@@ -10,7 +10,7 @@ fn chip_with(image: [u8]) -> Chip {
   var blocks = image.chunks(4).map(sector => copy sector)
   blocks.push(List.filled(4, u8(0x55)))
   blocks.push(List.filled(40, u8(0x55)))
-  Chip.new(blocks, image_sectors: image.size / 4, page_size: 2)
+  Chip.new(blocks, image_sectors: image.size / 4, spare_sectors: 1, page_size: 2)
 }
 
 fn image_of(chip: Chip) -> List<u8> { chip.blocks[..chip.image_sectors].flatten() }
@@ -105,22 +105,40 @@ test "only blank bytes may follow the image, in a sector that's rewritten or one
 
 test "the room past the slot doesn't stand in for a spare, nor a spare for room" {
   blocks = chip_with(flash.padded(samples.old_image, 20)).blocks
-  expect_refusal(
-    Chip.new(blocks, image_sectors: each(3, 6), page_size: 2),
-    samples.plan(),
-    :wrong_chip,
-  )
+  image_sectors = each(3, 6)
+  chip = Chip.new(blocks, image_sectors, spare_sectors: 6 - image_sectors, page_size: 2)
+  expect_refusal(chip, samples.plan(), :wrong_chip)
 }
 
-test "a chip with other sectors, too few spares or too short a journal is refused" {
+test "a reserved sector doesn't stand in for a spare" {
+  chip = Chip.new(chip_with(samples.old_image).blocks, 4, spare_sectors: 0, page_size: 2)
+  expect_refusal(chip, samples.plan(), :wrong_chip)
+}
+
+test "a spare and the room past the slot may be larger, and reserved sectors never change" {
+  var blocks = samples.old_image.bytes.chunks(4).map(sector => copy sector)
+  blocks.push(List.filled(9, blank))
+  for size in [7, 4, 40, 40] { blocks.push(List.filled(size, u8(0x55))) }
+
+  var chip = Chip.new(copy blocks, image_sectors: 5, spare_sectors: 1, page_size: 2)
+  chip.schedule(Cut { after: each(0..operation_count), tear: each(Tear.all) })
+  expect install(edit chip, samples.plan()) fails PowerLost {}
+  expect chip.blocks[6..8] == blocks[6..8]
+  install(edit chip, samples.plan())
+  expect chip.blocks[6..8] == blocks[6..8]
+  expect image_of(chip) == flash.padded(samples.new_image, 25)
+}
+
+test "a chip with other sectors, too few or too small spares, or too short a journal is refused" {
   var blocks = copy chip_with(samples.old_image).blocks
-  match each(0..3) {
+  match each(0..4) {
     0 => blocks[1].push(0)
     1 => _ = blocks.remove(4)
+    2 => blocks[4].truncate(3)
     else => blocks[5].truncate(36)
   }
 
-  expect_refusal(Chip.new(blocks, 4, 2), samples.plan(), :wrong_chip)
+  expect_refusal(Chip.new(blocks, 4, 1, 2), samples.plan(), :wrong_chip)
 }
 
 // A chip whose slot was written by other means after an update had done some operations.
@@ -231,7 +249,7 @@ fn satellite_with(image: [u8]) -> Chip {
   var blocks = flash.padded(image, area_size).chunks(16).map(sector => copy sector)
   blocks.grow_by(3, List.filled(16, u8(0x55)))
   blocks[6].grow_to(40, 0x55)
-  Chip.new(blocks, image_sectors: 4, page_size: 8)
+  Chip.new(blocks, image_sectors: 4, spare_sectors: 2, page_size: 8)
 }
 
 test "one satellite takes any run of releases, and holds just the latest" (releases: [Release; 4]) {

@@ -1,8 +1,9 @@
 // A simulated NOR flash chip, whose power can be cut in the middle of any operation.
 //
 // The chip is a list of blocks. Erasing a block sets all of its bytes to 0xff, and a byte can be
-// programmed only while it's blank. The first blocks are the image's area, the spare sectors come
-// next, and the last block is the journal.
+// programmed only while it's blank. No operation reaches past its block, so they're listed by role
+// and not by address: the image's area, the spare sectors, those that an update has to leave alone,
+// and last the journal.
 import random
 
 pub const blank: u8 = 0xff
@@ -18,7 +19,8 @@ pub data PowerLost {}
 pub type Chip {
   pub readonly blocks: List<List<u8>>,
   pub readonly image_sectors: Size,  // the size of the image's area
-  pub readonly page_size: Size,      // the most that one operation can program
+  pub readonly spare_sectors: Size,
+  pub readonly page_size: Size,  // the most that one operation can program
   power: Power,
 } where page_size > 0
 
@@ -56,12 +58,31 @@ pub fn is_blank(bytes: [u8]) -> Bool {
 pub fn Chip.new(
   take blocks: List<List<u8>>,
   image_sectors: Size,
+  spare_sectors: Size,
   page_size: Size,
   seed: Int = 0,
 ) -> Chip {
   require page_size > 0
 
-  Chip { blocks, image_sectors, page_size, power: Power { cut: none, rng: random.new(seed) } }
+  power = Power { cut: none, rng: random.new(seed) }
+  Chip { blocks, image_sectors, spare_sectors, page_size, power }
+}
+
+// The sectors that a map calls `keep` or `upload`.
+pub spec fn Chip.is_reserved(self, block: Int) -> Bool {
+  @image_sectors + @spare_sectors <= block < @blocks.size - 1
+}
+
+pub spec fn has_same_reserved(before: Chip, after: Chip) -> Bool {
+  has_same_roles(before, after) and every block in 0..before.blocks.size {
+    if before.is_reserved(block) { after.blocks[block] == before.blocks[block] }
+  }
+}
+
+pub spec fn has_same_roles(before: Chip, after: Chip) -> Bool {
+  after.image_sectors == before.image_sectors
+    and after.spare_sectors == before.spare_sectors
+    and after.blocks.size == before.blocks.size
 }
 
 pub fn Chip.schedule(edit self, cut: Cut?) {
@@ -75,12 +96,10 @@ pub spec fn Chip.has_steady_power(self) -> Bool { @power.cut is none }
 // The claims below promise nothing about the bytes that a torn operation was writing, so what's
 // proved from them holds for any tear, and not just for those that are simulated.
 pub spec fn differs_only_in(before: Chip, after: Chip, block: Int) -> Bool {
-  after.image_sectors == before.image_sectors
-    and after.blocks.size == before.blocks.size
-    and every i in 0..before.blocks.size {
-      after.blocks[i].size == before.blocks[i].size
-        and (i == block or after.blocks[i] == before.blocks[i])
-    }
+  has_same_roles(before, after) and every i in 0..before.blocks.size {
+    after.blocks[i].size == before.blocks[i].size
+      and (i == block or after.blocks[i] == before.blocks[i])
+  }
 }
 
 pub fn Chip.erase(edit self, block: Size) fails PowerLost {

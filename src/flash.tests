@@ -1,5 +1,10 @@
 fn used_chip() -> Chip {
-  Chip.new([List.filled(64, u8(0)), List.filled(64, u8(7))], image_sectors: 2, page_size: 64)
+  Chip.new(
+    [List.filled(64, u8(0)), List.filled(64, u8(7))],
+    image_sectors: 2,
+    spare_sectors: 0,
+    page_size: 64,
+  )
 }
 
 test "erasing and programming change only their own bytes" {

@@ -73,6 +73,9 @@ fn reset_every_operation(edit chip: Chip, plan: Plan, tear: Tear) -> Size fails 
   claim if succeeds { bootloader.has_layout(chip, plan) }
   claim if succeeds { boot.calls.size == result + 1 }
 
+  // However many resets there are, no byte of a `keep` or `upload` sector changes.
+  claim flash.has_same_reserved(old chip, chip)
+
   // Once the update has been found to be under way, no reset costs a hash of the whole image.
   claim before bootloader.preview(_, _, _) { bootloader.resume_point never returned some(_) }
 
@@ -106,6 +109,7 @@ fn boot(edit chip: Chip, plan: Plan, is_checked: Bool) fails Refusal | PowerLost
   claim same as bootloader.install
 
   claim if is_checked { bootloader.is_resumable(chip, plan) }
+  claim flash.has_same_reserved(old chip, chip)
   claim if bootloader.is_accepted(old chip, plan) {
     bootloader.is_accepted(chip, plan) and not (fails Refusal(_))
   }
@@ -153,7 +157,7 @@ fn load(plan: Plan, image: [u8], page_size: PageSize) -> Chip fails Refusal {
   record[0] = ~plan.digest[0]
   blocks.push(record)
   prove blocks[..header.sector_count] == sectors
-  Chip.new(blocks, header.sector_count, page_size)
+  Chip.new(blocks, header.sector_count, header.spare_count, page_size)
 }
 
 fn read_image(chip: Chip, plan: Plan) -> List<u8> {

@@ -107,7 +107,7 @@ proof fn one_target_write(before: Chip, after: Chip, plan: Plan, step: Size) {
 // Once a step's block is written, the update can go on from the next step.
 proof fn a_step_keeps_the_course(chip: Chip, plan: Plan, step: Size) {
   require has_layout(chip, plan), step < plan.steps.size
-  require chip.blocks[block_at(chip, plan.target(step))] == written_by(chip, plan, step)
+  require written_by(chip, plan, step).is_prefix_of(chip.blocks[block_at(chip, plan.target(step))])
   claim final_slot(chip, plan, step + 1) == final_slot(chip, plan, step)
 
   prove every sector in 0..plan.fates.size {
