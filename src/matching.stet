@@ -3,7 +3,8 @@
 // Most of a rebuilt image is old code that has moved, with a changed address every few dozen bytes.
 // So the search keeps to its last shift, which is the cheapest to upload, until another is better.
 import leb128
-import ./plans { Piece, SectorSize }
+import ./layouts { Layout, Position }
+import ./plans { Piece }
 
 // A range that's shorter than this costs as much to name as to upload.
 const seed_size = 6
@@ -20,7 +21,7 @@ pub const piece_cost = 2
 // The offsets in the old image, grouped by the hash of the seed that starts there.
 pub type Index {
   image: [u8],
-  sector_size: SectorSize,
+  layout: Layout,
   hash_bits: Int where 1 <= it <= 32,
   group_starts: List<u32>,
   offsets: List<u32>,  // ascending within each group
@@ -29,8 +30,8 @@ pub type Index {
 // `size` bytes of the new sector, from `at`, equal those at `source` in the old image.
 data Match { at: Int, source: Int, size: Int }
 
-pub fn Index.new(image: [u8], sector_size: SectorSize) -> Index {
-  require image.size <= plans.max_slot_size, image.size % sector_size == 0
+pub fn Index.new(image: [u8], take layout: Layout) -> Index {
+  require image.size <= plans.max_slot_size, image.size == layout.slot_size()
 
   // This is a counting sort, which fills each group from its end.
   hash_bits = max(u64(image.size).bit_width() - 1, 1)
@@ -47,7 +48,7 @@ pub fn Index.new(image: [u8], sector_size: SectorSize) -> Index {
     offsets[group_starts[hash]] = u32(at)
   }
 
-  Index { image, sector_size, hash_bits, group_starts, offsets }
+  Index { image, layout, hash_bits, group_starts, offsets }
 }
 
 // There's no seed in the last few bytes, or in a run of one byte, which a fill does better.
@@ -64,7 +65,7 @@ pub fn Index.pieces(self, sector: Size, bytes: [u8], can_read: fn(Int) -> Bool) 
   var pieces = List<Piece>(), covered = 0, at = 0
 
   // The old offset that lines up with the start of `bytes`, at the last shift.
-  var origin = sector * @sector_size
+  var origin = @layout.start_of(sector)
   while at < bytes.size {
     var best = Match {
       at,
@@ -116,7 +117,8 @@ fn Index.search(
     ahead = @match_size(bytes[at..], source, can_read)
     if ahead < seed_size { continue }
 
-    behind = bytes[covered..at].common_suffix(@image[source - source % @sector_size..source]).size
+    sector_start = source - @layout.locate(source).at
+    behind = bytes[covered..at].common_suffix(@image[sector_start..source]).size
     saving = behind + ahead - piece_cost - signed_varint_size(source - at - origin)
     if saving > best_saving {
       best = Match { at: at - behind, source: source - behind, size: behind + ahead }
@@ -152,9 +154,9 @@ fn Index.saving_at(self, bytes: [u8], rival: Match, origin: Int, can_read: fn(In
 inline fn Index.match_size(self, wanted: [u8], source: Int, can_read: fn(Int) -> Bool) -> Int {
   var size = 0
   while size < wanted.size and @image.get(source + size) == wanted[size] {
-    sector = (source + size) / @sector_size
+    sector = @layout.locate(source + size).sector
     if not can_read(sector) { break }
-    size += wanted[size..].common_prefix(@image[source + size..(sector + 1) * @sector_size]).size
+    size += wanted[size..].common_prefix(@image[source + size..@layout.end_of(sector)]).size
   }
 
   size
@@ -165,9 +167,9 @@ fn Index.add_reuse(self, edit pieces: List<Piece>, range: Match) {
   end = range.source + range.size
   var source = range.source
   while source < end {
-    at = source % @sector_size
-    size = min(end - source, @sector_size - at)
-    pieces.push(:reuse(source / @sector_size, at, size))
+    Position { sector, at } = @layout.locate(source)
+    size = min(end - source, @layout.size_of(sector) - at)
+    pieces.push(:reuse(sector, at, size))
     source += size
   }
 }

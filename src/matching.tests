@@ -1,14 +1,24 @@
 import random
+import ./layouts { Group }
 
 fn noise(size: Size) -> List<u8> {
   var rng = random.new(1)
   rng.bytes(size)
 }
 
-fn pieces_for(bytes: [u8]) -> List<Piece> { Index.new(noise(256), 64).pieces(0, bytes, _ => true) }
+fn index_of(image: [u8]) -> Index { Index.new(image, Layout.uniform(64, image.size / 64)) }
+
+fn pieces_for(bytes: [u8]) -> List<Piece> { index_of(noise(256)).pieces(0, bytes, _ => true) }
 
 test "moved bytes are reused, in a piece for each old sector" {
   expect pieces_for(noise(256)[100..164]) == [:reuse(1, 36, 28), :reuse(2, 0, 36)]
+}
+
+test "a range is reused across sectors of several sizes" {
+  groups: List<Group> = [Group { size: 16, count: 2 }, Group { size: 112, count: 2 }]
+  layout = Layout.of(groups) else panic("they're groups")
+  expect Index.new(noise(256), layout).pieces(3, noise(256)[10..122], _ => true)
+    == [:reuse(0, 10, 6), :reuse(1, 0, 16), :reuse(2, 0, 90)]
 }
 
 test "a changed address is a literal between two reused ranges" {
@@ -19,13 +29,13 @@ test "a changed address is a literal between two reused ranges" {
 
 test "a run of one byte is a fill, even if the old image has it" {
   blank = List.filled(64, u8(0xff))
-  expect Index.new(blank, 64).pieces(0, blank, _ => true) == [:fill(0xff, 64)]
+  expect index_of(blank).pieces(0, blank, _ => true) == [:fill(0xff, 64)]
 }
 
 test "a sector that can't be read is replaced by another copy, or else by a literal" {
   sector = noise(64)
   image = sector + sector
-  index = Index.new(image, 64)
+  index = index_of(image)
   expect index.pieces(0, sector, _ => true) == [:reuse(0, 0, 64)]
   expect index.pieces(0, sector, source => source == 1) == [:reuse(1, 0, 64)]
   expect index.pieces(0, sector, _ => false) == [:literal(sector)]
@@ -35,7 +45,7 @@ test "a short match elsewhere doesn't draw the search from its shift" {
   var image = noise(256), bytes = copy image[..64]
   bytes[20] ^= 1
   image[200..209].copy_from(bytes[20..29])
-  expect Index.new(image, 64).pieces(0, bytes, _ => true)
+  expect index_of(image).pieces(0, bytes, _ => true)
     == [:reuse(0, 0, 20), :literal([bytes[20]]), :reuse(0, 21, 43)]
 }
 
@@ -54,7 +64,7 @@ test "the pieces make the sector, from sectors that can be read" (
   bytes = image[from..from + sector_size].map(byte => if rng.chance(0.1) { byte ^ 1 } else { byte })
 
   var made = List<u8>()
-  for piece in Index.new(image, sector_size)
+  for piece in Index.new(image, Layout.uniform(sector_size, 5))
       .pieces(rng.below(5), bytes, source => readable[source]) {
     match piece {
       :reuse(source, at, size) => {

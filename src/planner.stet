@@ -2,6 +2,7 @@
 import parallel
 import sha256 { sha256 }
 import ./flash
+import ./layouts { Layout }
 import ./matching { Index }
 import ./ordering { Read }
 import ./plans { Count, Header, Piece, Plan, SectorSize, Step }
@@ -38,7 +39,7 @@ pub fn make(old_image: [u8], new_image: [u8], sector_size: SectorSize, spare_cou
   new_slot = flash.padded(new_image, slot_size)
 
   // First each sector is matched as if the whole old image could always be read.
-  index = Index.new(old_slot, sector_size)
+  index = Index.new(old_slot, Layout.uniform(sector_size, sector_count))
   changed = changed_sectors(old_slot, new_slot, sector_count, sector_size)
   wished = parallel.map(changed, sector => Change {
     sector,
