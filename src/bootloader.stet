@@ -10,7 +10,7 @@ import ./flash {
   Chip, PowerLost, differs_only_in, has_same_reserved, has_same_roles, is_blank, is_blank_from,
 }
 import ./journal
-import ./plans { Digest, Piece, Place, Plan }
+import ./plans { Count, Digest, Piece, Place, Plan }
 
 pub table Refusal | message: LogLine {
   wrong_chip      | "the plan doesn't fit this flash"
@@ -139,11 +139,11 @@ pub proof fn another_plan_starts_afresh(chip: Chip, first: Plan, done: Int, seco
 // The plan's sectors are the first ones of the image's area, and the chip has enough spares, room
 // for each stash in its spare, and a long enough journal.
 pub spec fn has_layout(chip: Chip, plan: Plan) -> Bool {
-  plan.header.sector_count <= chip.image_sectors
+  plan.header.sector_count() <= chip.image_sectors
     and plan.header.spare_count <= chip.spare_sectors
     and chip.image_sectors + chip.spare_sectors < chip.blocks.size
-    and every sector in 0..plan.header.sector_count {
-      chip.blocks[sector].size == plan.header.sector_size
+    and every sector in 0..plan.header.sector_count() {
+      chip.blocks[sector].size == plan.header.layout.size_of(sector)
     }
     and every step in plan.steps {
       if step is :stash(sector, spare) {
@@ -182,13 +182,13 @@ pub spec fn is_new_slot(bytes: [u8], plan: Plan) -> Bool {
 }
 
 spec fn is_blank_past_slot(chip: Chip, plan: Plan) -> Bool {
-  every block in plan.header.sector_count..min(chip.image_sectors, chip.blocks.size) {
+  every block in plan.header.sector_count()..min(chip.image_sectors, chip.blocks.size) {
     is_blank_from(chip.blocks[block], 0)
   }
 }
 
 pub spec fn slot(chip: Chip, plan: Plan) -> [u8] {
-  chip.blocks[..min(plan.header.sector_count, chip.blocks.size)].flat_map(block => block)
+  chip.blocks[..min(plan.header.sector_count(), chip.blocks.size)].flat_map(block => block)
 }
 
 // What the slot would hold after the steps from `first` on.
@@ -222,20 +222,22 @@ spec fn piece_bytes(chip: Chip, plan: Plan, step: Int, piece: Piece) -> [u8] {
 }
 
 // A spare may be larger than the sector that it holds.
-spec fn old_sector(chip: Chip, plan: Plan, step: Int, sector: Int) -> [u8] {
+spec fn old_sector(chip: Chip, plan: Plan, step: Int, sector: Count) -> [u8] {
   fate = plan.fates.get(sector) else return []
   block = if step < fate.rewritten_at { sector } else { chip.image_sectors + fate.spare }
   bytes = chip.blocks.get(block) else return []
-  bytes[..min(plan.header.sector_size, bytes.size)]
+  bytes[..min(plan.header.layout.size_of(sector), bytes.size)]
 }
 
 fn fits(chip: Chip, plan: Plan) -> Bool {
   claim result == has_layout(chip, plan)
 
-  plan.header.sector_count <= chip.image_sectors
+  plan.header.sector_count() <= chip.image_sectors
     and plan.header.spare_count <= chip.spare_sectors
     and chip.image_sectors + chip.spare_sectors < chip.blocks.size
-    and chip.blocks[..plan.header.sector_count].all(block => block.size == plan.header.sector_size)
+    and every sector in 0..plan.header.sector_count() {
+      chip.blocks[sector].size == plan.header.layout.size_of(sector)
+    }
     and plan.steps.all(step => match step {
       :stash(sector, spare) =>
         chip.blocks[sector].size <= chip.blocks[block_at(chip, :spare(spare))].size
@@ -249,7 +251,7 @@ fn holds_nothing_more(chip: Chip, plan: Plan) -> Bool {
   proved require has_layout(chip, plan)
   claim result == is_blank_past_slot(chip, plan)
 
-  chip.blocks[plan.header.sector_count..chip.image_sectors].all(block => is_blank(block))
+  chip.blocks[plan.header.sector_count()..chip.image_sectors].all(block => is_blank(block))
 }
 
 fn block_at(chip: Chip, place: Place) -> Int {
@@ -296,7 +298,7 @@ fn preview(chip: Chip, plan: Plan, first: Size) -> Preview {
   var hash = Sha256.new(), is_padded = true, buffer = List<u8>()
   spec var input: List<u8> = []
   for sector in 0..plan.fates.size {
-    invariant hash.has_input(input) and input.size == sector * plan.header.sector_size
+    invariant hash.has_input(input) and input.size == plan.header.layout.start_of(sector)
     invariant input == range_list(0, sector).flat_map(each => final_sector(chip, plan, first, each))
     invariant is_padded == is_blank_from(input, plan.header.new_size)
 
@@ -309,7 +311,7 @@ fn preview(chip: Chip, plan: Plan, first: Size) -> Preview {
     }
 
     hash.add(bytes)
-    image_end = (plan.header.new_size - sector * plan.header.sector_size).clamp(0, bytes.size)
+    image_end = (plan.header.new_size - plan.header.layout.start_of(sector)).clamp(0, bytes.size)
     if not is_blank(bytes[image_end..]) { is_padded = false }
 
     prove bytes == final_sector(chip, plan, first, sector)
@@ -376,7 +378,7 @@ fn carry_out(edit chip: Chip, plan: Plan, step: Size) fails PowerLost {
 fn assemble(chip: Chip, plan: Plan, step: Size, pieces: [Piece], edit buffer: List<u8>) {
   proved require has_layout(chip, plan)
   proved require every piece in pieces {
-    plans.is_readable(piece, plan.header.sector_size, plan.fates, step)
+    plans.is_readable(piece, plan.header.layout, plan.fates, step)
   }
 
   claim buffer == assembled(chip, plan, step, pieces)

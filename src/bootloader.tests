@@ -1,5 +1,6 @@
 import random
 import ./flash { Cut, Tear, blank }
+import ./layouts { Layout }
 import ./plan_file
 import ./planner
 import ./plans { Header }
@@ -221,7 +222,7 @@ test "an image can grow into the room that an earlier update didn't need" {
   longer = concat([samples.new_image, "qrst"])
   header = Header {
     ..samples.header(),
-    sector_count: 5,
+    layout: Layout.uniform(4, 5),
     new_size: 20,
     old_digest: sha256.sha256(flash.padded(samples.new_image, 20)),
     new_digest: sha256.sha256(longer),
@@ -270,4 +271,17 @@ test "one wrong bit anywhere in the image's area is refused" (from: Release, to:
     area[at] ^= 1
     expect_refusal(satellite_with(area), plan, :wrong_image)
   }
+}
+
+test "sectors of several sizes have to be the chip's, size for size" {
+  var blocks = ["ab", "cd", "efghijkl", "mnop", "12345678", "12"].map(sector => copy sector.bytes)
+  blocks.push(List.filled(37, u8(0x55)))
+  var chip = Chip.new(copy blocks, image_sectors: 4, spare_sectors: 2, page_size: 2)
+  expect_refusal(copy chip, samples.plan(), :wrong_chip)
+  install(edit chip, samples.mixed_plan())
+  expect image_of(chip) == samples.new_image.bytes
+
+  first = each(1, 2, 4)
+  blocks.swap(first, first + 1)
+  expect_refusal(Chip.new(blocks, 4, 2, 2), samples.mixed_plan(), :wrong_chip)
 }

@@ -77,6 +77,8 @@ pub fn Layout.slot_size(self) -> Int {
   @starts[@starts.size - 1] + @last_group().count * @last_group().size
 }
 
+pub spec fn Layout.is_all(self, size: Int) -> Bool { @groups.size == 1 and @groups[0].size == size }
+
 pub fn Layout.size_of(self, sector: Count) -> SectorSize {
   if sector + 1 < @starts.size { @starts[sector + 1] - @starts[sector] } else { @last_group().size }
 }
@@ -90,6 +92,9 @@ pub fn Layout.end_of(self, sector: Count) -> Int { @start_of(sector) + @size_of(
 
 pub fn Layout.locate(self, offset: Count) -> Position {
   claim @start_of(result.sector) + result.at == offset and result.at < @size_of(result.sector)
+  claim every sector: Count {
+    if @start_of(sector) <= offset < @end_of(sector) { result.sector == sector }
+  }
 
   listed = @starts.size - 1
   if offset >= @starts[listed] {

@@ -118,7 +118,7 @@ fn make_plan(old_path: Path, new_path: Path, plan_path: Path, options: PlanOptio
 // The upload reads back as a plan for this satellite, which turns the one image into the other.
 spec fn is_the_patch(upload: [u8], old_image: [u8], new_image: [u8], options: PlanOptions) -> Bool {
   plan_file.decode(upload) returns plan
-    and plan.header.sector_size == options.sector_size
+    and plan.header.layout.is_all(options.sector_size)
     and plan.header.spare_count <= options.spares
     and plan.erases_only_changes(old_image, new_image)
     and makes(plan, old_image, new_image, options.page_size)

@@ -1,5 +1,5 @@
 import random
-import ./layouts { Group }
+import ./samples
 
 fn noise(size: Size) -> List<u8> {
   var rng = random.new(1)
@@ -15,8 +15,7 @@ test "moved bytes are reused, in a piece for each old sector" {
 }
 
 test "a range is reused across sectors of several sizes" {
-  groups: List<Group> = [Group { size: 16, count: 2 }, Group { size: 112, count: 2 }]
-  layout = Layout.of(groups) else panic("they're groups")
+  layout = samples.layout([(16, 2), (112, 2)])
   expect Index.new(noise(256), layout).pieces(3, noise(256)[10..122], _ => true)
     == [:reuse(0, 10, 6), :reuse(1, 0, 16), :reuse(2, 0, 90)]
 }

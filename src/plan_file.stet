@@ -1,13 +1,16 @@
 // The bytes that are uploaded. Numbers are LEB128 varints, and signed ones are zigzag encoded.
 //
-//   "SLP1"
-//   the sector size, the slot's sectors, the spare sectors, and the new image's size
+//   if the slot's sectors have one size: "SLP1", that size, and the number of sectors
+//   or else: "SLP2", the number of groups, and each group's sector size and number of sectors
+//   the spare sectors, and the new image's size
 //   the SHA-256 of the old slot, and of the new one
 //   for each sector that's rewritten, in order:
 //     its number, less that of the one before (signed)
 //     0, or 1 + the spare that it's stashed in first
 //     pieces, until the sector is full
 //   the CRC-32 of all of the above, low byte first
+//
+// A group is all the adjacent sectors of one size.
 //
 // A piece begins with 4 * (length - 1) + its kind. A reused range is given by its shift, which is
 // its offset in the old image less its offset in the new one, and is 0 at the start of a plan.
@@ -21,9 +24,11 @@ part proofs/plan_file
 import crc
 import cursor { Cursor }
 import leb128
+import ./layouts { Group, Layout, Position }
 import ./plans { Count, Digest, Header, Length, Piece, Plan, SectorSize, Step }
 
-const magic = "SLP1"
+const uniform_magic = "SLP1"
+const mixed_magic = "SLP2"
 const checksum_size = 4
 
 type Kind = literal | fill | same_shift | new_shift
@@ -51,12 +56,12 @@ pub fn encode(plan: Plan) -> List<u8> {
 
 // This is for `Plan.of`, which needs the file's digest before there's a plan.
 pub fn write(header: Header, steps: [Step]) -> List<u8> {
-  proved require is_writable(steps, header.sector_size)
+  proved require is_writable(steps, header.layout)
   claim result == file_bytes(header, steps)
 
   var out = List<u8>()
   put_header(edit out, header)
-  put_steps(edit out, steps, header.sector_size)
+  put_steps(edit out, steps, header.layout)
   out.put_le32(crc.crc32(0, out))
   out
 }
@@ -67,55 +72,69 @@ pub spec fn file_bytes(header: Header, steps: [Step]) -> [u8] {
 }
 
 // The format has no way to write steps that break these rules, which every plan keeps.
-pub spec fn is_writable(steps: [Step], sector_size: Int) -> Bool {
+pub spec fn is_writable(steps: [Step], layout: Layout) -> Bool {
   every index in 0..steps.size {
     match steps[index] {
       :stash(sector, spare) => spare < plans.max_slot_size
         and index + 1 < steps.size
         and plans.rewrites(steps[index + 1], sector)
       :rewrite(sector, pieces) =>
-        (sector + 1) * sector_size <= plans.max_slot_size and fill_sector(pieces, sector_size)
+        layout.end_of(sector) <= plans.max_slot_size and fill_sector(pieces, sector, layout)
     }
   }
 }
 
-spec fn fill_sector(pieces: [Piece], sector_size: Int) -> Bool {
-  pieces.sum(piece => piece.length()) == sector_size
-    and every piece in pieces { is_in_slot(piece, sector_size) }
+spec fn fill_sector(pieces: [Piece], sector: Count, layout: Layout) -> Bool {
+  pieces.sum(piece => piece.length()) == layout.size_of(sector)
+    and every piece in pieces { is_in_slot(piece, layout) }
 }
 
-spec fn is_in_slot(piece: Piece, sector_size: Int) -> Bool {
+spec fn is_in_slot(piece: Piece, layout: Layout) -> Bool {
   :reuse(sector, at, _) = piece else return true
-  at < sector_size and sector * sector_size + at <= plans.max_slot_size
+  at < layout.size_of(sector) and layout.start_of(sector) + at <= plans.max_slot_size
 }
 
 fn put_header(edit out: List<u8>, header: Header) {
   claim out == old out + header_bytes(header)
 
-  out.extend(magic)
-  leb128.put(edit out, u64(header.sector_size))
-  leb128.put(edit out, u64(header.sector_count))
+  put_layout(edit out, header.layout)
   leb128.put(edit out, u64(header.spare_count))
   leb128.put(edit out, u64(header.new_size))
   out.extend(header.old_digest)
   out.extend(header.new_digest)
 }
 
-fn put_steps(edit out: List<u8>, steps: [Step], sector_size: SectorSize) {
-  proved require is_writable(steps, sector_size)
-  claim out == old out + steps_bytes(steps, sector_size, 0, 0, 0)
+fn put_layout(edit out: List<u8>, layout: Layout) {
+  claim out == old out + layout_bytes(layout)
+
+  if layout.groups.size == 1 {
+    out.extend(uniform_magic)
+  } else {
+    out.extend(mixed_magic)
+    leb128.put(edit out, u64(layout.groups.size))
+  }
+
+  for group in layout.groups {
+    leb128.put(edit out, u64(group.size))
+    leb128.put(edit out, u64(group.count))
+  }
+}
+
+fn put_steps(edit out: List<u8>, steps: [Step], layout: Layout) {
+  proved require is_writable(steps, layout)
+  claim out == old out + steps_bytes(steps, layout, 0, 0, 0)
 
   var previous: Count = 0, stash: Size = 0, shift: Shift = 0
   for index, step in steps {
-    invariant out + steps_bytes(steps[index..], sector_size, previous, stash, shift)
-      == old out + steps_bytes(steps, sector_size, 0, 0, 0)
+    invariant out + steps_bytes(steps[index..], layout, previous, stash, shift)
+      == old out + steps_bytes(steps, layout, 0, 0, 0)
 
     match step {
       :stash(_, spare) => stash = 1 + spare
       :rewrite(sector, pieces) => {
         put_offset(edit out, sector - previous)
         leb128.put(edit out, u64(stash))
-        put_pieces(edit out, pieces, sector * sector_size, sector_size, edit shift)
+        put_pieces(edit out, pieces, sector, layout, edit shift)
         (previous, stash) = (sector, 0)
       }
     }
@@ -125,39 +144,35 @@ fn put_steps(edit out: List<u8>, steps: [Step], sector_size: SectorSize) {
 fn put_pieces(
   edit out: List<u8>,
   pieces: [Piece],
-  start: Size,
-  sector_size: SectorSize,
+  sector: Count,
+  layout: Layout,
   edit shift: Shift,
 ) {
-  proved require start + sector_size <= plans.max_slot_size and fill_sector(pieces, sector_size)
-  claim out == old out + pieces_bytes(pieces, sector_size, start, old shift)
-  claim shift == shift_after_all(pieces, sector_size, start, old shift)
+  proved require layout.end_of(sector) <= plans.max_slot_size
+    and fill_sector(pieces, sector, layout)
+  claim out == old out + pieces_bytes(pieces, layout, layout.start_of(sector), old shift)
+  claim shift == shift_after_all(pieces, layout, layout.start_of(sector), old shift)
 
+  start = layout.start_of(sector)
   var offset = start
   for index, piece in pieces {
     invariant offset == start + pieces[..index].sum(each => each.length())
-    invariant shift_after_all(pieces[index..], sector_size, offset, shift)
-      == shift_after_all(pieces, sector_size, start, old shift)
+    invariant shift_after_all(pieces[index..], layout, offset, shift)
+      == shift_after_all(pieces, layout, layout.start_of(sector), old shift)
 
     // What's been written, followed by what's left to write, is the whole sector's bytes.
-    invariant out + pieces_bytes(pieces[index..], sector_size, offset, shift)
-      == old out + pieces_bytes(pieces, sector_size, start, old shift)
+    invariant out + pieces_bytes(pieces[index..], layout, offset, shift)
+      == old out + pieces_bytes(pieces, layout, layout.start_of(sector), old shift)
 
-    put_piece(edit out, piece, offset, sector_size, edit shift)
+    put_piece(edit out, piece, offset, layout, edit shift)
     offset += piece.length()
   }
 }
 
-fn put_piece(
-  edit out: List<u8>,
-  piece: Piece,
-  offset: Count,
-  sector_size: SectorSize,
-  edit shift: Shift,
-) {
-  proved require is_in_slot(piece, sector_size)
-  claim out == old out + piece_bytes(piece, sector_size, offset, old shift)
-  claim shift == shift_after(piece, sector_size, offset, old shift)
+fn put_piece(edit out: List<u8>, piece: Piece, offset: Count, layout: Layout, edit shift: Shift) {
+  proved require is_in_slot(piece, layout)
+  claim out == old out + piece_bytes(piece, layout, offset, old shift)
+  claim shift == shift_after(piece, layout, offset, old shift)
 
   match piece {
     :literal(bytes) => {
@@ -169,7 +184,7 @@ fn put_piece(
       out.push(byte)
     }
     :reuse(sector, at, size) => {
-      change = sector * sector_size + at - offset - shift
+      change = layout.start_of(sector) + at - offset - shift
       put_tag(edit out, if change == 0 { :same_shift } else { :new_shift }, size)
       if change != 0 { put_offset(edit out, change) }
       shift += change
@@ -200,7 +215,7 @@ pub fn decode(bytes: [u8]) -> Plan fails Damaged {
   claim never panics
   claim terminates
 
-  if not bytes.starts_with(magic) { fail :not_a_plan }
+  if not (bytes.starts_with(uniform_magic) or bytes.starts_with(mixed_magic)) { fail :not_a_plan }
   body = bytes.slice(0, bytes.size - checksum_size) else fail :bad_checksum
   if bytes.le32(body.size) != crc.crc32(0, body) { fail :bad_checksum }
 
@@ -225,7 +240,7 @@ fn read_plan(edit input: Cursor) -> Plan {
   }
 
   header = read_header(edit input)
-  Plan.of(header, read_steps(edit input, header.sector_size))
+  Plan.of(header, read_steps(edit input, header.layout))
 }
 
 fn read_header(edit input: Cursor) -> Header {
@@ -235,10 +250,8 @@ fn read_header(edit input: Cursor) -> Header {
     }
   }
 
-  _ = input.bytes(magic.size)
   Header {
-    sector_size: SectorSize.of(read_size(edit input)) else fail OutOfRange {},
-    sector_count: read_count(edit input),
+    layout: read_layout(edit input),
     spare_count: read_count(edit input),
     new_size: read_count(edit input),
     old_digest: read_digest(edit input),
@@ -246,25 +259,63 @@ fn read_header(edit input: Cursor) -> Header {
   }
 }
 
-fn read_steps(edit input: Cursor, sector_size: SectorSize) -> List<Step> {
+fn read_layout(edit input: Cursor) -> Layout {
+  claim every layout: Layout, after: List<u8> {
+    if old input.rest == layout_bytes(layout) + after {
+      succeeds and result == layout and input.rest == after
+    }
+  }
+
+  var count: Count = 1
+  if input.bytes(mixed_magic.size) == mixed_magic.bytes {
+    count = read_count(edit input)
+    if not 2 <= count <= plans.max_sector_count { fail OutOfRange {} }
+  }
+
+  Layout.of(read_groups(edit input, count)) else fail OutOfRange {}
+}
+
+fn read_groups(edit input: Cursor, count: Count) -> List<Group> {
+  claim every written: List<Group>, after: List<u8> {
+    if written.size == count and old input.rest == written.flat_map(group_bytes) + after {
+      succeeds and result == written and input.rest == after
+    }
+  }
+
+  var groups = List<Group>()
+  for index in 0..count {
+    invariant every written: List<Group>, after: List<u8> {
+      if written.size == count and old input.rest == written.flat_map(group_bytes) + after {
+        groups == written[..index] and input.rest == written[index..].flat_map(group_bytes) + after
+      }
+    }
+
+    size = SectorSize.of(read_size(edit input)) else fail OutOfRange {}
+    groups.push(Group { size, count: read_count(edit input) })
+  }
+
+  groups
+}
+
+fn read_steps(edit input: Cursor, layout: Layout) -> List<Step> {
   claim every written: List<Step> {
-    if has_steps(old input.rest, written, sector_size, 0, 0) { succeeds and result == written }
+    if has_steps(old input.rest, written, layout, 0, 0) { succeeds and result == written }
   }
 
   var steps = List<Step>(), sector: Count = 0, shift: Shift = 0
   while not input.is_at_end() {
     decreases input.remaining()
     invariant every written: List<Step> {
-      if has_steps(old input.rest, written, sector_size, 0, 0) {
+      if has_steps(old input.rest, written, layout, 0, 0) {
         steps.is_prefix_of(written)
-          and has_steps(input.rest, written[steps.size..], sector_size, sector, shift)
+          and has_steps(input.rest, written[steps.size..], layout, sector, shift)
       }
     }
 
     sector = read_offset(edit input, sector)
     if Count.of(read_count(edit input) - 1) is some(spare) { steps.push(:stash(sector, spare)) }
-    start = Count.of(sector * sector_size) else fail OutOfRange {}
-    steps.push(:rewrite(sector, read_pieces(edit input, start, sector_size, edit shift)))
+    if layout.start_of(sector) > plans.max_slot_size { fail OutOfRange {} }
+    steps.push(:rewrite(sector, read_pieces(edit input, sector, layout, edit shift)))
   }
 
   steps
@@ -272,36 +323,40 @@ fn read_steps(edit input: Cursor, sector_size: SectorSize) -> List<Step> {
 
 fn read_pieces(
   edit input: Cursor,
-  start: Count,
-  sector_size: SectorSize,
+  sector: Count,
+  layout: Layout,
   edit shift: Shift,
 ) -> List<Piece> {
+  proved require layout.start_of(sector) <= plans.max_slot_size
   claim input.remaining() <= old input.remaining()
   claim every written: List<Piece>, after: List<u8> {
-    if fill_sector(written, sector_size)
-        and old input.rest == pieces_bytes(written, sector_size, start, old shift) + after {
+    if fill_sector(written, sector, layout)
+        and old input.rest
+          == pieces_bytes(written, layout, layout.start_of(sector), old shift) + after {
       succeeds
         and result == written
         and input.rest == after
-        and shift == shift_after_all(written, sector_size, start, old shift)
+        and shift == shift_after_all(written, layout, layout.start_of(sector), old shift)
     }
   }
 
+  (start, sector_size) = (layout.start_of(sector), layout.size_of(sector))
   var pieces = List<Piece>(), filled = 0
   while filled < sector_size {
     invariant 0 <= filled <= sector_size and filled == pieces.sum(piece => piece.length())
     invariant every written: List<Piece>, after: List<u8> {
-      if fill_sector(written, sector_size)
-          and old input.rest == pieces_bytes(written, sector_size, start, old shift) + after {
+      if fill_sector(written, sector, layout)
+          and old input.rest
+            == pieces_bytes(written, layout, layout.start_of(sector), old shift) + after {
         pieces.is_prefix_of(written)
           and input.rest
-            == pieces_bytes(written[pieces.size..], sector_size, start + filled, shift) + after
-          and shift_after_all(written[pieces.size..], sector_size, start + filled, shift)
-            == shift_after_all(written, sector_size, start, old shift)
+            == pieces_bytes(written[pieces.size..], layout, start + filled, shift) + after
+          and shift_after_all(written[pieces.size..], layout, start + filled, shift)
+            == shift_after_all(written, layout, layout.start_of(sector), old shift)
       }
     }
 
-    piece = read_piece(edit input, start + filled, sector_size - filled, sector_size, edit shift)
+    piece = read_piece(edit input, start + filled, sector_size - filled, layout, edit shift)
     filled += piece.length()
     pieces.push(piece)
   }
@@ -314,19 +369,19 @@ fn read_piece(
   edit input: Cursor,
   offset: Size,
   room: Length,
-  sector_size: SectorSize,
+  layout: Layout,
   edit shift: Shift,
 ) -> Piece {
   require offset <= 2 * plans.max_slot_size
   claim if succeeds { result.length() <= room }
   claim every written: Piece, after: List<u8> {
     if written.length() <= room
-        and is_in_slot(written, sector_size)
-        and old input.rest == piece_bytes(written, sector_size, offset, old shift) + after {
+        and is_in_slot(written, layout)
+        and old input.rest == piece_bytes(written, layout, offset, old shift) + after {
       succeeds
         and result == written
         and input.rest == after
-        and shift == shift_after(written, sector_size, offset, old shift)
+        and shift == shift_after(written, layout, offset, old shift)
     }
   }
 
@@ -347,7 +402,8 @@ fn read_piece(
       }
 
       shift = source - offset
-      :reuse(source / sector_size, source % sector_size, length)
+      Position { sector, at } = layout.locate(source)
+      :reuse(sector, at, length)
     }
   }
 }

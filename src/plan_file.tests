@@ -22,6 +22,36 @@ test "the format, worked by hand" {
   expect decode(bytes).header == samples.header() and decode(bytes).steps == samples.steps()
 }
 
+// The mixed sample's header with these groups, followed by these steps.
+fn with_groups(groups: [u8], steps: [u8] = []) -> List<u8> {
+  header = samples.header()
+  sealed(concat(["SLP2", groups, [2, 16], header.old_digest, header.new_digest, steps]))
+}
+
+test "the format for sectors of several sizes, worked by hand" {
+  bytes = with_groups([3, 2, 2, 8, 1, 4, 1], concat([
+    [4, 1, 7, 7, 6, 5, '?', 7, 4],  // sector 2, in spare 0: twice a shift of -4, a fill, then -2
+    [3, 2, 7, 12],                  // sector 0, in spare 1: 2 bytes with a shift of 4
+    [2, 0, 6],                      // sector 1: 2 bytes with the same shift
+  ]))
+
+  expect encode(samples.mixed_plan()) == bytes
+  expect decode(bytes) == samples.mixed_plan()
+}
+
+test "groups that aren't a slot's are refused" {
+  expect decode(with_groups([2, 8, 1, 4, 2])).steps == []
+  expect decode(with_groups([0])) fails :malformed(5)
+  expect decode(with_groups([1, 4, 4])) fails :malformed(5)
+  expect decode(with_groups([0xff, 0xff, 0xff, 0x7f])) fails :malformed(8)
+  expect decode(with_groups([2, 0, 1, 4, 4])) fails :malformed(6)
+  expect decode(with_groups([2, 4, 2, 4, 2])) fails :malformed(9)
+  expect decode(with_groups([2, 8, 0, 4, 4])) fails :malformed(9)
+  expect decode(with_groups([2, 8, 1, 4, 1])) fails :unsound(:bad_sizes)
+  expect decode(with_groups([2, 8, 1, 4, 0x80, 0x80, 0x40])) fails :unsound(:bad_sizes)
+  expect decode(with_groups([2, 8, 1, 4, 2], [6, 0, 13, 0])) fails :unsound(:bad_step(0))
+}
+
 test "a shift carries on into the next sector" {
   steps: List<Step> = [:rewrite(0, [:reuse(1, 0, 4)]), :rewrite(1, [:reuse(2, 0, 4)])]
   bytes = with_steps([0, 0, 15, 8, 2, 0, 14])
@@ -30,7 +60,7 @@ test "a shift carries on into the next sector" {
 }
 
 test "a plan with any bit flipped, or cut short anywhere, is refused" {
-  bytes = encode(samples.plan())
+  bytes = encode(each(samples.plan(), samples.mixed_plan()))
   for size in 0..bytes.size {
     expect decode(bytes[..size]) fails :not_a_plan | :bad_checksum
   }
@@ -78,8 +108,7 @@ test "a plan that holds many stashes at once is read in good time" {
 
   header = Header {
     ..samples.header(),
-    sector_size: 1,
-    sector_count: count,
+    layout: Layout.uniform(1, count),
     spare_count: count / 2,
     new_size: count,
   }
@@ -101,6 +130,11 @@ test "a large plan is read in good time, whatever its shape" {
     steps.push(:rewrite(sector, List.filled_by(sector_size, at => :reuse(source, at, 1))))
   }
 
-  header = Header { ..samples.header(), sector_size, sector_count, spare_count }
+  header = Header {
+    ..samples.header(),
+    layout: Layout.uniform(sector_size, sector_count),
+    spare_count,
+  }
+
   expect decode(write(header, steps)).steps.size == steps.size
 }

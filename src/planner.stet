@@ -17,7 +17,7 @@ TooLarge is Shown {
 }
 
 // A sector that differs between the images.
-data Change { sector: Size, pieces: List<Piece> }
+data Change { sector: Count, pieces: List<Piece> }
 
 pub fn make(old_image: [u8], new_image: [u8], sector_size: SectorSize, spare_count: Count) -> Plan
     fails TooLarge {
@@ -26,7 +26,7 @@ pub fn make(old_image: [u8], new_image: [u8], sector_size: SectorSize, spare_cou
   claim fails == (sectors > 1_048_576 or sectors * sector_size > 1_073_741_824)
 
   claim if succeeds { result.header.spare_count <= spare_count }
-  claim if succeeds { result.header.sector_size == sector_size }
+  claim if succeeds { result.header.layout.is_all(sector_size) }
   claim if succeeds { result.erases_only_changes(old_image, new_image) }
   claim if succeeds {
     result.header.is_old_image(old_image) and result.header.is_new_image(new_image)
@@ -35,15 +35,16 @@ pub fn make(old_image: [u8], new_image: [u8], sector_size: SectorSize, spare_cou
   sector_count = max(old_image.size, new_image.size).ceil_div(sector_size)
   slot_size = sector_count * sector_size
   if slot_size > plans.max_slot_size or sector_count > plans.max_sector_count { fail TooLarge {} }
+  layout = Layout.uniform(sector_size, sector_count)
   old_slot = flash.padded(old_image, slot_size)
   new_slot = flash.padded(new_image, slot_size)
 
   // First each sector is matched as if the whole old image could always be read.
-  index = Index.new(old_slot, Layout.uniform(sector_size, sector_count))
-  changed = changed_sectors(old_slot, new_slot, sector_count, sector_size)
+  index = Index.new(old_slot, layout)
+  changed = changed_sectors(old_slot, new_slot, layout)
   wished = parallel.map(changed, sector => Change {
     sector,
-    pieces: index.pieces(sector, new_slot.chunk(sector, sector_size), _ => true),
+    pieces: index.pieces(sector, layout.bytes_of(new_slot, sector), _ => true),
   })
 
   usable_spares = min(spare_count, wished.size)
@@ -53,23 +54,20 @@ pub fn make(old_image: [u8], new_image: [u8], sector_size: SectorSize, spare_cou
   // A sector that wanted bytes that will be gone is matched again, against those that will be left.
   turns = turns_of(changes, sector_count)
   changes.parallel_each((turn, edit change) => {
-    invariant every each in changes {
-      plans.differ_in(old_image, new_image, each.sector, sector_size)
-    }
+    invariant every each in changes { plans.differ_in(old_image, new_image, each.sector, layout) }
 
     is_late = change.pieces.any(
       piece => piece is :reuse(source, _, _) and not can_read(source, turn, turns, kept_until)
     )
     if not is_late { return }
-    bytes = new_slot.chunk(change.sector, sector_size)
+    bytes = layout.bytes_of(new_slot, change.sector)
     change.pieces =
       index.pieces(change.sector, bytes, source => can_read(source, turn, turns, kept_until))
   })
 
   spares = stashing.assign_spares(last_needs(changes, turns), usable_spares)
   header = Header {
-    sector_size,
-    sector_count,
+    layout,
     spare_count: min(usable_spares, spares.count(spare => spare is not none)),
     new_size: new_image.size,
     old_digest: sha256(old_slot),
@@ -81,13 +79,14 @@ pub fn make(old_image: [u8], new_image: [u8], sector_size: SectorSize, spare_cou
   }
 }
 
-fn changed_sectors(old_slot: [u8], new_slot: [u8], count: Count, size: SectorSize) -> List<Int> {
-  require old_slot.size == new_slot.size == count * size
-  claim every sector in result { plans.differ_in(old_slot, new_slot, sector, size) }
+fn changed_sectors(old_slot: [u8], new_slot: [u8], layout: Layout) -> List<Count> {
+  require old_slot.size == new_slot.size == layout.slot_size()
+  require layout.sector_count() <= plans.max_sector_count
+  claim every sector in result { plans.differ_in(old_slot, new_slot, sector, layout) }
 
   List
-    .filled_by(count, sector => sector)
-    .filter(sector => old_slot.chunk(sector, size) != new_slot.chunk(sector, size))
+    .filled_by(layout.sector_count(), sector => Count(sector))
+    .filter(sector => layout.bytes_of(old_slot, sector) != layout.bytes_of(new_slot, sector))
 }
 
 // `lost` is the upload that's expected for the reads that come too late.

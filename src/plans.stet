@@ -4,6 +4,7 @@
 // and its spares separately, since only the chip knows where its spares are.
 import sha256 { sha256, sha256_of }
 import ./flash { blank, is_blank_from, with_blanks }
+import ./layouts { Layout }
 import ./plan_file
 
 // Offsets in an image have to fit in 32 bits, with room for their differences.
@@ -19,8 +20,7 @@ pub type Count = Int where 0 <= it <= max_slot_size, "has to be from 0 to 107374
 pub type Digest = [u8; 32]
 
 pub data Header {
-  sector_size: SectorSize,
-  sector_count: Count,
+  layout: Layout,
   spare_count: Count,
   new_size: Count,  // the new image's size, without its padding
   old_digest: Digest,
@@ -59,9 +59,9 @@ pub type Plan {
   pub readonly fates: List<Fate>,
   pub readonly digest: Digest,  // of its file, which is how the journal tells it from other plans
 }
-  claim @fates.size == @header.sector_count and @fates == trace_fates(@header, @steps)
-  claim @header.spare_count <= @header.sector_count <= max_sector_count
-  claim @header.new_size <= @header.sector_count * @header.sector_size <= max_slot_size
+  claim @fates.size == @header.sector_count() and @fates == trace_fates(@header, @steps)
+  claim @header.spare_count <= @header.sector_count() <= max_sector_count
+  claim @header.new_size <= @header.slot_size() <= max_slot_size
   claim every index in 0..@steps.size { is_sound_step(@header, @steps, @fates, index) }
   claim every sector in 0..@fates.size { is_sound_fate(@steps, sector, @fates[sector]) }
   claim @digest[..] == sha256_of(plan_file.file_bytes(@header, @steps))
@@ -79,7 +79,9 @@ Unsound is Shown {
   }
 }
 
-pub fn Header.slot_size(self) -> Int { @sector_count * @sector_size }
+pub fn Header.sector_count(self) -> Size { @layout.sector_count() }
+
+pub fn Header.slot_size(self) -> Int { @layout.slot_size() }
 
 // Whether these are the images that the header names. Only the new one has a size of its own,
 // so the old one may end in any number of blank bytes.
@@ -108,15 +110,15 @@ pub spec fn is_sound_step(header: Header, steps: [Step], fates: [Fate], index: I
       and fates[sector].rewritten_at == index + 1 < steps.size
     some(:rewrite(sector, pieces)) => sector < fates.size
       and fates[sector].rewritten_at == index
-      and pieces.sum(piece => piece.length()) == header.sector_size
-      and every piece in pieces { is_readable(piece, header.sector_size, fates, index) }
+      and pieces.sum(piece => piece.length()) == header.layout.size_of(sector)
+      and every piece in pieces { is_readable(piece, header.layout, fates, index) }
     none => false
   }
 }
 
-pub spec fn is_readable(piece: Piece, sector_size: Int, fates: [Fate], step: Int) -> Bool {
+pub spec fn is_readable(piece: Piece, layout: Layout, fates: [Fate], step: Int) -> Bool {
   :reuse(sector, at, size) = piece else return true
-  sector < fates.size and at + size <= sector_size and step < fates[sector].needed_until
+  sector < fates.size and at + size <= layout.size_of(sector) and step < fates[sector].needed_until
 }
 
 // A sector that's needed after it's erased was stashed just before, in a spare that's left alone.
@@ -192,7 +194,7 @@ pub fn Plan.place_of(self, sector: Size, step: Size) -> Place {
 pub fn Plan.target(self, step: Size) -> Place {
   require step < @steps.size
   claim match result {
-    :sector(sector) => sector < @header.sector_count and rewrites(@steps[step], sector)
+    :sector(sector) => sector < @header.sector_count() and rewrites(@steps[step], sector)
     :spare(spare) => spare < @header.spare_count and @steps[step] is :stash(_, _)
   }
 
@@ -208,28 +210,28 @@ pub spec fn Plan.rewrites(self, sector: Int) -> Bool {
 
 // The plan erases no sector that's the same in both images.
 pub spec fn Plan.erases_only_changes(self, old_image: [u8], new_image: [u8]) -> Bool {
-  every sector in 0..@header.sector_count {
-    if @rewrites(sector) { differ_in(old_image, new_image, sector, @header.sector_size) }
+  every sector in 0..@header.sector_count() {
+    if @rewrites(sector) { differ_in(old_image, new_image, sector, @header.layout) }
   }
 }
 
-pub spec fn differ_in(one: [u8], other: [u8], sector: Int, sector_size: Int) -> Bool {
-  any at in sector * sector_size..(sector + 1) * sector_size {
+pub spec fn differ_in(one: [u8], other: [u8], sector: Count, layout: Layout) -> Bool {
+  any at in layout.start_of(sector)..layout.end_of(sector) {
     (one.get(at) else blank) != (other.get(at) else blank)
   }
 }
 
 fn Header.is_possible(self) -> Bool {
-  @new_size <= @slot_size() <= max_slot_size and @spare_count <= @sector_count <= max_sector_count
+  @new_size <= @slot_size() <= max_slot_size and @spare_count <= @sector_count() <= max_sector_count
 }
 
 // This only proposes the fates, which are then checked against the steps. So it passes over a
 // sector that's out of range, whose step is refused afterward.
 fn trace_fates(header: Header, steps: [Step]) -> List<Fate> {
-  claim result.size == header.sector_count
+  claim result.size == header.sector_count()
 
   untouched = Fate { rewritten_at: steps.size, needed_until: 0, spare: 0 }
-  var fates = List.filled(header.sector_count, untouched)
+  var fates = List.filled(header.sector_count(), untouched)
   for index, step in steps {
     match step {
       :stash(sector, spare) => if edit fates.get(sector) is some(fate) { fate.spare = spare }
@@ -257,22 +259,23 @@ fn is_possible_step(header: Header, steps: [Step], fates: [Fate], index: Size) -
     }
     :rewrite(sector, pieces) => {
       fate = fates.get(sector) else return false
-      fate.rewritten_at == index and fills_sector(pieces, header.sector_size, fates, index)
+      fate.rewritten_at == index and fills_sector(pieces, sector, header.layout, fates, index)
     }
   }
 }
 
 // Whether the pieces add up to one sector, and each reuses bytes that are kept until this step.
-fn fills_sector(pieces: [Piece], sector_size: SectorSize, fates: [Fate], step: Size) -> Bool {
+fn fills_sector(pieces: [Piece], sector: Count, layout: Layout, fates: [Fate], step: Size) -> Bool {
   claim result
-    == (pieces.sum(piece => piece.length()) == sector_size
-      and every piece in pieces { is_readable(piece, sector_size, fates, step) })
+    == (pieces.sum(piece => piece.length()) == layout.size_of(sector)
+      and every piece in pieces { is_readable(piece, layout, fates, step) })
 
+  sector_size = layout.size_of(sector)
   var filled = 0
   for piece in pieces {
     if piece is :reuse(source, at, size) {
       fate = fates.get(source) else return false
-      if at + size > sector_size or step >= fate.needed_until { return false }
+      if at + size > layout.size_of(source) or step >= fate.needed_until { return false }
     }
 
     if piece.length() > sector_size - filled { return false }

@@ -1,6 +1,7 @@
+import ./samples
+
 const header = Header {
-  sector_size: 4,
-  sector_count: 3,
+  layout: Layout.uniform(4, 3),
   spare_count: 2,
   new_size: 12,
   old_digest: [0; 32],
@@ -58,12 +59,25 @@ test "impossible steps are refused" {
 test "impossible sizes are refused" {
   expect Plan.of(Header { ..header, new_size: 13 }, []) fails :bad_sizes
   expect Plan.of(Header { ..header, spare_count: 4 }, []) fails :bad_sizes
-  expect Plan.of(Header { ..header, sector_size: max_slot_size }, []) fails :bad_sizes
-  expect Plan.of(Header { ..header, sector_count: max_sector_count + 1 }, []) fails :bad_sizes
+  expect Plan.of(Header { ..header, layout: Layout.uniform(max_slot_size, 3) }, []) fails :bad_sizes
   expect Plan.of(
-    Header { ..header, sector_size: 1 << 30, sector_count: 1 << 30 },
+    Header { ..header, layout: Layout.uniform(4, max_sector_count + 1) },
     [],
   ) fails :bad_sizes
+  expect Plan.of(Header { ..header, layout: Layout.uniform(1 << 30, 1 << 30) }, []) fails :bad_sizes
+}
+
+test "a step is held to the size of the sector that it writes, and of the one that it reads" {
+  mixed = Header { ..header, layout: samples.layout([(4, 1), (8, 1)]) }
+  _ = Plan.of(mixed, [:rewrite(0, [:reuse(1, 4, 4)])])
+  _ = Plan.of(mixed, [:rewrite(1, [:reuse(0, 0, 4), :fill(0, 4)])])
+  step: Step = each(
+    :rewrite(0, [:reuse(1, 0, 8)]),
+    :rewrite(1, [:reuse(0, 0, 4)]),
+    :rewrite(1, [:reuse(0, 0, 8)]),
+  )
+
+  expect Plan.of(mixed, [step]) fails :bad_step(0)
 }
 
 type Sector = Int where 0 <= it < 3

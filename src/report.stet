@@ -40,13 +40,15 @@ pub fn summary(plan: Plan, upload_size: Size) -> Text {
     upload.add(", {percent.to_fixed(1)}% of the new image")
   }
 
-  slot = "{header.sector_count.with_noun("sector", "sectors")} of {bytes(header.sector_size)}"
+  groups = header.layout.groups
+    .map(group => "{group.count.with_noun("sector", "sectors")} of {bytes(group.size)}")
+    .join(", ")
   spares = header.spare_count.with_noun("spare", "spares")
   rewrites = (plan.steps.size - stashes).with_noun("rewrite", "rewrites")
 
   """
     upload     {upload}
-    flash      {slot}, {spares}, and a journal of {bytes(journal.size_needed(plan))}
+    flash      {groups}, {spares}, and a journal of {bytes(journal.size_needed(plan))}
     steps      {rewrites} and {stashes.with_noun("stash", "stashes")}
     bytes      {origins}
 

@@ -1,5 +1,6 @@
 // A small update that's worked out by hand, for the tests of several modules.
 import sha256
+import ./layouts { Group, Layout }
 import ./plans { Header, Plan, Step }
 
 pub const old_image = "abcdefghijklmnop"
@@ -7,8 +8,7 @@ pub const new_image = "efghabcd??ijmnop"
 
 pub fn header() -> Header {
   Header {
-    sector_size: 4,
-    sector_count: 4,
+    layout: Layout.uniform(4, 4),
     spare_count: 1,
     new_size: 16,
     old_digest: sha256.sha256(old_image),
@@ -28,3 +28,19 @@ pub fn steps() -> List<Step> {
 }
 
 pub fn plan() -> Plan { Plan.of(header(), steps()) }
+
+// Takes the size and the count of each group.
+pub fn layout(groups: [(Int, Int)]) -> Layout {
+  Layout.of(groups.map(((size, count)) => Group { size, count })) else panic("they aren't groups")
+}
+
+// The same update on sectors of 2, 2, 8 and 4 bytes, which stashes a small one and the large one.
+pub fn mixed_plan() -> Plan {
+  Plan.of(Header { ..header(), layout: layout([(2, 2), (8, 1), (4, 1)]), spare_count: 2 }, [
+    :stash(2, 0),
+    :rewrite(2, [:reuse(0, 0, 2), :reuse(1, 0, 2), :fill('?', 2), :reuse(2, 4, 2)]),
+    :stash(0, 1),
+    :rewrite(0, [:reuse(2, 0, 2)]),
+    :rewrite(1, [:reuse(2, 2, 2)]),
+  ])
+}

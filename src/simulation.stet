@@ -4,6 +4,7 @@ import random
 import ./bootloader { Refusal }
 import ./flash { Chip, Cut, PowerLost, Tear, is_blank_from, with_blanks }
 import ./journal
+import ./layouts { Layout }
 import ./plans { Plan }
 
 pub type PageSize = Int where 1 <= it <= plans.max_slot_size, "has to be from 1 to 1073741824"
@@ -124,7 +125,7 @@ fn load(plan: Plan, image: [u8], page_size: PageSize) -> Chip fails Refusal {
   claim if is_blank_from(image, plan.header.slot_size()) { succeeds } else { fails :wrong_image }
   claim if succeeds {
     bootloader.has_layout(result, plan)
-      and result.image_sectors == plan.header.sector_count
+      and result.image_sectors == plan.header.sector_count()
       and bootloader.slot(result, plan)
         == with_blanks(image.first_items(plan.header.slot_size()), plan.header.slot_size())
       and not journal.names(result.blocks, plan.digest)
@@ -137,27 +138,44 @@ fn load(plan: Plan, image: [u8], page_size: PageSize) -> Chip fails Refusal {
 
   slot = flash.padded(in_slot, header.slot_size())
   var blocks = List<List<u8>>(), rng = random.new(0)
-  for sector in 0..header.sector_count {
-    invariant blocks.size == sector and every block in blocks { block.size == header.sector_size }
-    invariant blocks.flat_map(block => block) == slot[..sector * header.sector_size]
+  for sector in 0..header.sector_count() {
+    invariant blocks.size == sector and have_sizes(blocks, header.layout)
+    invariant blocks.flat_map(block => block) == slot[..header.layout.start_of(sector)]
 
-    blocks.push(copy slot.chunk(sector, header.sector_size))
+    blocks.push(copy header.layout.bytes_of(slot, sector))
   }
 
   spec sectors = blocks
-  for spare in 0..header.spare_count {
-    invariant blocks.size == header.sector_count + spare
-      and blocks[..header.sector_count] == sectors
+  for spare, size in largest_stashes(plan) {
+    invariant blocks.size == header.sector_count() + spare
+      and blocks[..header.sector_count()] == sectors
 
-    blocks.push(rng.bytes(header.sector_size))
+    blocks.push(rng.bytes(size))
   }
 
   // The noise must never say that this plan has begun, or its starting image wouldn't be checked.
   var record = rng.bytes(journal.size_needed(plan))
   record[0] = ~plan.digest[0]
   blocks.push(record)
-  prove blocks[..header.sector_count] == sectors
-  Chip.new(blocks, header.sector_count, header.spare_count, page_size)
+  prove blocks[..header.sector_count()] == sectors
+  Chip.new(blocks, header.sector_count(), header.spare_count, page_size)
+}
+
+// The room that each spare needs. If all had the most that any needs, a plan of a few bytes could
+// ask for a million huge ones.
+fn largest_stashes(plan: Plan) -> List<Size> {
+  claim result.size == plan.header.spare_count
+  claim every step in plan.steps {
+    if step is :stash(sector, spare) { plan.header.layout.size_of(sector) <= result[spare] }
+  }
+
+  var sizes = List.filled(plan.header.spare_count, Size(0))
+  for step in plan.steps {
+    :stash(sector, spare) = step else continue
+    sizes[spare] = max(sizes[spare], plan.header.layout.size_of(sector))
+  }
+
+  sizes
 }
 
 fn read_image(chip: Chip, plan: Plan) -> List<u8> {
@@ -168,13 +186,18 @@ fn read_image(chip: Chip, plan: Plan) -> List<u8> {
   // Only blank bytes are cut off.
   claim with_blanks(result, plan.header.slot_size()) == bootloader.slot(chip, plan)
 
-  var image = chip.blocks[..plan.header.sector_count].flatten()
-  proof sectors_add_up(chip.blocks[..plan.header.sector_count], plan.header.sector_size)
+  var image = chip.blocks[..plan.header.sector_count()].flatten()
+  proof sectors_add_up(chip.blocks[..plan.header.sector_count()], plan.header.layout)
   image.truncate(plan.header.new_size)
   image
 }
 
-proof fn sectors_add_up(sectors: [List<u8>], sector_size: Int) {
-  require every sector in sectors { sector.size == sector_size }
-  claim sectors.flat_map(sector => sector).size == sectors.size * sector_size
+spec fn have_sizes(sectors: [List<u8>], layout: Layout) -> Bool {
+  sectors.size <= plans.max_sector_count
+    and every sector in 0..sectors.size { sectors[sector].size == layout.size_of(sector) }
+}
+
+proof fn sectors_add_up(sectors: [List<u8>], layout: Layout) {
+  require have_sizes(sectors, layout)
+  claim sectors.flat_map(sector => sector).size == layout.start_of(sectors.size)
 }

@@ -9,6 +9,14 @@ test "with and without resets, it makes the new image" {
     == samples.new_image.bytes
 }
 
+test "with no map, sectors of several sizes get a chip that just fits" {
+  chip = load(samples.mixed_plan(), samples.old_image, 2)
+  expect chip.blocks.map(block => block.size) == [2, 2, 8, 4, 8, 2, 37]
+  expect run_with_resets(samples.mixed_plan(), samples.old_image, 2).image
+    == samples.new_image.bytes
+  expect_same_as_whole_boots(chip, samples.mixed_plan(), each(Tear.all))
+}
+
 test "every operation is torn" {
   // Beginning the journal is an erase and 16 pages. A step is an erase, two pages and a mark.
   var chip = load(samples.plan(), samples.old_image, 2)
