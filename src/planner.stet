@@ -6,7 +6,7 @@ import ./layouts { Layout }
 import ./matching { Index }
 import ./ordering { Read }
 import ./plans { Count, Header, Piece, Plan, SectorSize, Step }
-import ./stashing
+import ./stashing { Spares }
 
 pub data TooLarge {}
 
@@ -35,9 +35,21 @@ pub fn make(old_image: [u8], new_image: [u8], sector_size: SectorSize, spare_cou
   sector_count = max(old_image.size, new_image.size).ceil_div(sector_size)
   slot_size = sector_count * sector_size
   if slot_size > plans.max_slot_size or sector_count > plans.max_sector_count { fail TooLarge {} }
-  layout = Layout.uniform(sector_size, sector_count)
-  old_slot = flash.padded(old_image, slot_size)
-  new_slot = flash.padded(new_image, slot_size)
+  spares = Spares { count: spare_count, size: sector_size }
+  make_in(old_image, new_image, Layout.uniform(sector_size, sector_count), spares)
+}
+
+// Makes a plan for a slot that holds both images.
+pub fn make_in(old_image: [u8], new_image: [u8], layout: Layout, spares: Spares) -> Plan {
+  require max(old_image.size, new_image.size) <= layout.slot_size() <= plans.max_slot_size
+  require layout.sector_count() <= plans.max_sector_count
+  claim result.header.layout == layout and result.header.spare_count <= spares.count
+  claim result.erases_only_changes(old_image, new_image)
+  claim result.header.is_old_image(old_image) and result.header.is_new_image(new_image)
+
+  sector_count = layout.sector_count()
+  old_slot = flash.padded(old_image, layout.slot_size())
+  new_slot = flash.padded(new_image, layout.slot_size())
 
   // First each sector is matched as if the whole old image could always be read.
   index = Index.new(old_slot, layout)
@@ -47,8 +59,9 @@ pub fn make(old_image: [u8], new_image: [u8], sector_size: SectorSize, spare_cou
     pieces: index.pieces(sector, layout.bytes_of(new_slot, sector), _ => true),
   })
 
-  usable_spares = min(spare_count, wished.size)
-  Schedule { order, kept_until, .. } = best_schedule(reads_of(wished, sector_count), usable_spares)
+  usable = Spares { ..spares, count: min(spares.count, wished.size) }
+  sizes = changed.map(sector => layout.size_of(sector))
+  Schedule { order, kept_until, .. } = best_schedule(reads_of(wished, sector_count), sizes, usable)
   var changes = order.map(node => wished[node])
 
   // A sector that wanted bytes that will be gone is matched again, against those that will be left.
@@ -65,16 +78,16 @@ pub fn make(old_image: [u8], new_image: [u8], sector_size: SectorSize, spare_cou
       index.pieces(change.sector, bytes, source => can_read(source, turn, turns, kept_until))
   })
 
-  spares = stashing.assign_spares(last_needs(changes, turns), usable_spares)
+  stashes = stashing.assign_spares(last_needs(changes, turns), usable.count)
   header = Header {
     layout,
-    spare_count: min(usable_spares, spares.count(spare => spare is not none)),
+    spare_count: min(usable.count, stashes.count(spare => spare is not none)),
     new_size: new_image.size,
     old_digest: sha256(old_slot),
     new_digest: sha256(new_slot),
   }
 
-  Plan.of(header, steps_of(changes, spares)) catch e {
+  Plan.of(header, steps_of(changes, stashes)) catch e {
     panic("the planner made a plan that's unsafe: {e}")
   }
 }
@@ -94,23 +107,28 @@ data Schedule { order: List<Size>, kept_until: List<Size>, lost: Int }
 
 // When one part of the image moves past the rest, the order of addresses loses only that part, and
 // often beats the greedy one.
-fn best_schedule(reads: [List<Read>], spare_count: Size) -> Schedule {
+fn best_schedule(reads: [List<Read>], sizes: [SectorSize], spares: Spares) -> Schedule {
   ascending = List.filled_by(reads.size, node => Size(node))
   starts = [ordering.order(reads), ascending, ascending.reversed()]
   schedules = parallel.map(starts, start => {
-    plain = schedule(start, reads, spare_count)
-    sifted = schedule(ordering.sifted(start, reads), reads, spare_count)
+    plain = schedule(start, reads, sizes, spares)
+    sifted = schedule(ordering.sifted(start, reads), reads, sizes, spares)
     if sifted.lost < plain.lost { sifted } else { plain }
   })
 
   schedules.min_by(candidate => candidate.lost) else panic("there are three schedules")
 }
 
-fn schedule(take order: List<Size>, reads: [List<Read>], spare_count: Size) -> Schedule {
+fn schedule(
+  take order: List<Size>,
+  reads: [List<Read>],
+  sizes: [SectorSize],
+  spares: Spares,
+) -> Schedule {
   var turns = List.filled(order.size, Size(0))
   for turn, node in order { turns[node] = turn }
   by_turn = order.map(node => reads[node].map(read => Read { ..read, source: turns[read.source] }))
-  kept_until = stashing.choose(by_turn, spare_count)
+  kept_until = stashing.choose(by_turn, order.map(node => sizes[node]), spares)
 
   var lost = 0
   for turn, own in by_turn {

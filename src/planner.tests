@@ -1,5 +1,6 @@
 import random
 import ./plan_file
+import ./samples
 import ./simulation
 
 const sector = 256
@@ -17,31 +18,44 @@ fn checked(
   sector_size: SectorSize = sector,
 ) -> Plan {
   made = make(old_image, new_image, sector_size, spare_count)
+  expect make(old_image, new_image, sector_size, spare_count) == made
+  check(made, old_image, new_image, Spares { count: spare_count, size: sector_size })
+}
+
+fn checked_in(old_image: [u8], new_image: [u8], layout: Layout, spares: Spares) -> Plan {
+  made = make_in(old_image, new_image, layout, spares)
+  expect make_in(old_image, new_image, layout, spares) == made
+  check(made, old_image, new_image, spares)
+}
+
+fn check(made: Plan, old_image: [u8], new_image: [u8], spares: Spares) -> Plan {
   plan = plan_file.decode(plan_file.encode(made))
   expect plan.header == made.header and plan.steps == made.steps
-  expect plan.header.spare_count <= spare_count
+  expect plan.header.spare_count <= spares.count
   expect simulation.run_with_resets(plan, old_image, page_size: 64).image == new_image
 
   // It erases just the sectors that differ, once each, and uses every spare that it asks for.
-  var rewritten = List<Int>(), spares = Set<Int>()
+  var rewritten = List<Int>(), used = Set<Int>()
   for step in plan.steps {
     match step {
       :rewrite(number, _) => rewritten.push(number)
-      :stash(_, spare) => _ = spares.add(spare)
+      :stash(number, spare) => {
+        expect plan.header.layout.size_of(number) <= spares.size
+        used.add(spare)
+      }
     }
   }
 
-  expect rewritten.sorted() == differing_sectors(old_image, new_image, sector_size)
-  expect spares.size == plan.header.spare_count
-  expect make(old_image, new_image, sector_size, spare_count) == made
+  expect rewritten.sorted() == differing_sectors(old_image, new_image, plan.header.layout)
+  expect used.size == plan.header.spare_count
   plan
 }
 
-fn differing_sectors(one: [u8], other: [u8], sector_size: SectorSize) -> List<Int> {
+fn differing_sectors(one: [u8], other: [u8], layout: Layout) -> List<Int> {
   var sectors = List<Int>()
   for at in 0..max(one.size, other.size) {
     if (one.get(at) else 0xff) != (other.get(at) else 0xff) {
-      sectors.push_unique(at / sector_size)
+      sectors.push_unique(layout.locate(at).sector)
     }
   }
 
@@ -122,6 +136,18 @@ test "a cycle is broken for nothing if the bytes are in another sector too" {
   expect literal_size(checked(image, shuffled(image, [1, 0, 0, 1]), 0)) == 0
 }
 
+test "a swap between a large sector and small ones stashes just what fits in a spare" {
+  image = noise(4 * sector)
+  swapped = shuffled(image, [2, 3, 0, 1])
+  layout = samples.layout(each([(sector, 2), (2 * sector, 1)], [(2 * sector, 1), (sector, 2)]))
+  expect literal_size(checked_in(image, swapped, layout, Spares { count: 1, size: 2 * sector }))
+    == 0
+  expect literal_size(checked_in(image, swapped, layout, Spares { count: 2, size: sector })) == 0
+
+  too_small = checked_in(image, swapped, layout, Spares { count: 2, size: sector - 1 })
+  expect literal_size(too_small) == 2 * sector and too_small.header.spare_count == 0
+}
+
 test "either image may be empty, or end in blank bytes" {
   images: List<List<u8>> = [[], [0xff], [1], [1, 0xff], noise(sector + 1)]
   _ = checked(images[each(0..5)], images[each(0..5)], each(0, 1))
@@ -165,4 +191,22 @@ test "whatever the edits, the plan makes the new image after any resets" (
   var edited = copy image
   for change in edits { apply(edit edited, change) }
   _ = checked(image, edited, spare_count, sector_size)
+}
+
+test "whatever the edits, the plan makes the new image on sectors of several sizes" (
+  edits: [Edit; 4],
+  sizes: [SmallSize; 6],
+  spare_count: SpareCount,
+  spare_size: SmallSize,
+) {
+  image = noise(min(2 * sizes.sum(), 400))
+  var edited = copy image
+  for change in edits { apply(edit edited, change) }
+
+  // The last group is large enough for whatever the edits add.
+  var groups = sizes.map(size => (Int(size), 2))
+  groups.dedup_by(((size, _)) => size)
+  groups.push((65, max(image.size, edited.size).ceil_div(65)))
+  spares = Spares { count: spare_count, size: spare_size }
+  _ = checked_in(image, edited, samples.layout(groups), spares)
 }

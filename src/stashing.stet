@@ -4,35 +4,47 @@
 // the same, is late: it needs a stash, or else its bytes have to be uploaded.
 import graph { Network }
 import ./ordering { Read }
+import ./plans { Count, SectorSize }
+
+pub data Spares { count: Count, size: SectorSize }
 
 // A stash wears a spare and takes a step, so it has to save more than this many bytes.
 const stash_cost = 4
 
 // Returns, for each turn, the first turn at which its old sector can't be read. That's the turn
-// itself if it isn't stashed. No choice of stashes for this order saves more.
+// itself if it isn't stashed. `sizes` has each turn's sector size, and a sector that's larger than
+// a spare is never stashed. No choice of stashes for this order saves more.
 //
 // Each spare is a unit of flow from the first turn to the last. It either idles through a turn, or
 // takes that turn's sector and holds it through one of its late readers. Costs can't be negative,
-// so each turn that's passed costs `toll`, and what a stash saves comes off that.
-pub fn choose(reads: [List<Read>], spare_count: Size) -> List<Size> {
+// so each turn that's passed has a toll, and what a stash saves comes off that.
+pub fn choose(reads: [List<Read>], sizes: [SectorSize], spares: Spares) -> List<Size> {
+  require sizes.size == reads.size
+
   turns = reads.size
-  toll = reads.map(own => own.sum(read => read.saving)).max() else return []
+  most_saved = reads.map(own => own.sum(read => read.saving)).max() else return []
   holding = turns + 1  // the node `holding + turn` is a spare that has taken that turn's sector
 
   var flow = FlowProblem {}, saved = List.filled(turns, 0), choices = List<Choice>()
+  var tolls_before: List<Int> = [0]
   for turn, own in reads {
-    flow.add(turn, turn + 1, spare_count, toll)
-    flow.add(turn, holding + turn, 1, stash_cost)
+    // A turn can't save more than its size. That keeps the tolls' total within the slot's size, and
+    // so within 32 bits, even if a huge sector is among many small ones.
+    toll = min(most_saved, sizes[turn])
+    tolls_before.push(tolls_before[turn] + toll)
+    flow.add(turn, turn + 1, spares.count, toll)
+    if sizes[turn] <= spares.size { flow.add(turn, holding + turn, 1, stash_cost) }
     for Read { source, saving } in own {
       if source > turn { continue }
       saved[source] += saving
       choices.push(Choice { source, until: turn + 1, edge: flow.edges.size })
-      flow.add(holding + source, turn + 1, 1, toll * (turn + 1 - source) - saved[source])
+      tolls = tolls_before[turn + 1] - tolls_before[source]
+      flow.add(holding + source, turn + 1, 1, tolls - saved[source])
     }
   }
 
   network = Network.from_edges(holding + turns, flow.edges) else panic("the graph is too large")
-  carried = network.min_cost_flow(0, turns, flow.capacities, flow.costs, spare_count).edge_flows
+  carried = network.min_cost_flow(0, turns, flow.capacities, flow.costs, spares.count).edge_flows
 
   var kept_until = List.filled_by(turns, turn => Size(turn))
   for choice in choices {
