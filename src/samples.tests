@@ -44,3 +44,14 @@ pub fn mixed_plan() -> Plan {
     :rewrite(1, [:reuse(2, 2, 2)]),
   ])
 }
+
+pub const stm32_map = """
+  keep    2 16384   # bootloader
+  journal 1 16384
+  keep    1 16384   # settings
+  image   1 65536
+  image   5 131072
+  spare   1 131072
+  upload  1 131072
+
+  """

@@ -1,0 +1,126 @@
+// A real chip's sectors, as its map gives them. README.md describes the text.
+import ./layouts { Group, Layout }
+import ./plans { Count, SectorSize, max_sector_count, max_slot_size }
+import ./stashing { Spares }
+
+pub type ChipMap {
+  pub readonly area: Layout,  // the image's sectors
+  pub readonly spares: Spares,
+  pub readonly journal_size: SectorSize,
+  pub readonly reserved: List<SectorSize>,  // the `keep` and `upload` sectors
+  pub readonly upload_room: Size?,          // none if it's unlimited
+} where area.slot_size() <= max_slot_size and area.sector_count() <= max_sector_count
+
+pub type Role = keep | journal | image | spare | upload
+
+pub table Mistake  | message: LogLine {
+  not_three_words  | "expected a role, a count of sectors and their size"
+  unknown_role     | "the role has to be keep, journal, image, spare or upload"
+  bad_number       | "the count and the size have to be decimal numbers, from 1"
+  too_large        | "a chip can't be over 1 GiB, or 1,048,576 sectors"
+  split_image      | "the image's sectors have to be adjacent"
+  second_journal   | "there can be only one journal sector"
+  other_spare_size | "all spares have to be one size"
+}
+
+// Lines are counted from 1.
+pub type WrongMap = at_line(Size, Mistake) | missing(Role)
+
+WrongMap is Shown {
+  fn text(self) -> LogLine {
+    match self {
+      :at_line(number, mistake) => "the map is wrong at line {number}: {mistake.message}"
+      :missing(role) => "the map has no {role.name} sector"
+    }
+  }
+}
+
+// It takes bytes, since a comment may be in any encoding.
+pub fn parse(text: [u8]) -> ChipMap fails WrongMap {
+  var draft = Draft {}, number = 0
+  for line in (text.strip_prefix("\u{feff}") else text).split('\n') {
+    number += 1
+    draft.add_line(line) catch mistake { fail :at_line(number, mistake) }
+  }
+
+  if draft.area.is_empty() { fail :missing(:image) }
+  ChipMap {
+    area: Layout.of(draft.area) else panic("the area's groups are merged, and within the limits"),
+    spares: draft.spares,
+    journal_size: draft.journal_size else fail :missing(:journal),
+    reserved: draft.reserved,
+    upload_room: draft.upload_room,
+  }
+}
+
+// What the lines so far have given.
+data Draft {
+  area: List<Group> = [],
+  spares: Spares = Spares { count: 0, size: 1 },
+  journal_size: SectorSize? = none,
+  reserved: List<SectorSize> = [],
+  upload_room: Size? = none,
+  last_role: Role? = none,
+  chip_sectors: Count = 0,
+  chip_size: Count = 0,
+}
+
+fn Draft.add_line(edit self, line: [u8]) fails Mistake {
+  (role, after_role) = first_word((line.strip_suffix("\r") else line).cut('#').0)
+  if role.is_empty() { return }
+  (count, after_count) = first_word(after_role)
+  (size, rest) = first_word(after_count)
+  if size.is_empty() or not first_word(rest).0.is_empty() { fail :not_three_words }
+
+  known = Role.all.first_where(each => each.name.bytes == role) else fail :unknown_role
+  @add(known, Group { count: read_number(count), size: read_number(size) })
+}
+
+fn Draft.add(edit self, role: Role, group: Group) fails Mistake {
+  Group { size, count } = group
+  if @chip_sectors + count > max_sector_count or @chip_size + count * size > max_slot_size {
+    fail :too_large
+  }
+
+  match role {
+    :keep => @reserved.grow_by(count, size)
+    :upload => {
+      @reserved.grow_by(count, size)
+      @upload_room = (@upload_room else 0) + count * size
+    }
+    :journal => {
+      if count > 1 or @journal_size is not none { fail :second_journal }
+      @journal_size = size
+    }
+    :spare => {
+      if @spares.count > 0 and @spares.size != size { fail :other_spare_size }
+      @spares = Spares { count: @spares.count + count, size }
+    }
+    :image => {
+      if not @area.is_empty() and @last_role != :image { fail :split_image }
+      if edit @area.last() is some(last) and last.size == size {
+        last.count += count
+      } else {
+        @area.push(group)
+      }
+    }
+  }
+
+  @last_role = role
+  @chip_sectors += count
+  @chip_size += count * size
+}
+
+const gap = ascii_set(" \t")
+
+// Returns the word, which is empty if there's none, and what follows it.
+fn first_word(text: [u8]) -> ([u8], [u8]) {
+  rest = text[text.skip(0, gap)..]
+  end = rest.find_in(gap) else rest.size
+  (rest[..end], rest[end..])
+}
+
+fn read_number(word: [u8]) -> SectorSize fails Mistake {
+  if not word.all(byte => byte.is_digit()) or word.all(byte => byte == '0') { fail :bad_number }
+  SectorSize.of(word.parse_digits(10) else fail :too_large) else fail :too_large
+}
