@@ -181,7 +181,7 @@ pub spec fn is_new_slot(bytes: [u8], plan: Plan) -> Bool {
   sha256_of(bytes) == plan.header.new_digest[..] and is_blank_from(bytes, plan.header.new_size)
 }
 
-spec fn is_blank_past_slot(chip: Chip, plan: Plan) -> Bool {
+pub spec fn is_blank_past_slot(chip: Chip, plan: Plan) -> Bool {
   every block in plan.header.sector_count()..min(chip.image_sectors, chip.blocks.size) {
     is_blank_from(chip.blocks[block], 0)
   }

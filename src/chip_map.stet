@@ -1,6 +1,7 @@
 // A real chip's sectors, as its map gives them. README.md describes the text.
+import ./journal
 import ./layouts { Group, Layout }
-import ./plans { Count, SectorSize, max_sector_count, max_slot_size }
+import ./plans { Count, Plan, SectorSize, max_sector_count, max_slot_size }
 import ./stashing { Spares }
 
 pub type ChipMap {
@@ -10,6 +11,44 @@ pub type ChipMap {
   pub readonly reserved: List<SectorSize>,  // the `keep` and `upload` sectors
   pub readonly upload_room: Size?,          // none if it's unlimited
 } where area.slot_size() <= max_slot_size and area.sector_count() <= max_sector_count
+
+// The chip has the plan's sectors, its spares and its journal. The upload's room is apart, since it
+// depends on the file.
+pub spec fn ChipMap.fits(self, plan: Plan) -> Bool {
+  layout = plan.header.layout
+  layout.sector_count() <= @area.sector_count()
+    and every sector in 0..layout.sector_count() { layout.size_of(sector) == @area.size_of(sector) }
+    and plan.header.spare_count <= @spares.count
+    and every step in plan.steps {
+      if step is :stash(sector, _) { @area.size_of(sector) <= @spares.size }
+    }
+    and 32 + plan.steps.size <= @journal_size
+}
+
+pub spec fn ChipMap.fits_upload(self, upload_size: Int) -> Bool {
+  if @upload_room is some(room) { upload_size <= room } else { true }
+}
+
+// Whether the chip can take this plan, however it was made.
+pub fn ChipMap.can_take(self, plan: Plan, upload_size: Size) -> Bool {
+  claim result == (@fits(plan) and @fits_upload(upload_size))
+
+  header = plan.header
+  if header.sector_count() > @area.sector_count() or header.spare_count > @spares.count {
+    return false
+  }
+
+  for sector in 0..header.sector_count() {
+    if header.layout.size_of(sector) != @area.size_of(sector) { return false }
+  }
+
+  for step in plan.steps {
+    if step is :stash(sector, _) and header.layout.size_of(sector) > @spares.size { return false }
+  }
+
+  if @upload_room is some(room) and upload_size > room { return false }
+  journal.size_needed(plan) <= @journal_size
+}
 
 pub type Role = keep | journal | image | spare | upload
 

@@ -114,3 +114,24 @@ test "it agrees with a model, on any lines around an image and a journal" (
   expect map.reserved.map(size => Int(size)) == sizes_of(lines, [:keep, :upload])
   expect (map.upload_room else 0) == sizes_of(lines, [:upload]).sum()
 }
+
+test "a plan fits a chip that has just what it needs, and not one with any less" {
+  exact = "image 2 2\nimage 1 8\nimage 1 4\nspare 2 8\njournal 1 37\nupload 2 50\nkeep 1 8\n"
+  expect parse(exact).can_take(samples.mixed_plan(), 100)
+  expect not parse(exact).can_take(samples.mixed_plan(), 101)
+  expect parse(exact.replace("upload", "keep")).can_take(samples.mixed_plan(), 101)
+  expect parse(exact.replace("image 1 4", "image 2 4\nimage 1 9"))
+    .can_take(samples.mixed_plan(), 100)
+
+  (line, changed): (Text, Text) = each(
+    ("image 2 2", "image 1 4"),
+    ("image 2 2", "image 1 1\nimage 2 2"),
+    ("image 1 4", "image 1 5"),
+    ("image 1 4", "keep 1 4"),
+    ("spare 2 8", "spare 1 8"),
+    ("spare 2 8", "spare 2 7"),
+    ("journal 1 37", "journal 1 36"),
+  )
+
+  expect not parse(exact.replace(line, changed)).can_take(samples.mixed_plan(), 100)
+}

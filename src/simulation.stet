@@ -2,6 +2,7 @@
 import parallel
 import random
 import ./bootloader { Refusal }
+import ./chip_map { ChipMap }
 import ./flash { Chip, Cut, PowerLost, Tear, is_blank_from, with_blanks }
 import ./journal
 import ./layouts { Layout }
@@ -11,39 +12,52 @@ pub type PageSize = Int where 1 <= it <= plans.max_slot_size, "has to be from 1 
 
 pub data Outcome { image: List<u8>, resets: Size }
 
+// With a map, that whole chip is simulated. With none, it's a chip that just fits the plan.
+pub spec fn fits(map: ChipMap?, plan: Plan) -> Bool {
+  if map is some(given) { given.fits(plan) } else { true }
+}
+
 // Installs the plan once, with no resets.
-pub fn run_once(plan: Plan, image: [u8], page_size: PageSize) -> Outcome fails Refusal {
+pub fn run_once(plan: Plan, image: [u8], page_size: PageSize, map: ChipMap? = none) -> Outcome
+    fails Refusal {
+  proved require fits(map, plan)
   claim if succeeds {
     plan.header.is_new_image(result.image) and result.resets == 0
   }
 
   claim (fails :wrong_image) == not plan.header.is_old_image(image)
   claim never fails :wrong_chip
-  claim if load(plan, image, page_size) returns chip {
+  claim if load(plan, image, page_size, map) returns chip {
     succeeds == bootloader.is_accepted(chip, plan)
   }
 
   claim never panics
   claim terminates
 
-  var chip = load(plan, image, page_size)
+  var chip = load(plan, image, page_size, map)
   bootloader.install(edit chip, plan) catch PowerLost {} { panic("no cut was scheduled") }
   Outcome { image: read_image(chip, plan), resets: 0 }
 }
 
 // Installs the plan once for each kind of tear, and returns the image that they all make.
-pub fn run_with_resets(plan: Plan, image: [u8], page_size: PageSize) -> Outcome fails Refusal {
+pub fn run_with_resets(
+  plan: Plan,
+  image: [u8],
+  page_size: PageSize,
+  map: ChipMap? = none,
+) -> Outcome fails Refusal {
+  proved require fits(map, plan)
   claim if succeeds { plan.header.is_new_image(result.image) }
   claim (fails :wrong_image) == not plan.header.is_old_image(image)
 
   // The resets never change whether the plan is accepted, or what it makes.
-  claim if fails { not (run_once(plan, image, page_size) returns _) }
+  claim if fails { not (run_once(plan, image, page_size, map) returns _) }
   claim if succeeds {
-    run_once(plan, image, page_size) returns once and result.image == once.image
+    run_once(plan, image, page_size, map) returns once and result.image == once.image
   }
 
-  var total = run_once(plan, image, page_size)
-  outcomes = parallel.map(Tear.all, tear => run_torn(plan, image, page_size, tear)) catch _ {
+  var total = run_once(plan, image, page_size, map)
+  outcomes = parallel.map(Tear.all, tear => run_torn(plan, image, page_size, map, tear)) catch _ {
     panic("resets made an accepted plan be refused")  // `run_torn` is proved not to.
   }
 
@@ -55,11 +69,13 @@ pub fn run_with_resets(plan: Plan, image: [u8], page_size: PageSize) -> Outcome 
   total
 }
 
-fn run_torn(plan: Plan, image: [u8], page_size: PageSize, tear: Tear) -> Outcome fails Refusal {
+fn run_torn(plan: Plan, image: [u8], page_size: PageSize, map: ChipMap?, tear: Tear) -> Outcome
+    fails Refusal {
+  proved require fits(map, plan)
   claim if succeeds { plan.header.is_new_image(result.image) }
-  claim if run_once(plan, image, page_size) returns _ { succeeds }
+  claim if run_once(plan, image, page_size, map) returns _ { succeeds }
 
-  var chip = load(plan, image, page_size)
+  var chip = load(plan, image, page_size, map)
   resets = reset_every_operation(edit chip, plan, tear)
   Outcome { image: read_image(chip, plan), resets }
 }
@@ -118,47 +134,108 @@ fn boot(edit chip: Chip, plan: Plan, is_checked: Bool) fails Refusal | PowerLost
   if is_checked { bootloader.resume(edit chip, plan) } else { bootloader.install(edit chip, plan) }
 }
 
-// The spares and the journal start with noise in them, as if left by an earlier update. A dump of
-// flash may go on past the slot. That part is checked as the bootloader would check it, but isn't
-// put on the chip, where it could be a billion tiny sectors.
-fn load(plan: Plan, image: [u8], page_size: PageSize) -> Chip fails Refusal {
+// All that's outside the image's area starts with noise in it, as if left by an earlier update. A
+// dump of flash may go on past the slot. That part is checked as the bootloader would check it, but
+// adds nothing to the chip, where it could be a billion tiny sectors.
+fn load(plan: Plan, image: [u8], page_size: PageSize, map: ChipMap? = none) -> Chip fails Refusal {
+  proved require fits(map, plan)
   claim if is_blank_from(image, plan.header.slot_size()) { succeeds } else { fails :wrong_image }
   claim if succeeds {
     bootloader.has_layout(result, plan)
-      and result.image_sectors == plan.header.sector_count()
+      and bootloader.is_blank_past_slot(result, plan)
       and bootloader.slot(result, plan)
         == with_blanks(image.first_items(plan.header.slot_size()), plan.header.slot_size())
       and not journal.names(result.blocks, plan.digest)
       and result.has_steady_power()
   }
 
+  claim if succeeds and map is some(given) { is_whole_chip(result, given) }
+
   header = plan.header
   in_slot = image.first_items(header.slot_size())
   if not flash.is_blank(image[in_slot.size..]) { fail :wrong_image }
 
-  slot = flash.padded(in_slot, header.slot_size())
-  var blocks = List<List<u8>>(), rng = random.new(0)
-  for sector in 0..header.sector_count() {
-    invariant blocks.size == sector and have_sizes(blocks, header.layout)
-    invariant blocks.flat_map(block => block) == slot[..header.layout.start_of(sector)]
-
-    blocks.push(copy header.layout.bytes_of(slot, sector))
-  }
-
-  spec sectors = blocks
-  for spare, size in largest_stashes(plan) {
-    invariant blocks.size == header.sector_count() + spare
-      and blocks[..header.sector_count()] == sectors
-
-    blocks.push(rng.bytes(size))
-  }
+  sizes = if map is some(given) { BlockSizes.of(given) } else { BlockSizes.just_for(plan) }
+  var blocks = load_area(flash.padded(in_slot, header.slot_size()), header.layout, sizes.area)
+  var rng = random.new(0)
+  blocks.append(noise(sizes.spares, edit rng))
+  blocks.append(noise(sizes.reserved, edit rng))
 
   // The noise must never say that this plan has begun, or its starting image wouldn't be checked.
-  var record = rng.bytes(journal.size_needed(plan))
+  var record = rng.bytes(sizes.journal)
   record[0] = ~plan.digest[0]
   blocks.push(record)
-  prove blocks[..header.sector_count()] == sectors
-  Chip.new(blocks, header.sector_count(), header.spare_count, page_size)
+  Chip.new(blocks, sizes.area.sector_count(), sizes.spares.size, page_size)
+}
+
+// The chip has each sector of the map, in its role and at its size.
+spec fn is_whole_chip(chip: Chip, map: ChipMap) -> Bool {
+  first_reserved = chip.image_sectors + chip.spare_sectors
+  chip.image_sectors == map.area.sector_count()
+    and chip.spare_sectors == map.spares.count
+    and chip.blocks.size == first_reserved + map.reserved.size + 1
+    and have_sizes(chip.blocks[..chip.image_sectors], map.area)
+    and every block in chip.image_sectors..first_reserved {
+      chip.blocks[block].size == map.spares.size
+    }
+    and every index, size in map.reserved { chip.blocks[first_reserved + index].size == size }
+    and chip.blocks[chip.blocks.size - 1].size == map.journal_size
+}
+
+// The slot's sectors, and then blank ones to the end of the area.
+fn load_area(slot: [u8], layout: Layout, area: Layout) -> List<List<u8>> {
+  proved require slot.size == layout.slot_size()
+  proved require layout.sector_count() <= area.sector_count() <= plans.max_sector_count
+  proved require every sector in 0..layout.sector_count() {
+    layout.size_of(sector) == area.size_of(sector)
+  }
+
+  claim result.size == area.sector_count() and have_sizes(result, area)
+  claim result[..layout.sector_count()].flat_map(block => block) == slot
+  claim every sector in layout.sector_count()..result.size { is_blank_from(result[sector], 0) }
+
+  var blocks = List<List<u8>>()
+  for sector in 0..layout.sector_count() {
+    invariant blocks.size == sector and have_sizes(blocks, area)
+    invariant blocks.flat_map(block => block) == slot[..layout.start_of(sector)]
+
+    blocks.push(copy layout.bytes_of(slot, sector))
+  }
+
+  for sector in layout.sector_count()..area.sector_count() {
+    blocks.push(List.filled(area.size_of(sector), flash.blank))
+  }
+
+  blocks
+}
+
+fn noise(sizes: [Size], edit rng: random.Rng) -> List<List<u8>> {
+  claim result.size == sizes.size and every index, size in sizes { result[index].size == size }
+
+  var blocks = List<List<u8>>()
+  for size in sizes { blocks.push(rng.bytes(size)) }
+  blocks
+}
+
+// The sectors of a simulated chip.
+data BlockSizes { area: Layout, spares: List<Size>, reserved: List<Size>, journal: Size }
+
+fn BlockSizes.of(map: ChipMap) -> BlockSizes {
+  BlockSizes {
+    area: map.area,
+    spares: List.filled(map.spares.count, Size(map.spares.size)),
+    reserved: map.reserved.map(size => Size(size)),
+    journal: map.journal_size,
+  }
+}
+
+fn BlockSizes.just_for(plan: Plan) -> BlockSizes {
+  BlockSizes {
+    area: plan.header.layout,
+    spares: largest_stashes(plan),
+    reserved: [],
+    journal: journal.size_needed(plan),
+  }
 }
 
 // The room that each spare needs. If all had the most that any needs, a plan of a few bytes could

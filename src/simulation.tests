@@ -90,3 +90,41 @@ test "any number of blanks may follow the image, and nothing else" {
   dump[dump.size - 1] = 0xfe
   expect run_with_resets(samples.plan(), dump, 256) fails :wrong_image
 }
+
+const small_map = """
+  keep 2 50
+  spare 3 10
+  upload 1 200
+  image 2 2
+  image 1 8
+  image 2 4
+  image 1 30
+  keep 1 8
+  journal 1 60
+  """
+
+test "with a map, the whole chip is there, with noise outside the image's area" {
+  chip = load(samples.mixed_plan(), samples.old_image, 2, chip_map.parse(small_map))
+  expect chip.blocks.map(block => block.size) == [2, 2, 8, 4, 4, 30, 10, 10, 10, 50, 50, 200, 8, 60]
+  expect chip.blocks[..6].flatten() == flash.padded(samples.old_image, 50)
+  expect chip.blocks[6..].all(block => Set.of(block).size > block.size / 2)
+}
+
+test "on a mapped chip, no reset changes a keep or upload sector, or the rest of the area" {
+  start = load(samples.mixed_plan(), samples.old_image, 2, chip_map.parse(small_map))
+  tear = each(Tear.all)
+  expect_same_as_whole_boots(copy start, samples.mixed_plan(), tear)
+
+  var chip = copy start
+  _ = reset_every_operation(edit chip, samples.mixed_plan(), tear)
+  expect chip.blocks[9..13] == start.blocks[9..13]
+  expect chip.blocks[..6].flatten() == flash.padded(samples.new_image, 50)
+}
+
+test "on a mapped chip, only blanks may follow the image, within the area or past it" {
+  map = chip_map.parse(small_map)
+  var dump = flash.padded(samples.old_image, each(17, 50, 51))
+  expect run_with_resets(samples.mixed_plan(), dump, 256, map).image == samples.new_image.bytes
+  dump[dump.size - 1] = 0xfe
+  expect run_with_resets(samples.mixed_plan(), dump, 256, map) fails :wrong_image
+}
