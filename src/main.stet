@@ -3,6 +3,7 @@ import cli
 import io
 import system
 import ./bootloader { Refusal }
+import ./chip_map { ChipMap }
 import ./flash
 import ./plan_file
 import ./planner
@@ -34,13 +35,16 @@ PlanOptions is cli.Cli {
 
 data RunOptions {
   out: cli.File?,             // where to save the finished image
+  chip: cli.File?,            // a map of the chip's sectors
   page_size: PageSize = 256,  // the most bytes that one write programs
   no_resets: Bool,            // simulate just one run, with no resets
 }
 
-RunOptions is cli.Cli { out as "-o --out FILE", page_size as "--page-size BYTES" }
+RunOptions is cli.Cli {
+  out as "-o --out FILE", chip as "--chip MAP", page_size as "--page-size BYTES"
+}
 
-const max_upload_size = 2 << 30
+const max_file_size = 2 << 30
 
 data OutputIsInput {}
 data BlankImage {}
@@ -64,6 +68,7 @@ fn main() -> u8 {
       Refusal(reason) => io.report(1, "slotless: refused before any erase: {reason.message}")
       plan_file.Damaged(reason) => io.report(1, "slotless: refused before any erase: {reason}")
       planner.TooLarge(reason) => io.report(2, "slotless: {reason}")
+      chip_map.WrongMap(reason) => io.report(2, "slotless: {reason}")
       BlankImage(_) => io.report(2, "slotless: the new image is empty or blank")
       OutputIsInput(_) => io.report(2, "slotless: the output would overwrite an input")
       io.Error(reason) => io.report(2, "slotless: {reason}")
@@ -103,7 +108,7 @@ fn make_plan(old_path: Path, new_path: Path, plan_path: Path, options: PlanOptio
   claim before io.write_stdout(_) { io.save returned _ }
   claim if succeeds { io.write_stdout returned _ }
 
-  check_output(plan_path, inputs: [old_path, new_path])
+  check_output(plan_path, inputs: [old_path, new_path], none)
   old_image = read_image(old_path)
   new_image = read_image(new_path)
   if flash.is_blank(new_image) { fail BlankImage {} }
@@ -162,7 +167,7 @@ fn try_upload(upload: [u8], old_image: [u8], new_image: [u8], options: PlanOptio
   claim if succeeds { simulation.run_with_resets called == not options.no_resets }
 
   plan = plan_file.decode(upload) catch e { fail :unreadable(e) }
-  outcome = simulate_plan(plan, old_image, options.page_size, options.no_resets) catch e {
+  outcome = simulate_plan(plan, old_image, options.page_size, options.no_resets, none) catch e {
     fail :refused(e)
   }
 
@@ -174,10 +179,29 @@ fn run_plan(image_path: Path, plan_path: Path, options: RunOptions) {
   claim before io.save(_, saved, _) { is_the_target(saved, image_path, plan_path) }
   claim before io.save(path, _, _) { options.out is some(out) and path == out.path() }
   claim before io.save(path, _, _) { is_apart(path, image_path) and is_apart(path, plan_path) }
+  claim before io.save(path, _, _) { is_apart_from_map(path, options.chip) }
+
+  // Nothing is erased unless the plan fits the map, and that's the chip which is simulated.
+  claim never uses flash.Chip.erase except [simulate_plan]
+  claim before simulate_plan(plan, _, _, _, map) {
+    is_the_map(map, options.chip) and any io.read(path, _) returned upload {
+      path == plan_path
+        and plan_file.decode(upload) returns read
+        and read == plan
+        and has_room(map, plan, upload.size)
+    }
+  }
+
+  // It never calls a plan that fits a misfit.
+  claim if fails Refusal(:wrong_chip) {
+    any read_map(_) returned map {
+      any plan_file.decode(upload) returned plan { not has_room(map, plan, upload.size) }
+    }
+  }
 
   // The verdict is about the target too, and comes only after that's saved, if it was asked for.
   claim before io.write_stdout(text) {
-    any simulate_plan(_, _, _, no_resets) returned outcome {
+    any simulate_plan(_, _, _, no_resets, _) returned outcome {
       text == report.verdict(outcome).bytes
         and no_resets == options.no_resets
         and is_the_target(outcome.image, image_path, plan_path)
@@ -197,9 +221,16 @@ fn run_plan(image_path: Path, plan_path: Path, options: RunOptions) {
   }
 
   out_path = options.out?.path()
-  if out_path is some(path) { check_output(path, inputs: [image_path, plan_path]) }
-  plan = plan_file.decode(read_upload(plan_path))
-  outcome = simulate_plan(plan, read_image(image_path), options.page_size, options.no_resets)
+  if out_path is some(path) {
+    check_output(path, inputs: [image_path, plan_path], options.chip)
+  }
+
+  map = read_map(options.chip)
+  upload = read_upload(plan_path)
+  plan = plan_file.decode(upload)
+  if map is some(chip) and not chip.can_take(plan, upload.size) { fail Refusal.wrong_chip }
+
+  outcome = simulate_plan(plan, read_image(image_path), options.page_size, options.no_resets, map)
   if out_path is some(path) { io.save(path, outcome.image) }
   io.write_stdout(report.verdict(outcome))
 }
@@ -217,13 +248,36 @@ spec fn is_the_target(made: [u8], image_path: Path, plan_path: Path) -> Bool {
   }
 }
 
+// The map is what the file held, or none if no file was given.
+spec fn is_the_map(map: ChipMap?, file: cli.File?) -> Bool {
+  if file is some(given) {
+    any io.read(path, _) returned text {
+      path == given.path() and chip_map.parse(text) returns chip and map == chip
+    }
+  } else {
+    map is none
+  }
+}
+
+spec fn has_room(map: ChipMap?, plan: Plan, upload_size: Int) -> Bool {
+  chip = map else return true
+  chip.fits(plan) and chip.fits_upload(upload_size)
+}
+
 fn show_plan(plan_path: Path) {
   upload = read_upload(plan_path)
   plan = plan_file.decode(upload)
   io.write_stdout(report.summary(plan, upload.size) + report.listing(plan))
 }
 
-fn simulate_plan(plan: Plan, image: [u8], page_size: PageSize, no_resets: Bool) -> Outcome {
+fn simulate_plan(
+  plan: Plan,
+  image: [u8],
+  page_size: PageSize,
+  no_resets: Bool,
+  map: ChipMap?,
+) -> Outcome {
+  proved require simulation.fits(map, plan)
   claim if succeeds {
     plan.header.is_old_image(image) and plan.header.is_new_image(result.image)
   }
@@ -231,25 +285,35 @@ fn simulate_plan(plan: Plan, image: [u8], page_size: PageSize, no_resets: Bool) 
   claim (fails :wrong_image) == not plan.header.is_old_image(image)
   claim if succeeds { simulation.run_with_resets called == not no_resets }
   claim if succeeds {
-    simulation.run_once(plan, image, page_size) returns once and result.image == once.image
+    simulation.run_once(plan, image, page_size, map) returns once and result.image == once.image
   }
 
   if no_resets {
-    simulation.run_once(plan, image, page_size)
+    simulation.run_once(plan, image, page_size, map)
   } else {
-    simulation.run_with_resets(plan, image, page_size)
+    simulation.run_with_resets(plan, image, page_size, map)
   }
 }
 
 fn read_image(path: Path) -> List<u8> { io.read(path, max_bytes: plans.max_slot_size) }
 
-fn read_upload(path: Path) -> List<u8> { io.read(path, max_bytes: max_upload_size) }
+fn read_upload(path: Path) -> List<u8> { io.read(path, max_bytes: max_file_size) }
+
+fn read_map(file: cli.File?) -> ChipMap? {
+  given = try file
+  chip_map.parse(io.read(given.path(), max_bytes: max_file_size))
+}
 
 spec fn is_apart(output: Path, input: Path) -> Bool {
   io.is_same_file(output, input) returned false
 }
 
-fn check_output(output: Path, inputs: [Path]) {
+spec fn is_apart_from_map(output: Path, map: cli.File?) -> Bool {
+  if map is some(file) { is_apart(output, file.path()) } else { true }
+}
+
+fn check_output(output: Path, inputs: [Path], map: cli.File?) {
+  if map is some(file) and io.is_same_file(output, file.path()) { fail OutputIsInput {} }
   for input in inputs {
     if io.is_same_file(output, input) { fail OutputIsInput {} }
   }

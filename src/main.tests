@@ -290,3 +290,52 @@ test "show lists the steps" with scenarios {
     expect run_command("show patch") == CommandResult { stdout: summary + listing }
   })
 }
+
+// A chip that has just the room for `patch`.
+const exact_map = "keep 1 256\nimage 4 256\nspare 1 256\njournal 1 38\nupload 2 54\n"
+
+const misfit = "refused before any erase: the plan doesn't fit this flash"
+
+test "run takes a plan that was made with no map, if it fits" with scenarios {
+  with_patch(() => {
+    roomy = "image 5 256\nimage 1 9\nspare 3 300\njournal 1 99"
+    scenarios.write_file("map", each(exact_map, roomy))
+    expect run_command("run old patch --chip map -o out").exit_code == 0
+    expect read_file_bytes("out") == new_image()
+    expect run_command("run new patch --chip map").stderr.contains("the starting image isn't")
+  })
+}
+
+test "run refuses a misfit after a damaged plan, and before a wrong image" with scenarios {
+  with_patch(() => {
+    (line, changed): (Text, Text) = each(
+      ("image 4 256", "image 3 256"),
+      ("image 4 256", "image 8 128"),
+      ("spare 1 256", "keep 1 256"),
+      ("spare 1 256", "upload 1 256"),
+      ("spare 1 256", "spare 2 255"),
+      ("journal 1 38", "journal 1 37"),
+      ("upload 2 54", "upload 1 107"),
+    )
+
+    scenarios.write_file("map", exact_map.replace(line, changed))
+    for image in ["old", "new", "gone"] {
+      expect run_command("run {image} patch --chip map -o out") == error(1, misfit)
+    }
+
+    expect run_command("run old new --chip map -o out")
+      == error(1, "refused before any erase: it isn't a plan")
+    expect read_file_bytes("out") is none
+  })
+}
+
+test "run refuses a map that's wrong or missing, and doesn't write over it" with scenarios {
+  with_patch(() => {
+    expect run_command("run old patch --chip map") == error(2, "\"map\": no such file or folder")
+    scenarios.write_file("map", "image 4 256\n")
+    expect run_command("run old patch --chip map") == error(2, "the map has no journal sector")
+    scenarios.write_file("map", exact_map)
+    expect run_command("run old patch --chip map -o ./map")
+      == error(2, "the output would overwrite an input")
+  })
+}
