@@ -1,4 +1,5 @@
 // A real chip's sectors, as its map gives them. README.md describes the text.
+import system
 import ./journal
 import ./layouts { Group, Layout }
 import ./plans { Count, Plan, SectorSize, max_sector_count, max_slot_size }
@@ -48,6 +49,35 @@ pub fn ChipMap.can_take(self, plan: Plan, upload_size: Size) -> Bool {
 
   if @upload_room is some(room) and upload_size > room { return false }
   journal.size_needed(plan) <= @journal_size
+}
+
+pub data NoRoom { role: Role, needed: Size, available: Size }
+
+NoRoom is Shown {
+  fn text(self) -> LogLine {
+    sizes = "needs {@needed.with_commas()} bytes and has {@available.with_commas()}"
+    "no room: {@role.name} {system.unquoted_line(sizes)}"
+  }
+}
+
+pub fn ChipMap.slot_for(self, image_size: Size) -> Layout fails NoRoom {
+  claim fails == (image_size > @area.slot_size())
+
+  check_room(:image, image_size, @area.slot_size())
+  @area.shortened_to(image_size)
+}
+
+// Checks what can't be known until a plan has been made.
+pub fn ChipMap.check_room_for(self, plan: Plan, upload_size: Size) fails NoRoom {
+  claim (fails NoRoom { role: :journal, .. }) == (32 + plan.steps.size > @journal_size)
+  claim succeeds == (32 + plan.steps.size <= @journal_size and @fits_upload(upload_size))
+
+  check_room(:journal, journal.size_needed(plan), @journal_size)
+  if @upload_room is some(room) { check_room(:upload, upload_size, room) }
+}
+
+fn check_room(role: Role, needed: Size, available: Size) fails NoRoom {
+  if needed > available { fail NoRoom { role, needed, available } }
 }
 
 pub type Role = keep | journal | image | spare | upload

@@ -106,6 +106,21 @@ pub fn Layout.locate(self, offset: Count) -> Position {
   Position { sector, at: offset - @starts[sector] }
 }
 
+// The fewest sectors from the start that hold this many bytes.
+pub fn Layout.shortened_to(self, size: Count) -> Layout {
+  require size <= @slot_size()
+
+  var groups = List<Group>(), left: Int = size
+  for group in @groups {
+    count = min(group.count, left.ceil_div(group.size))
+    groups.push(Group { ..group, count })
+    left -= count * group.size
+    if left <= 0 { break }
+  }
+
+  Layout.of(groups) else panic("a layout's first sectors are a layout")
+}
+
 // One sector of a slot's bytes.
 pub fn Layout.bytes_of(self, slot: [u8], sector: Count) -> [u8] {
   from slot

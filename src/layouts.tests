@@ -43,3 +43,15 @@ test "every byte is found where counting from the start finds it" (pairs: List<(
 
   expect layout.sector_count() == sector and layout.slot_size() == offset
 }
+
+test "a shortened layout is the fewest first sectors that hold the bytes" {
+  sizes = [3, 3, 8, 1, 1, 1, 3]
+  layout = Layout.of(groups_of([(3, 2), (8, 1), (1, 3), (3, 1)])) else panic("they're groups")
+  size = each(0..=20)
+  var count = 0
+  while sizes[..count].sum() < size { count += 1 }
+
+  shortened = layout.shortened_to(size)
+  expect shortened.groups.flat_map(group => List.filled(group.count, Int(group.size)))
+    == sizes[..count]
+}

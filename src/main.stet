@@ -23,14 +23,23 @@ type Command =
 Command is cli.Cli
 
 data PlanOptions {
-  sector_size: SectorSize = 4096,  // the bytes that one erase clears
-  spares: Count = 1,               // how many spare sectors the satellite has
-  page_size: PageSize = 256,       // the most bytes that one write programs
-  no_resets: Bool,                 // simulate just one run, with no resets
+  chip: cli.File?,            // a map of the chip's sectors
+  sector_size: SectorSize?,   // the bytes that one erase clears (4096 by default)
+  spares: Count?,             // how many spare sectors the satellite has (1 by default)
+  page_size: PageSize = 256,  // the most bytes that one write programs
+  no_resets: Bool,            // simulate just one run, with no resets
 }
+  where chip is none or (sector_size is none and spares is none),
+    "--chip can't be given with --sector-size or --spares"
+
+const default_sector_size = 4096
+const default_spares = 1
 
 PlanOptions is cli.Cli {
-  sector_size as "--sector-size BYTES", spares as "--spares N", page_size as "--page-size BYTES"
+  chip as "--chip MAP",
+  sector_size as "--sector-size BYTES",
+  spares as "--spares N",
+  page_size as "--page-size BYTES"
 }
 
 data RunOptions {
@@ -67,6 +76,7 @@ fn main() -> u8 {
     return match e {
       Refusal(reason) => io.report(1, "slotless: refused before any erase: {reason.message}")
       plan_file.Damaged(reason) => io.report(1, "slotless: refused before any erase: {reason}")
+      chip_map.NoRoom(reason) => io.report(1, "slotless: {reason}")
       planner.TooLarge(reason) => io.report(2, "slotless: {reason}")
       chip_map.WrongMap(reason) => io.report(2, "slotless: {reason}")
       BlankImage(_) => io.report(2, "slotless: the new image is empty or blank")
@@ -84,7 +94,9 @@ fn make_plan(old_path: Path, new_path: Path, plan_path: Path, options: PlanOptio
   claim before io.save(_, saved, _) {
     any io.read(first, _) returned old_image {
       first == old_path and any io.read(second, _) returned new_image {
-        second == new_path and is_the_patch(saved, old_image, new_image, options)
+        second == new_path and any read_map(_) returned map {
+          is_the_map(map, options.chip) and is_the_patch(saved, old_image, new_image, options, map)
+        }
       }
     }
   }
@@ -92,7 +104,9 @@ fn make_plan(old_path: Path, new_path: Path, plan_path: Path, options: PlanOptio
   // Whatever the files held, what's saved doesn't wipe the firmware.
   claim before io.save(_, saved, _) {
     any io.read(path, _) returned old_image {
-      path == old_path and leaves_firmware(saved, old_image, options.page_size)
+      path == old_path and any read_map(_) returned map {
+        leaves_firmware(saved, old_image, options.page_size, map)
+      }
     }
   }
 
@@ -105,40 +119,68 @@ fn make_plan(old_path: Path, new_path: Path, plan_path: Path, options: PlanOptio
     path == plan_path and is_apart(path, old_path) and is_apart(path, new_path)
   }
 
+  claim before io.save(path, _, _) { is_apart_from_map(path, options.chip) }
   claim before io.write_stdout(_) { io.save returned _ }
   claim if succeeds { io.write_stdout returned _ }
 
-  check_output(plan_path, inputs: [old_path, new_path], none)
+  check_output(plan_path, inputs: [old_path, new_path], options.chip)
+  map = read_map(options.chip)
   old_image = read_image(old_path)
   new_image = read_image(new_path)
   if flash.is_blank(new_image) { fail BlankImage {} }
 
-  plan = planner.make(old_image, new_image, options.sector_size, options.spares)
+  plan = if map is some(chip) {
+    slot = chip.slot_for(max(old_image.size, new_image.size))
+    planner.make_in(old_image, new_image, slot, chip.spares)
+  } else {
+    sector_size = options.sector_size else default_sector_size
+    planner.make(old_image, new_image, sector_size, options.spares else default_spares)
+  }
+
   upload = plan_file.encode(plan)
-  outcome = try_upload(upload, old_image, new_image, options) catch e { panic("a new plan {e}") }
+  if map is some(chip) { chip.check_room_for(plan, upload.size) }
+  outcome = try_upload(upload, old_image, new_image, options, map) catch e {
+    panic("a new plan {e}")
+  }
+
   io.save(plan_path, upload)
   io.write_stdout(report.summary(plan, upload.size) + report.verdict(outcome))
 }
 
 // The upload reads back as a plan for this satellite, which turns the one image into the other.
-spec fn is_the_patch(upload: [u8], old_image: [u8], new_image: [u8], options: PlanOptions) -> Bool {
+spec fn is_the_patch(
+  upload: [u8],
+  old_image: [u8],
+  new_image: [u8],
+  options: PlanOptions,
+  map: ChipMap?,
+) -> Bool {
   plan_file.decode(upload) returns plan
-    and plan.header.layout.is_all(options.sector_size)
-    and plan.header.spare_count <= options.spares
+    and has_room(map, plan, upload.size)
+    and (map is not none or plan.header.layout.is_all(options.sector_size else 4096))
+    and (map is not none or plan.header.spare_count <= (options.spares else 1))
     and plan.erases_only_changes(old_image, new_image)
-    and makes(plan, old_image, new_image, options.page_size)
+    and makes(plan, old_image, new_image, options.page_size, map)
 }
 
-spec fn makes(plan: Plan, old_image: [u8], new_image: [u8], page_size: PageSize) -> Bool {
-  plan.header.is_old_image(old_image)
+spec fn makes(
+  plan: Plan,
+  old_image: [u8],
+  new_image: [u8],
+  page_size: PageSize,
+  map: ChipMap?,
+) -> Bool {
+  simulation.fits(map, plan)
+    and plan.header.is_old_image(old_image)
     and plan.header.is_new_image(new_image)
-    and simulation.run_once(plan, old_image, page_size) returns outcome
+    and simulation.run_once(plan, old_image, page_size, map) returns outcome
     and outcome.image == new_image
 }
 
-spec fn leaves_firmware(upload: [u8], old_image: [u8], page_size: PageSize) -> Bool {
+spec fn leaves_firmware(upload: [u8], old_image: [u8], page_size: PageSize, map: ChipMap?) -> Bool {
   plan_file.decode(upload) returns plan
-    and simulation.run_once(plan, old_image, page_size) returns outcome
+    and simulation.fits(map, plan)
+    and simulation.run_once(plan, old_image, page_size, map) returns outcome
     and any byte in outcome.image { byte != 0xff }
 }
 
@@ -156,18 +198,25 @@ Flaw is Shown {
 }
 
 // Reads the upload as the satellite will, and fails unless it makes the new image, byte for byte.
-fn try_upload(upload: [u8], old_image: [u8], new_image: [u8], options: PlanOptions) -> Outcome
-    fails Flaw {
+fn try_upload(
+  upload: [u8],
+  old_image: [u8],
+  new_image: [u8],
+  options: PlanOptions,
+  map: ChipMap? = none,
+) -> Outcome fails Flaw {
   claim if succeeds {
     plan_file.decode(upload) returns plan
-      and makes(plan, old_image, new_image, options.page_size)
+      and has_room(map, plan, upload.size)
+      and makes(plan, old_image, new_image, options.page_size, map)
       and result.image == new_image
   }
 
   claim if succeeds { simulation.run_with_resets called == not options.no_resets }
 
   plan = plan_file.decode(upload) catch e { fail :unreadable(e) }
-  outcome = simulate_plan(plan, old_image, options.page_size, options.no_resets, none) catch e {
+  if map is some(chip) and not chip.can_take(plan, upload.size) { fail :refused(:wrong_chip) }
+  outcome = simulate_plan(plan, old_image, options.page_size, options.no_resets, map) catch e {
     fail :refused(e)
   }
 

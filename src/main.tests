@@ -52,8 +52,12 @@ fn upload_for(target: [u8]) -> List<u8> {
   plan_file.encode(planner.make(old_image(), target, sector_size: 256, spare_count: 1))
 }
 
+fn trial_options(no_resets: Bool) -> PlanOptions {
+  PlanOptions { chip: none, sector_size: none, spares: none, no_resets }
+}
+
 test "a new plan's trial notices an image that's wrong by one byte, or by its length" {
-  options = PlanOptions { no_resets: each(false, true) }
+  options = trial_options(no_resets: each(false, true))
   expect try_upload(upload_for(new_image()), old_image(), new_image(), options).image == new_image()
 
   // The plan is sound and matches its own digests, so only the comparison can refuse it.
@@ -69,7 +73,7 @@ test "a new plan's trial notices an image that's wrong by one byte, or by its le
 }
 
 test "a new plan's trial notices one that can't be read, or that starts from another image" {
-  options = PlanOptions { no_resets: each(false, true) }
+  options = trial_options(no_resets: each(false, true))
   upload = upload_for(new_image())
   expect try_upload(upload[..upload.size - 1], old_image(), new_image(), options) fails :unreadable(
     :bad_checksum
@@ -337,5 +341,168 @@ test "run refuses a map that's wrong or missing, and doesn't write over it" with
     scenarios.write_file("map", exact_map)
     expect run_command("run old patch --chip map -o ./map")
       == error(2, "the output would overwrite an input")
+  })
+}
+
+test "a new plan's trial notices one that doesn't fit the map" {
+  map = chip_map.parse(exact_map.replace("spare", "keep"))
+  upload = upload_for(new_image())
+  expect try_upload(upload, old_image(), new_image(), trial_options(true), map) fails :refused(
+    :wrong_chip
+  )
+}
+
+test "a slot of one size gives the very file that the options give" with scenarios {
+  with_images(() => {
+    (spares, count): (Text, Int) =
+      each(("", 0), ("spare 2 255", 0), ("spare 1 256", 1), ("spare 1 999\nspare 1 999", 2))
+
+    scenarios.write_file("map", "image 1 256\nimage 3 256\nimage 1 512\njournal 1 38\n{spares}")
+    expect run_command("plan old new mapped --chip map --no-resets")
+      == run_command("{make_patch} --spares {count} --no-resets")
+    expect read_file_bytes("mapped") is some(mapped) and read_file_bytes("patch") == mapped
+  })
+}
+
+test "plan names the first of the image, the journal and the upload to lack room" with scenarios {
+  with_images(() => {
+    (map, lack): (Text, Text) = each(
+      ("image 1 1009\njournal 1 1\nupload 1 1", "image needs 1,010 bytes and has 1,009"),
+      ("image 4 256\nspare 1 256\njournal 1 37\nupload 1 1", "journal needs 38 bytes and has 37"),
+      (exact_map.replace("2 54", "1 107"), "upload needs 108 bytes and has 107"),
+    )
+
+    scenarios.write_file("map", map)
+    expect run_command("plan old new patch --chip map") == error(1, "no room: {lack}")
+    expect read_file_bytes("patch") is none
+  })
+}
+
+test "an exact fit is enough, and the old image needs room too" with scenarios {
+  with_images(() => {
+    scenarios.write_file("map", each(exact_map, "image 1 1000\nimage 1 10\njournal 1 34"))
+    expect run_command("plan old new patch --chip map").exit_code == 0
+
+    scenarios.write_file("map", "image 1 1000\njournal 1 99")
+    expect run_command("plan new old patch --chip map")
+      == error(1, "no room: image needs 1,010 bytes and has 1,000")
+  })
+}
+
+test "plan doesn't take a map with the options that it replaces, or write over it" with scenarios {
+  with_images(() => {
+    scenarios.write_file("map", exact_map)
+    for option in ["--sector-size 4096", "--spares 1"] {
+      refused = run_command("plan old new patch --chip map {option}")
+      expect refused.exit_code == 2 and refused.stderr.contains("--chip can't be given with")
+    }
+
+    expect run_command("plan old new map --chip map")
+      == error(2, "the output would overwrite an input")
+    expect read_file_bytes("patch") is none and read_file_bytes("map") == exact_map.bytes
+  })
+}
+
+// Two images of 96 bytes, which differ in their first 16 and in their last 64.
+fn with_small_images(scene: fn()) {
+  scenarios.run(main, autostart: false, () => {
+    image = "NqVwYS81VP7Hb1DX8pPd5khxE3pyIgKpaUnArl63XykWZeiN"
+      + "NCiia3anXn9k3ksu9mI4ROnl89Sm995ytbxAk7jqevt0MLaM"
+    scenarios.write_file("old", image)
+    scenarios.write_file("new", image.replace("YS8", "Y*8").replace("iia", "ii!"))
+    scene()
+  })
+}
+
+fn plan_for(map: Str) -> CommandResult {
+  scenarios.write_file("map", map)
+  run_command("plan old new patch --chip map --no-resets")
+}
+
+const steady_verdict = "simulated  the image matches the target after no resets\n"
+
+test "a plan for sectors of several sizes is shown, and runs on a chip that has them"
+    with scenarios {
+  with_small_images(() => {
+    map = """
+      # a small chip
+      keep 2 16   # the bootloader
+      journal 1 64
+
+      image 1 16
+      image\t1 16
+      image 3 64
+      spare 1 64
+      keep 1 32
+      upload 2 64
+
+      """
+
+    report = """
+      upload     92 bytes, 95.8% of the new image
+      flash      2 sectors of 16 bytes, 1 sector of 64 bytes, 1 spare, and a journal of 36 bytes
+      steps      2 rewrites and 2 stashes
+      bytes      78 reused, 2 literal, 0 filled
+
+      """
+
+    expect plan_for(map) == CommandResult { stdout: report + steady_verdict }
+    expect run_command("show patch").stdout.starts_with(report)
+    expect run_command("run old patch --chip map --no-resets")
+      == CommandResult { stdout: steady_verdict }
+    expect run_command("run old patch -o out").exit_code == 0
+    expect read_file_bytes("out") == read_file_bytes("new")
+
+    scenarios.write_file("other", "keep 2 16\njournal 1 64\nimage 1 32\nimage 3 64\nspare 1 64\n")
+    expect run_command("run new patch --chip other") == error(1, misfit)
+
+    good = read_file_bytes("patch")
+    expect plan_for("keep 2 16\njournal 1 64\nimage 2 16\nimage 3 64\nspare 1 64\nupload 1 91\n")
+      == error(1, "no room: upload needs 92 bytes and has 91")
+    expect read_file_bytes("patch") == good
+  })
+}
+
+test "a sector that's larger than the spare is uploaded" with scenarios {
+  with_small_images(() => {
+    report = """
+      upload     153 bytes, 159.4% of the new image
+      flash      2 sectors of 16 bytes, 1 sector of 64 bytes, 1 spare, and a journal of 35 bytes
+      steps      2 rewrites and 1 stash
+      bytes      15 reused, 65 literal, 0 filled
+
+      """
+
+    map = "keep 2 16\nspare 1 16\nimage 2 16\nimage 1 64\njournal 1 35\nupload 1 100\nupload 1 53\n"
+    expect plan_for(map) == CommandResult { stdout: report + steady_verdict }
+  })
+}
+
+test "sectors past the slot don't count among its groups" with scenarios {
+  with_small_images(() => {
+    report = """
+      upload     88 bytes, 91.7% of the new image
+      flash      3 sectors of 32 bytes, 1 spare, and a journal of 36 bytes
+      steps      2 rewrites and 2 stashes
+      bytes      62 reused, 2 literal, 0 filled
+
+      """
+
+    expect plan_for("keep 1 16\nimage 3 32\nimage 1 128\nspare 1 128\njournal 1 64\n")
+      == CommandResult { stdout: report + steady_verdict }
+  })
+}
+
+test "plan refuses a wrong map, and one that's too small for a grown image" with scenarios {
+  with_small_images(() => {
+    expect plan_for(
+      "keep 1 16\nimage 2 16\n\n# the settings\nkeep 1 16\nimage 1 64\njournal 1 64\n"
+    ) == error(2, "the map is wrong at line 6: the image's sectors have to be adjacent")
+
+    image = read_file_bytes("new") else panic("there's no image")
+    scenarios.write_file("new", concat([image, "x".repeat(1000)]))
+    expect plan_for("journal 1 16\nimage 1 64\nimage 1 1024\nupload 1 16\n")
+      == error(1, "no room: image needs 1,096 bytes and has 1,088")
+    expect read_file_bytes("patch") is none
   })
 }
