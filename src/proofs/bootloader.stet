@@ -110,6 +110,15 @@ proof fn a_step_keeps_the_course(chip: Chip, plan: Plan, step: Size) {
   require written_by(chip, plan, step).is_prefix_of(chip.blocks[block_at(chip, plan.target(step))])
   claim final_slot(chip, plan, step + 1) == final_slot(chip, plan, step)
 
+  // A rewrite fills its whole sector, so only a stash can be shorter than its block.
+  prove if plan.steps[step] is :rewrite(sector, pieces) {
+    chip.blocks[sector] == assembled(chip, plan, step, pieces)
+  } by {
+    if plan.steps[step] is :rewrite(_, own) { pieces_add_up(chip, plan, step, own) }
+  }
+
+  prove has_same_sources(chip, step, chip, step + 1, plan)
+
   prove every sector in 0..plan.fates.size {
     final_sector(chip, plan, step, sector) == final_sector(chip, plan, step + 1, sector)
   } by {
@@ -117,4 +126,13 @@ proof fn a_step_keeps_the_course(chip: Chip, plan: Plan, step: Size) {
       same_pieces(chip, step, chip, step + 1, plan, plan.fates[sector].rewritten_at)
     }
   }
+}
+
+proof fn pieces_add_up(chip: Chip, plan: Plan, step: Size, pieces: [Piece]) {
+  require has_layout(chip, plan)
+  require every piece in pieces {
+    plans.is_readable(piece, plan.header.layout, plan.fates, step)
+  }
+
+  claim assembled(chip, plan, step, pieces).size == pieces.sum(piece => piece.length())
 }
