@@ -25,14 +25,6 @@ proof fn same_pieces(a: Chip, i: Int, b: Chip, j: Int, plan: Plan, step: Int) {
   }
 }
 
-proof fn same_sectors(a: Chip, i: Int, b: Chip, j: Int, plan: Plan) {
-  require every sector in 0..plan.fates.size {
-    final_sector(a, plan, i, sector) == final_sector(b, plan, j, sector)
-  }
-
-  claim final_slot(a, plan, i) == final_slot(b, plan, j)
-}
-
 proof fn nothing_is_left_to_do(chip: Chip, plan: Plan) {
   require has_layout(chip, plan)
   claim final_slot(chip, plan, plan.steps.size) == slot(chip, plan)
@@ -69,8 +61,6 @@ proof fn one_journal_write(before: Chip, after: Chip, plan: Plan, step: Size) {
   } by {
     same_pieces(before, step, after, step, plan, plan.fates[sector].rewritten_at)
   }
-
-  same_sectors(before, step, after, step, plan)
 }
 
 // Whatever a torn step leaves in its block, the update can go on from that step.
@@ -116,8 +106,6 @@ proof fn a_step_keeps_the_course(chip: Chip, plan: Plan, step: Size) {
   } by {
     if plan.steps[step] is :rewrite(_, own) { pieces_add_up(chip, plan, step, own) }
   }
-
-  prove has_same_sources(chip, step, chip, step + 1, plan)
 
   prove every sector in 0..plan.fates.size {
     final_sector(chip, plan, step, sector) == final_sector(chip, plan, step + 1, sector)
