@@ -1,5 +1,5 @@
 #!/bin/sh
-# Runs the built program, $PROGRAM, on the largest image. It needs about 13 GB of memory, and 3 GB
+# Runs the built program, $PROGRAM, on the largest image. It needs about 13 GB of memory, and 5 GB
 # of room in the working folder.
 set -eu
 
@@ -10,6 +10,15 @@ head -c $size /dev/urandom > old.bin
 "$PROGRAM" plan old.bin new.bin update.plan --no-resets
 "$PROGRAM" run old.bin update.plan --no-resets -o patched.bin
 cmp patched.bin new.bin
+
+# The largest chip is nearly all image, in sectors of two sizes.
+printf '%s\n' 'image 4 16384' 'image 8189 131072' 'spare 1 131072' 'journal 1 65536' \
+  'upload 1 131072' > chip.map
+head -c 1073414144 old.bin > old_part.bin
+head -c 1073414144 new.bin > new_part.bin
+"$PROGRAM" plan old_part.bin new_part.bin update.plan --chip chip.map --no-resets
+"$PROGRAM" run old_part.bin update.plan --chip chip.map --no-resets -o patched.bin
+cmp patched.bin new_part.bin
 
 echo >> new.bin
 code=0

@@ -1,0 +1,38 @@
+#!/bin/sh
+# Runs the built program, $PROGRAM, with the map of a real chip, and with one at the limits.
+set -eu
+
+# Inserts 10 bytes near the start of an image of $1 bytes.
+make_images() {
+  head -c "$1" /dev/urandom > old.bin
+  { head -c 100 old.bin; printf 'ten bytes!'; tail -c +101 old.bin; } > new.bin
+}
+
+cat > stm32.map <<MAP
+keep    2 16384   # bootloader
+journal 1 16384
+keep    1 16384   # settings
+image   1 65536
+image   5 131072
+spare   1 131072
+upload  1 131072
+MAP
+
+make_images 614400
+timeout 10 "$PROGRAM" plan old.bin new.bin update.plan --chip stm32.map > out
+grep -qF '1 sector of 65,536 bytes, 5 sectors of 131,072 bytes, 1 spare' out
+grep -q 'matches the target after [0-9,]* resets' out
+test "$(wc -c < update.plan)" -lt 500
+timeout 10 "$PROGRAM" run old.bin update.plan --chip stm32.map -o patched.bin > out
+cmp patched.bin new.bin
+
+# This chip has just 1 GiB and 1,048,576 sectors, and each of the image's is a group of its own.
+{
+  yes "$(printf 'image 1 15\nimage 1 17')" | head -n 1048572
+  printf 'spare 1 17\njournal 1 2097152\nupload 1 16777216\nkeep 1 1038090287\n'
+} > largest.map
+
+make_images 16777142
+"$PROGRAM" plan old.bin new.bin update.plan --chip largest.map --no-resets > out
+"$PROGRAM" run old.bin update.plan --chip largest.map --no-resets -o patched.bin > out
+cmp patched.bin new.bin
