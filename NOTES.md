@@ -28,8 +28,8 @@ These hold with a map or without one, and with sectors of one size or of several
 - `plan` makes the same plan however much room the journal and the upload have. It doesn't trade
   stashes for literal bytes to make one fit.
 - A plan needs all the spares that its header asks for, even if it was made by hand and uses fewer.
-- A slot has just one spelling. An "SLP2" plan is malformed if it has fewer than two groups, an empty
-  one, or two neighbors of the same size.
+- A slot has just one spelling. An "SLP2" plan is malformed if it has fewer than two groups, an
+  empty one, or two neighbors of the same size.
 - A map's lines may end in CR LF, and its comments may be in any encoding. Its roles are in lower
   case, and its numbers are just digits. If it lacks both `image` and `journal`, the error names
   `image`.
