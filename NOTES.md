@@ -1,7 +1,12 @@
 # Notes
 
 ## Open questions about the spec
-None.
+- What should `--spill` do when the plan would stash in a spare that the upload runs on into? The
+  ticket doesn't say, and that stash would erase part of the plan, against rules 1 and 4. So `plan`
+  plans again with the spares that are left, which may upload more, and `run` refuses such a plan as
+  a misfit.
+- Which spares does the radio fill? A plan's file doesn't say. Its stashes use the map's first
+  spares, so the upload is taken to be in the last ones.
 
 ## Rules that must always hold
 1. No step erases bytes that a later step still needs, unless they've been saved elsewhere in flash.
@@ -18,6 +23,9 @@ None.
 9. Whatever the plan and the resets, no byte of a `keep` or `upload` sector ever changes.
 10. A plan that doesn't fit the chip's map is never saved by `plan`, and is refused by `run` before
     any erase.
+11. A spare that the upload runs on into is an `upload` sector for that update, under rule 9. So no
+    plan stashes in it.
+12. What `plan --spill` saves, `run --spill` carries out with the same map and old image.
 
 These hold with a map or without one, and with sectors of one size or of several.
 
@@ -26,7 +34,10 @@ These hold with a map or without one, and with sectors of one size or of several
   bytes that its file ends in. A plan is refused unless its sectors are the area's first ones.
 - A sector is stashed only if it's no larger than a spare.
 - `plan` makes the same plan however much room the journal and the upload have. It doesn't trade
-  stashes for literal bytes to make one fit.
+  stashes for literal bytes to make one fit, except to give up the spares that a spill takes.
+- With `--spill`, planning stops at the first plan that's larger than the `upload` sectors and all
+  the spares together, and the error gives that plan's size. The journal's room is checked for the
+  last plan that was made.
 - A plan needs all the spares that its header asks for, even if it was made by hand and uses fewer.
 - A slot has just one spelling. An "SLP2" plan is malformed if it has fewer than two groups, an
   empty one, or two neighbors of the same size.
