@@ -51,6 +51,58 @@ pub fn ChipMap.can_take(self, plan: Plan, upload_size: Size) -> Bool {
   journal.size_needed(plan) <= @journal_size
 }
 
+// The part of an upload that's past the `upload` sectors, and the spares that it takes.
+pub data Spill { size: Size, spare_count: Count }
+
+// Returns none if the upload needn't spill. It takes all the spares if they aren't enough.
+pub fn ChipMap.spill_of(self, upload_size: Size) -> Spill? {
+  claim (result is none) == @fits_upload(upload_size)
+  claim if result is some(spill) {
+    @upload_room is some(room)
+      and room + spill.size == upload_size
+      and spill.spare_count <= @spares.count
+      and (spill.spare_count - 1) * @spares.size < spill.size
+      and (spill.size <= spill.spare_count * @spares.size or spill.spare_count == @spares.count)
+  }
+
+  room = try @upload_room
+  if upload_size <= room { return none }
+  size = upload_size - room
+  Spill { size, spare_count: min(size.ceil_div(@spares.size), @spares.count) }
+}
+
+// The chip once the upload has run on into its last spares. Those are now `upload` sectors, so a
+// plan that fits this map can't erase itself with a stash.
+pub fn ChipMap.spilled(self, upload_size: Size) -> ChipMap {
+  claim if @fits_upload(upload_size) { result == self }
+  claim result.area == @area and result.journal_size == @journal_size
+  claim result.spares.size == @spares.size and result.spares.count <= @spares.count
+
+  // Every spare that's given up is still on the chip, and reserved.
+  spec taken = @spares.count - result.spares.count
+  claim result.reserved.size == taken + @reserved.size and result.reserved[taken..] == @reserved
+  claim every index in 0..taken { result.reserved[index] == @spares.size }
+
+  (some(room), some(spill)) = (@upload_room, @spill_of(upload_size)) else return self
+  ChipMap {
+    ..self,
+    spares: Spares { ..@spares, count: @spares.count - spill.spare_count },
+    reserved: List.filled(spill.spare_count, @spares.size) + @reserved,
+    upload_room: room + spill.spare_count * @spares.size,
+  }
+}
+
+// The whole upload can be kept in sectors that the plan doesn't ask to stash in.
+pub spec fn ChipMap.fits_spill(self, plan: Plan, upload_size: Int) -> Bool {
+  @fits_upload(upload_size - (@spares.count - plan.header.spare_count) * @spares.size)
+}
+
+// No spare is counted both for a stash and for the upload, and none that's free is overlooked.
+pub proof fn spares_are_not_shared(map: ChipMap, plan: Plan, upload_size: Size) {
+  claim map.spilled(upload_size).can_take(plan, upload_size)
+    == (map.fits(plan) and map.fits_spill(plan, upload_size))
+}
+
 pub data NoRoom { role: Role, needed: Size, available: Size }
 
 NoRoom is Shown {

@@ -135,3 +135,33 @@ test "a plan fits a chip that has just what it needs, and not one with any less"
 
   expect not parse(exact.replace(line, changed)).can_take(samples.mixed_plan(), 100)
 }
+
+test "an upload spills into as few spares as will hold the rest" {
+  map = parse("image 1 4\njournal 1 9\nspare 1 64\nupload 2 50\nspare 2 64")
+  expect map.spill_of(100) is none
+  (size, spare_count): (Size, Count) = each((1, 1), (64, 1), (65, 2), (192, 3), (193, 3))
+  expect map.spill_of(100 + size) == Spill { size, spare_count }
+}
+
+test "the spares that an upload takes become upload sectors" {
+  rest = "image 1 4\njournal 1 9\nkeep 1 7\nupload 2 50"
+  map = parse("spare 3 64\n{rest}")
+  expect map.spilled(101) == parse("spare 2 64\nupload 1 64\n{rest}")
+  expect map.spilled(228) == parse("spare 1 64\nupload 2 64\n{rest}")
+  expect map.spilled(999).upload_room == 292 and map.spilled(999).spares.count == 0
+}
+
+test "nothing changes if the upload fits, has no limit or has no spares to take" {
+  lines = each("spare 3 64\nupload 1 999", "spare 3 64", "upload 1 5")
+  map = parse("image 1 4\njournal 1 9\n{lines}")
+  expect map.spilled(999) == map
+}
+
+test "an upload can spill only into the spares that its plan doesn't stash in" {
+  // The plan stashes in two spares.
+  free = each(0, 1, 3)
+  map = parse("image 2 2\nimage 1 8\nimage 1 4\nspare {2 + free} 8\njournal 1 37\nupload 2 50")
+  most = 100 + 8 * free
+  expect map.spilled(most).can_take(samples.mixed_plan(), most)
+  expect not map.spilled(most + 1).can_take(samples.mixed_plan(), most + 1)
+}
