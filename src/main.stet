@@ -45,9 +45,10 @@ PlanOptions is cli.Cli {
 data RunOptions {
   out: cli.File?,             // where to save the finished image
   chip: cli.File?,            // a map of the chip's sectors
+  spill: Bool,                // let a large upload run on into the spares
   page_size: PageSize = 256,  // the most bytes that one write programs
   no_resets: Bool,            // simulate just one run, with no resets
-}
+} where chip is not none or not spill, "--spill needs --chip"
 
 RunOptions is cli.Cli {
   out as "-o --out FILE", chip as "--chip MAP", page_size as "--page-size BYTES"
@@ -156,7 +157,7 @@ spec fn is_the_patch(
   map: ChipMap?,
 ) -> Bool {
   plan_file.decode(upload) returns plan
-    and has_room(map, plan, upload.size)
+    and has_room(map, plan, upload.size, may_spill: false)
     and (map is not none or plan.header.layout.is_all(options.sector_size else 4096))
     and (map is not none or plan.header.spare_count <= (options.spares else 1))
     and plan.erases_only_changes(old_image, new_image)
@@ -207,7 +208,7 @@ fn try_upload(
 ) -> Outcome fails Flaw {
   claim if succeeds {
     plan_file.decode(upload) returns plan
-      and has_room(map, plan, upload.size)
+      and has_room(map, plan, upload.size, may_spill: false)
       and makes(plan, old_image, new_image, options.page_size, map)
       and result.image == new_image
   }
@@ -232,19 +233,24 @@ fn run_plan(image_path: Path, plan_path: Path, options: RunOptions) {
 
   // Nothing is erased unless the plan fits the map, and that's the chip which is simulated.
   claim never uses flash.Chip.erase except [simulate_plan]
-  claim before simulate_plan(plan, _, _, _, map) {
-    is_the_map(map, options.chip) and any io.read(path, _) returned upload {
-      path == plan_path
-        and plan_file.decode(upload) returns read
-        and read == plan
-        and has_room(map, plan, upload.size)
+  claim before simulate_plan(plan, _, _, _, simulated) {
+    any read_map(_) returned map {
+      is_the_map(map, options.chip) and any io.read(path, _) returned upload {
+        path == plan_path
+          and plan_file.decode(upload) returns read
+          and read == plan
+          and has_room(map, plan, upload.size, options.spill)
+          and simulated == after_upload(map, upload.size, options.spill)
+      }
     }
   }
 
   // It never calls a plan that fits a misfit.
   claim if fails Refusal(:wrong_chip) {
     any read_map(_) returned map {
-      any plan_file.decode(upload) returned plan { not has_room(map, plan, upload.size) }
+      any plan_file.decode(upload) returned plan {
+        not has_room(map, plan, upload.size, options.spill)
+      }
     }
   }
 
@@ -277,9 +283,11 @@ fn run_plan(image_path: Path, plan_path: Path, options: RunOptions) {
   map = read_map(options.chip)
   upload = read_upload(plan_path)
   plan = plan_file.decode(upload)
-  if map is some(chip) and not chip.can_take(plan, upload.size) { fail Refusal.wrong_chip }
+  loaded = after_upload(map, upload.size, options.spill)
+  if loaded is some(chip) and not chip.can_take(plan, upload.size) { fail Refusal.wrong_chip }
 
-  outcome = simulate_plan(plan, read_image(image_path), options.page_size, options.no_resets, map)
+  image = read_image(image_path)
+  outcome = simulate_plan(plan, image, options.page_size, options.no_resets, loaded)
   if out_path is some(path) { io.save(path, outcome.image) }
   io.write_stdout(report.verdict(outcome))
 }
@@ -308,9 +316,15 @@ spec fn is_the_map(map: ChipMap?, file: cli.File?) -> Bool {
   }
 }
 
-spec fn has_room(map: ChipMap?, plan: Plan, upload_size: Int) -> Bool {
+spec fn has_room(map: ChipMap?, plan: Plan, upload_size: Int, may_spill: Bool) -> Bool {
   chip = map else return true
-  chip.fits(plan) and chip.fits_upload(upload_size)
+  chip.fits(plan)
+    and if may_spill { chip.fits_spill(plan, upload_size) } else { chip.fits_upload(upload_size) }
+}
+
+// The chip as the bootloader finds it, once the radio has written the upload.
+fn after_upload(map: ChipMap?, upload_size: Size, may_spill: Bool) -> ChipMap? {
+  if may_spill and map is some(chip) { chip.spilled(upload_size) } else { map }
 }
 
 fn show_plan(plan_path: Path) {

@@ -506,3 +506,36 @@ test "plan refuses a wrong map, and one that's too small for a grown image" with
     expect read_file_bytes("patch") is none
   })
 }
+
+test "run --spill gives the upload the spares that the plan doesn't stash in" with scenarios {
+  with_patch(() => {
+    // The plan has 108 bytes, and stashes in one spare.
+    scenarios.write_file("map", "image 4 256\nspare 2 256\njournal 1 38\nupload 1 {each(1, 107)}")
+    expect run_command("run old patch --chip map -o out") == error(1, misfit)
+    expect run_command("run old patch --chip map --spill -o out")
+      == CommandResult { stdout: "simulated  the image matches the target after 91 resets\n" }
+    expect read_file_bytes("out") == new_image()
+  })
+}
+
+test "run --spill refuses a plan that would stash over its own upload" with scenarios {
+  with_patch(() => {
+    scenarios.write_file("map", exact_map)
+    expect run_command("run old patch --chip map --spill").exit_code == 0
+
+    scenarios.write_file("map", exact_map.replace("2 54", "1 107"))
+    for image in ["old", "new", "gone"] {
+      expect run_command("run {image} patch --chip map --spill -o out") == error(1, misfit)
+    }
+
+    expect read_file_bytes("out") is none
+  })
+}
+
+test "run --spill needs a map" with scenarios {
+  with_patch(() => {
+    refused = run_command("run old patch --spill -o out")
+    expect refused.exit_code == 2 and refused.stderr.contains("--spill needs --chip")
+    expect read_file_bytes("out") is none
+  })
+}

@@ -121,6 +121,16 @@ test "on a mapped chip, no reset changes a keep or upload sector, or the rest of
   expect chip.blocks[..6].flatten() == flash.padded(samples.new_image, 50)
 }
 
+test "no reset changes the spare that an upload has spilled into" {
+  start = load(samples.mixed_plan(), samples.old_image, 2, chip_map.parse(small_map).spilled(210))
+  expect start.blocks.map(block => block.size)[6..] == [10, 10, 10, 50, 50, 200, 8, 60]
+  expect start.spare_sectors == 2
+
+  var chip = copy start
+  _ = reset_every_operation(edit chip, samples.mixed_plan(), each(Tear.all))
+  expect chip.blocks[8..13] == start.blocks[8..13]
+}
+
 test "on a mapped chip, only blanks may follow the image, within the area or past it" {
   map = chip_map.parse(small_map)
   var dump = flash.padded(samples.old_image, each(17, 50, 51))
