@@ -47,8 +47,11 @@ pub fn ChipMap.can_take(self, plan: Plan, upload_size: Size) -> Bool {
     if step is :stash(sector, _) and header.layout.size_of(sector) > @spares.size { return false }
   }
 
-  if @upload_room is some(room) and upload_size > room { return false }
-  journal.size_needed(plan) <= @journal_size
+  @has_upload_room(upload_size) and journal.size_needed(plan) <= @journal_size
+}
+
+pub fn ChipMap.has_upload_room(self, upload_size: Size) -> Bool {
+  if @upload_room is some(room) { upload_size <= room } else { true }
 }
 
 // The part of an upload that's past the `upload` sectors, and the spares that it takes.

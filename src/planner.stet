@@ -1,10 +1,12 @@
 // The ground's side: makes a plan that turns one image into another in place.
 import parallel
 import sha256 { sha256 }
+import ./chip_map { ChipMap }
 import ./flash
 import ./layouts { Layout }
 import ./matching { Index }
 import ./ordering { Read }
+import ./plan_file
 import ./plans { Count, Header, Piece, Plan, SectorSize, Step }
 import ./stashing { Spares }
 
@@ -89,6 +91,34 @@ pub fn make_in(old_image: [u8], new_image: [u8], layout: Layout, spares: Spares)
 
   Plan.of(header, steps_of(changes, stashes)) catch e {
     panic("the planner made a plan that's unsafe: {e}")
+  }
+}
+
+// Makes a plan that leaves alone the spares that its own upload spills into. With fewer spares the
+// upload may grow and take more of them, so this goes on until they're enough for both, or the
+// upload is too large for them all.
+pub fn make_spilling(old_image: [u8], new_image: [u8], layout: Layout, map: ChipMap) -> Plan {
+  require max(old_image.size, new_image.size) <= layout.slot_size() <= plans.max_slot_size
+  require layout.sector_count() <= plans.max_sector_count
+  claim result.header.layout == layout and result.erases_only_changes(old_image, new_image)
+
+  // It gives up only on an upload that wouldn't fit even if it had every spare.
+  spec size = plan_file.file_bytes(result.header, result.steps).size
+  claim map.fits_spill(result, size)
+    or not map.fits_upload(size - map.spares.count * map.spares.size)
+
+  var spares = map.spares
+  loop {
+    decreases spares.count
+
+    plan = make_in(old_image, new_image, layout, spares)
+    upload_size = plan_file.encode(plan).size
+    left = map.spilled(upload_size)
+    if plan.header.spare_count <= left.spares.count or not left.has_upload_room(upload_size) {
+      return plan
+    }
+
+    spares = left.spares
   }
 }
 
