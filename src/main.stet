@@ -24,13 +24,15 @@ Command is cli.Cli
 
 data PlanOptions {
   chip: cli.File?,            // a map of the chip's sectors
+  spill: Bool,                // let a large upload run on into the spares
   sector_size: SectorSize?,   // the bytes that one erase clears (4096 by default)
   spares: Count?,             // how many spare sectors the satellite has (1 by default)
   page_size: PageSize = 256,  // the most bytes that one write programs
   no_resets: Bool,            // simulate just one run, with no resets
 }
   where chip is none or (sector_size is none and spares is none),
-    "--chip can't be given with --sector-size or --spares"
+    "--chip can't be given with --sector-size or --spares",
+    chip is not none or not spill, "--spill needs --chip"
 
 const default_sector_size = 4096
 const default_spares = 1
@@ -105,9 +107,8 @@ fn make_plan(old_path: Path, new_path: Path, plan_path: Path, options: PlanOptio
   // Whatever the files held, what's saved doesn't wipe the firmware.
   claim before io.save(_, saved, _) {
     any io.read(path, _) returned old_image {
-      path == old_path and any read_map(_) returned map {
-        leaves_firmware(saved, old_image, options.page_size, map)
-      }
+      path == old_path
+        and any read_map(_) returned map { leaves_firmware(saved, old_image, options, map) }
     }
   }
 
@@ -132,20 +133,26 @@ fn make_plan(old_path: Path, new_path: Path, plan_path: Path, options: PlanOptio
 
   plan = if map is some(chip) {
     slot = chip.slot_for(max(old_image.size, new_image.size))
-    planner.make_in(old_image, new_image, slot, chip.spares)
+    if options.spill {
+      planner.make_spilling(old_image, new_image, slot, chip)
+    } else {
+      planner.make_in(old_image, new_image, slot, chip.spares)
+    }
   } else {
     sector_size = options.sector_size else default_sector_size
     planner.make(old_image, new_image, sector_size, options.spares else default_spares)
   }
 
   upload = plan_file.encode(plan)
-  if map is some(chip) { chip.check_room_for(plan, upload.size) }
-  outcome = try_upload(upload, old_image, new_image, options, map) catch e {
+  loaded = after_upload(map, upload.size, options.spill)
+  if loaded is some(chip) { chip.check_room_for(plan, upload.size) }
+  outcome = try_upload(upload, old_image, new_image, options, loaded) catch e {
     panic("a new plan {e}")
   }
 
   io.save(plan_path, upload)
-  io.write_stdout(report.summary(plan, upload.size) + report.verdict(outcome))
+  spill = map?.spill_of(upload.size)
+  io.write_stdout(report.summary(plan, upload.size, spill) + report.verdict(outcome))
 }
 
 // The upload reads back as a plan for this satellite, which turns the one image into the other.
@@ -156,12 +163,13 @@ spec fn is_the_patch(
   options: PlanOptions,
   map: ChipMap?,
 ) -> Bool {
+  loaded = after_upload(map, upload.size, options.spill)
   plan_file.decode(upload) returns plan
-    and has_room(map, plan, upload.size, may_spill: false)
+    and has_room(map, plan, upload.size, options.spill)
     and (map is not none or plan.header.layout.is_all(options.sector_size else 4096))
     and (map is not none or plan.header.spare_count <= (options.spares else 1))
     and plan.erases_only_changes(old_image, new_image)
-    and makes(plan, old_image, new_image, options.page_size, map)
+    and makes(plan, old_image, new_image, options.page_size, loaded)
 }
 
 spec fn makes(
@@ -178,10 +186,16 @@ spec fn makes(
     and outcome.image == new_image
 }
 
-spec fn leaves_firmware(upload: [u8], old_image: [u8], page_size: PageSize, map: ChipMap?) -> Bool {
+spec fn leaves_firmware(
+  upload: [u8],
+  old_image: [u8],
+  options: PlanOptions,
+  map: ChipMap?,
+) -> Bool {
+  loaded = after_upload(map, upload.size, options.spill)
   plan_file.decode(upload) returns plan
-    and simulation.fits(map, plan)
-    and simulation.run_once(plan, old_image, page_size, map) returns outcome
+    and simulation.fits(loaded, plan)
+    and simulation.run_once(plan, old_image, options.page_size, loaded) returns outcome
     and any byte in outcome.image { byte != 0xff }
 }
 

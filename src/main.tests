@@ -53,7 +53,7 @@ fn upload_for(target: [u8]) -> List<u8> {
 }
 
 fn trial_options(no_resets: Bool) -> PlanOptions {
-  PlanOptions { chip: none, sector_size: none, spares: none, no_resets }
+  PlanOptions { chip: none, spill: false, sector_size: none, spares: none, no_resets }
 }
 
 test "a new plan's trial notices an image that's wrong by one byte, or by its length" {
@@ -532,10 +532,139 @@ test "run --spill refuses a plan that would stash over its own upload" with scen
   })
 }
 
-test "run --spill needs a map" with scenarios {
+test "--spill needs a map" with scenarios {
   with_patch(() => {
-    refused = run_command("run old patch --spill -o out")
+    refused = run_command(each("run old patch --spill -o out", "plan old new out --spill"))
     expect refused.exit_code == 2 and refused.stderr.contains("--spill needs --chip")
     expect read_file_bytes("out") is none
+  })
+}
+
+const small_chip = "keep 1 16\njournal 1 64\nimage 2 16\nimage 1 64\n"
+
+fn spill_with(lines: Str, command: Str = "plan old new patch") -> CommandResult {
+  scenarios.write_file("map", small_chip + lines)
+  run_command("{command} --chip map --spill --no-resets")
+}
+
+// Its plan has 185 bytes.
+fn with_first_load(scene: fn()) {
+  with_small_images(() => {
+    scenarios.write_file("new", read_file_bytes("old") else panic("there's no image"))
+    scenarios.write_file("old", "")
+    scene()
+  })
+}
+
+test "a first load runs on into as few spares as will hold it" with scenarios {
+  with_first_load(() => {
+    (lines, spill): (Text, Text) = each(
+      ("spare 1 64\nupload 2 50\nspare 2 64\n", "85 bytes in 2 spares"),
+      ("upload 1 184\nspare 1 1\n", "1 byte in 1 spare"),
+    )
+
+    report = """
+      upload     185 bytes, 192.7% of the new image
+      flash      2 sectors of 16 bytes, 1 sector of 64 bytes, 0 spares, and a journal of 35 bytes
+      spill      {spill}
+      steps      3 rewrites and 0 stashes
+      bytes      0 reused, 96 literal, 0 filled
+
+      """
+
+    expect spill_with(lines) == CommandResult { stdout: report + steady_verdict }
+    expect spill_with(lines, "run old patch") == CommandResult { stdout: steady_verdict }
+    expect run_command("run old patch --chip map --no-resets") == error(1, misfit)
+    expect spill_with("upload 1 104\nspare 2 40\n", "run old patch") == error(1, misfit)
+    expect run_command("show patch").stdout
+      .starts_with(report.replace("spill      {spill}\n", "") + "old slot")
+  })
+}
+
+test "the room that an upload lacks counts the spares only with --spill" with scenarios {
+  with_first_load(() => {
+    expect spill_with(each("upload 1 104\nspare 2 40\n", "upload 1 184\n"))
+      == error(1, "no room: upload needs 185 bytes and has 184")
+    expect plan_for(small_chip + "upload 1 104\nspare 3 40\n")
+      == error(1, "no room: upload needs 185 bytes and has 104")
+    expect read_file_bytes("patch") is none
+  })
+}
+
+test "--spill changes nothing if the upload fits, or has no limit" with scenarios {
+  with_small_images(() => {
+    report = """
+      upload     92 bytes, 95.8% of the new image
+      flash      2 sectors of 16 bytes, 1 sector of 64 bytes, 1 spare, and a journal of 36 bytes
+      steps      2 rewrites and 2 stashes
+      bytes      78 reused, 2 literal, 0 filled
+
+      """
+
+    lines = each("spare 1 64\nupload 1 92\n", "spare 1 64\n")
+    expect spill_with(lines) == CommandResult { stdout: report + steady_verdict }
+    saved = read_file_bytes("patch")
+    expect plan_for(small_chip + lines).exit_code == 0 and read_file_bytes("patch") == saved
+  })
+}
+
+test "plan gives up its stashes if the upload needs the only spare" with scenarios {
+  with_small_images(() => {
+    // With its stashes, the plan would have 92 bytes.
+    expect spill_with("spare 1 64\nupload 1 91\n")
+      == error(1, "no room: upload needs 166 bytes and has 155")
+    expect read_file_bytes("patch") is none
+
+    report = """
+      upload     166 bytes, 172.9% of the new image
+      flash      2 sectors of 16 bytes, 1 sector of 64 bytes, 0 spares, and a journal of 34 bytes
+      spill      75 bytes in 1 spare
+      steps      2 rewrites and 0 stashes
+      bytes      0 reused, 80 literal, 0 filled
+
+      """
+
+    lines = "spare 1 75\nupload 1 91\n"
+    expect spill_with(lines) == CommandResult { stdout: report + steady_verdict }
+    expect spill_with(lines, "run old patch -o out") == CommandResult { stdout: steady_verdict }
+    expect read_file_bytes("out") == read_file_bytes("new")
+  })
+}
+
+type SpareCount = Int where 1 <= it <= 5
+type Extent = Int where 1 <= it <= 200
+
+test "what plan --spill saves leaves its spares to the upload, and run --spill carries it out" (
+  spare_count: SpareCount,
+  spare_size: Extent,
+  upload_room: Extent,
+  rotation: Extent,
+  added: Extent,
+) with scenarios {
+  scenarios.run(main, autostart: false, () => {
+    image = old_image()[..200]
+    target = concat([image[rotation..], image[..rotation], old_image()[200..200 + added]])
+    scenarios.write_file("old", image)
+    scenarios.write_file("new", target)
+    lines = "image 10 32\nspare {spare_count} {spare_size}\nupload 1 {upload_room}\n"
+    made = spill_with(lines)
+    upload = read_file_bytes("patch") else {
+      room = upload_room + spare_count * spare_size
+      expect made.exit_code == 1 and made.stderr.ends_with(" and has {room.with_commas()}\n")
+
+      // Not even a plan with no stashes would have fitted.
+      _ = plan_for(small_chip + "image 10 32\n")
+      expect read_file_bytes("patch") is some(plain) and plain.size > room
+      return
+    }
+
+    var taken = 0
+    while upload_room + taken * spare_size < upload.size { taken += 1 }
+    expect taken + plan_file.decode(upload).header.spare_count <= spare_count
+    expect made.stdout.contains("\nspill ") == (taken > 0)
+    expect made.stdout.contains(" in {taken} spare") == (taken > 0)
+
+    expect run_command("run old patch --chip map --spill -o out").exit_code == 0
+    expect read_file_bytes("out") == target
   })
 }

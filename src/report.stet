@@ -1,5 +1,6 @@
 // What the commands print.
 import codec
+import ./chip_map { Spill }
 import ./journal
 import ./plans { Piece, Plan }
 import ./simulation { Outcome }
@@ -24,7 +25,7 @@ Origins is Shown {
   }
 }
 
-pub fn summary(plan: Plan, upload_size: Size) -> Text {
+pub fn summary(plan: Plan, upload_size: Size, spill: Spill? = none) -> Text {
   header = plan.header
   var origins = Origins {}, stashes = 0
   for step in plan.steps {
@@ -46,13 +47,15 @@ pub fn summary(plan: Plan, upload_size: Size) -> Text {
   spares = header.spare_count.with_noun("spare", "spares")
   rewrites = (plan.steps.size - stashes).with_noun("rewrite", "rewrites")
 
-  """
-    upload     {upload}
-    flash      {groups}, {spares}, and a journal of {bytes(journal.size_needed(plan))}
-    steps      {rewrites} and {stashes.with_noun("stash", "stashes")}
-    bytes      {origins}
+  var text = "upload     {upload}\n"
+  text.add("flash      {groups}, {spares}, and a journal of {bytes(journal.size_needed(plan))}\n")
+  if spill is some(Spill { size, spare_count }) {
+    text.add("spill      {bytes(size)} in {spare_count.with_noun("spare", "spares")}\n")
+  }
 
-    """
+  text.add("steps      {rewrites} and {stashes.with_noun("stash", "stashes")}\n")
+  text.add("bytes      {origins}\n")
+  text
 }
 
 pub fn listing(plan: Plan) -> Text {
