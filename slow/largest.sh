@@ -20,6 +20,14 @@ head -c 1073414144 new.bin > new_part.bin
 "$PROGRAM" run old_part.bin update.plan --chip chip.map --no-resets -o patched.bin
 cmp patched.bin new_part.bin
 
+# Here nearly half of the chip is spares. The upload takes all but two, which are left to stash in.
+printf '%s\n' 'image 4095 131072' 'spare 4095 131072' 'journal 1 65536' 'upload 1 65536' > chip.map
+head -c 536739840 old.bin > old_part.bin
+{ head -c 262144 new.bin; head -c 536477696 /dev/urandom; } > new_part.bin
+"$PROGRAM" plan old_part.bin new_part.bin update.plan --chip chip.map --spill --no-resets
+"$PROGRAM" run old_part.bin update.plan --chip chip.map --spill --no-resets -o patched.bin
+cmp patched.bin new_part.bin
+
 echo >> new.bin
 code=0
 "$PROGRAM" plan old.bin new.bin update.plan --no-resets || code=$?

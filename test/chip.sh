@@ -26,6 +26,22 @@ test "$(wc -c < update.plan)" -lt 500
 timeout 10 "$PROGRAM" run old.bin update.plan --chip stm32.map -o patched.bin > out
 cmp patched.bin new.bin
 
+# A first load of 200 KB needs the spare too.
+: > empty.bin
+head -c 204800 /dev/urandom > first.bin
+timeout 10 "$PROGRAM" plan empty.bin first.bin update.plan --chip stm32.map --spill > out
+grep -qx 'spill      73,8[0-9][0-9] bytes in 1 spare' out
+timeout 10 "$PROGRAM" run empty.bin update.plan --chip stm32.map --spill -o patched.bin > out
+cmp patched.bin first.bin
+
+# This update would stash in the spare, but its upload needs that.
+make_images 65526
+head -c 140000 /dev/urandom >> new.bin
+timeout 10 "$PROGRAM" plan old.bin new.bin update.plan --chip stm32.map --spill > out
+grep -qF '2 sectors of 131,072 bytes, 0 spares' out
+timeout 10 "$PROGRAM" run old.bin update.plan --chip stm32.map --spill -o patched.bin > out
+cmp patched.bin new.bin
+
 # This chip has just 1 GiB and 1,048,576 sectors, and each of the image's is a group of its own.
 {
   yes "$(printf 'image 1 15\nimage 1 17')" | head -n 1048572
