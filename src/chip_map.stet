@@ -11,7 +11,10 @@ pub type ChipMap {
   pub readonly journal_size: SectorSize,
   pub readonly reserved: List<SectorSize>,  // the `keep` and `upload` sectors
   pub readonly upload_room: Size?,          // none if it's unlimited
-} where area.slot_size() <= max_slot_size and area.sector_count() <= max_sector_count
+}
+  where area.slot_size() <= max_slot_size and area.sector_count() <= max_sector_count,
+    reserved.size + spares.count <= max_sector_count,
+    (upload_room else 0) + spares.count * spares.size <= max_slot_size
 
 // The chip has the plan's sectors, its spares and its journal. The upload's room is apart, since it
 // depends on the file.
@@ -81,10 +84,12 @@ pub fn ChipMap.spilled(self, upload_size: Size) -> ChipMap {
   claim result.area == @area and result.journal_size == @journal_size
   claim result.spares.size == @spares.size and result.spares.count <= @spares.count
 
-  // Every spare that's given up is still on the chip, and reserved.
+  // Every spare that the spill takes is still on the chip, and reserved.
   spec taken = @spares.count - result.spares.count
+  claim taken == (@spill_of(upload_size)?.spare_count else 0)
   claim result.reserved.size == taken + @reserved.size and result.reserved[taken..] == @reserved
   claim every index in 0..taken { result.reserved[index] == @spares.size }
+  claim never panics
 
   (some(room), some(spill)) = (@upload_room, @spill_of(upload_size)) else return self
   ChipMap {

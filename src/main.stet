@@ -144,9 +144,11 @@ fn make_plan(old_path: Path, new_path: Path, plan_path: Path, options: PlanOptio
   }
 
   upload = plan_file.encode(plan)
-  loaded = after_upload(map, upload.size, options.spill)
-  if loaded is some(chip) { chip.check_room_for(plan, upload.size) }
-  outcome = try_upload(upload, old_image, new_image, options, loaded) catch e {
+  if after_upload(map, upload.size, options.spill) is some(chip) {
+    chip.check_room_for(plan, upload.size)
+  }
+
+  outcome = try_upload(upload, old_image, new_image, options, map) catch e {
     panic("a new plan {e}")
   }
 
@@ -163,26 +165,27 @@ spec fn is_the_patch(
   options: PlanOptions,
   map: ChipMap?,
 ) -> Bool {
-  loaded = after_upload(map, upload.size, options.spill)
   plan_file.decode(upload) returns plan
     and has_room(map, plan, upload.size, options.spill)
     and (map is not none or plan.header.layout.is_all(options.sector_size else 4096))
     and (map is not none or plan.header.spare_count <= (options.spares else 1))
     and plan.erases_only_changes(old_image, new_image)
-    and makes(plan, old_image, new_image, options.page_size, loaded)
+    and makes(plan, upload.size, old_image, new_image, options, map)
 }
 
 spec fn makes(
   plan: Plan,
+  upload_size: Size,
   old_image: [u8],
   new_image: [u8],
-  page_size: PageSize,
+  options: PlanOptions,
   map: ChipMap?,
 ) -> Bool {
-  simulation.fits(map, plan)
+  loaded = after_upload(map, upload_size, options.spill)
+  simulation.fits(loaded, plan)
     and plan.header.is_old_image(old_image)
     and plan.header.is_new_image(new_image)
-    and simulation.run_once(plan, old_image, page_size, map) returns outcome
+    and simulation.run_once(plan, old_image, options.page_size, loaded) returns outcome
     and outcome.image == new_image
 }
 
@@ -222,16 +225,17 @@ fn try_upload(
 ) -> Outcome fails Flaw {
   claim if succeeds {
     plan_file.decode(upload) returns plan
-      and has_room(map, plan, upload.size, may_spill: false)
-      and makes(plan, old_image, new_image, options.page_size, map)
+      and has_room(map, plan, upload.size, options.spill)
+      and makes(plan, upload.size, old_image, new_image, options, map)
       and result.image == new_image
   }
 
   claim if succeeds { simulation.run_with_resets called == not options.no_resets }
 
   plan = plan_file.decode(upload) catch e { fail :unreadable(e) }
-  if map is some(chip) and not chip.can_take(plan, upload.size) { fail :refused(:wrong_chip) }
-  outcome = simulate_plan(plan, old_image, options.page_size, options.no_resets, map) catch e {
+  loaded = after_upload(map, upload.size, options.spill)
+  if loaded is some(chip) and not chip.can_take(plan, upload.size) { fail :refused(:wrong_chip) }
+  outcome = simulate_plan(plan, old_image, options.page_size, options.no_resets, loaded) catch e {
     fail :refused(e)
   }
 
@@ -338,6 +342,14 @@ spec fn has_room(map: ChipMap?, plan: Plan, upload_size: Int, may_spill: Bool) -
 
 // The chip as the bootloader finds it, once the radio has written the upload.
 fn after_upload(map: ChipMap?, upload_size: Size, may_spill: Bool) -> ChipMap? {
+  claim if not may_spill { result == map }
+  claim every plan: Plan {
+    has_room(result, plan, upload_size, may_spill: false)
+      == has_room(map, plan, upload_size, may_spill)
+  }
+
+  claim never panics
+
   if may_spill and map is some(chip) { chip.spilled(upload_size) } else { map }
 }
 
@@ -360,6 +372,7 @@ fn simulate_plan(
   }
 
   claim (fails :wrong_image) == not plan.header.is_old_image(image)
+  claim never fails :wrong_chip
   claim if succeeds { simulation.run_with_resets called == not no_resets }
   claim if succeeds {
     simulation.run_once(plan, image, page_size, map) returns once and result.image == once.image

@@ -49,6 +49,7 @@ pub fn run_with_resets(
   proved require fits(map, plan)
   claim if succeeds { plan.header.is_new_image(result.image) }
   claim (fails :wrong_image) == not plan.header.is_old_image(image)
+  claim never fails :wrong_chip
 
   // The resets never change whether the plan is accepted, or what it makes.
   claim if fails { not (run_once(plan, image, page_size, map) returns _) }
