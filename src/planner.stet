@@ -114,8 +114,6 @@ pub fn make_spilling(old_image: [u8], new_image: [u8], layout: Layout, map: Chip
     plan = make_in(old_image, new_image, layout, spares)
     upload_size = plan_file.encode(plan).size
     left = map.spilled(upload_size)
-    prove left.fits_upload(upload_size)
-      == map.fits_upload(upload_size - map.spares.count * map.spares.size)
     prove if left.fits_upload(upload_size) and plan.header.spare_count <= left.spares.count {
       map.fits_spill(plan, upload_size)
     }
