@@ -122,6 +122,7 @@ fn make_plan(old_path: Path, new_path: Path, plan_path: Path, options: PlanOptio
   }
 
   claim before io.save(path, _, _) { is_apart_from_map(path, options.chip) }
+  claim before io.save(path, _, _) { is_apart_from_report(path) }
   claim before io.write_stdout(_) { io.save returned _ }
   claim if succeeds { io.write_stdout returned _ }
 
@@ -248,6 +249,7 @@ fn run_plan(image_path: Path, plan_path: Path, options: RunOptions) {
   claim before io.save(path, _, _) { options.out is some(out) and path == out.path() }
   claim before io.save(path, _, _) { is_apart(path, image_path) and is_apart(path, plan_path) }
   claim before io.save(path, _, _) { is_apart_from_map(path, options.chip) }
+  claim before io.save(path, _, _) { is_apart_from_report(path) }
 
   // Nothing is erased unless the plan fits the map, and that's the chip which is simulated.
   claim never uses flash.Chip.erase except [simulate_plan]
@@ -394,12 +396,21 @@ fn read_map(file: cli.File?) -> ChipMap? {
   chip_map.parse(io.read(given.path(), max_bytes: max_file_size))
 }
 
+fn standard_output() -> Path { "/dev/stdout" }
+
+fn null_device() -> Path { "/dev/null" }
+
 spec fn is_apart(output: Path, input: Path) -> Bool {
   io.is_same_file(output, input) returned false
 }
 
 spec fn is_apart_from_map(output: Path, map: cli.File?) -> Bool {
   if map is some(file) { is_apart(output, file.path()) } else { true }
+}
+
+// Nothing is saved where the report is printed, unless both are thrown away.
+spec fn is_apart_from_report(output: Path) -> Bool {
+  is_apart(output, standard_output()) or io.is_same_file(output, null_device()) returned true
 }
 
 fn check_output(output: Path, inputs: [Path], map: cli.File?) {
