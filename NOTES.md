@@ -26,6 +26,7 @@
 11. A spare that the upload runs on into is an `upload` sector for that update, under rule 9. So no
     plan stashes in it.
 12. What `plan --spill` saves, `run --spill` carries out with the same map and old image.
+13. When a command exits with 0, what it saved is exactly the plan or the image.
 
 These hold with a map or without one, and with sectors of one size or of several.
 
@@ -65,3 +66,6 @@ These hold with a map or without one, and with sectors of one size or of several
   is reported first. A lack of room comes after both. `run` and `show` take a saved plan even if its
   image is blank.
 - A command refuses to write over one of its inputs, and the map is one of those.
+- An output that's standard output is refused before any file is read. If standard output goes to
+  /dev/null, any name for that is allowed, even /dev/stdout. If it's any terminal, /dev/tty is
+  refused.

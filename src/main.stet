@@ -59,6 +59,7 @@ RunOptions is cli.Cli {
 const max_file_size = 2 << 30
 
 data OutputIsInput {}
+data OutputIsStdout {}
 data BlankImage {}
 
 // The claims on `make_plan` and `run_plan` cover every file that's written.
@@ -84,6 +85,7 @@ fn main() -> u8 {
       chip_map.WrongMap(reason) => io.report(2, "slotless: {reason}")
       BlankImage(_) => io.report(2, "slotless: the new image is empty or blank")
       OutputIsInput(_) => io.report(2, "slotless: the output would overwrite an input")
+      OutputIsStdout(_) => io.report(2, "slotless: the output can't be standard output")
       io.Error(reason) => io.report(2, "slotless: {reason}")
     }
   }
@@ -414,8 +416,18 @@ spec fn is_apart_from_report(output: Path) -> Bool {
 }
 
 fn check_output(output: Path, inputs: [Path], map: cli.File?) {
+  if is_standard_output(output) and not io.is_same_file(output, null_device()) {
+    fail OutputIsStdout {}
+  }
+
   if map is some(file) and io.is_same_file(output, file.path()) { fail OutputIsInput {} }
   for input in inputs {
     if io.is_same_file(output, input) { fail OutputIsInput {} }
   }
+}
+
+// /dev/tty is a device of its own, which stands for whatever terminal the command runs in.
+fn is_standard_output(path: Path) -> Bool {
+  io.is_same_file(path, standard_output())
+    or (Terminal.is_terminal(:output) and io.is_same_file(path, "/dev/tty"))
 }

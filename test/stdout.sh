@@ -55,5 +55,5 @@ for command in 'plan old.bin new.bin' 'run old.bin update.plan -o'; do
 done
 
 # Another stream gets just what's saved.
-"$PROGRAM" plan old.bin new.bin /dev/fd/3 3>&1 > report | cmp - update.plan
-"$PROGRAM" run old.bin update.plan -o /dev/fd/3 3>&1 > report | cmp - new.bin
+"$PROGRAM" plan old.bin new.bin /dev/stderr 2>&1 > report | cmp - update.plan
+"$PROGRAM" run old.bin update.plan -o /dev/stderr 2>&1 > report | cmp - new.bin
