@@ -507,6 +507,46 @@ test "plan refuses a wrong map, and one that's too small for a grown image" with
   })
 }
 
+// The new image is the old one without its first `size` bytes.
+fn plan_deletion(image: [u8], size: Size, map: Str) -> CommandResult {
+  scenarios.write_file("old", image)
+  scenarios.write_file("new", image[size..])
+  plan_for(map)
+}
+
+test "a deletion before the same content twice fits where random bytes would" with scenarios {
+  with_images(() => {
+    report = """
+      upload     113 bytes, 29.4% of the new image
+      flash      8 sectors of 64 bytes, 0 spares, and a journal of 40 bytes
+      steps      8 rewrites and 0 stashes
+      bytes      384 reused, 0 literal, 128 filled
+
+      """
+
+    image = concat([old_image()[..288], old_image()[128..352]])
+    expect plan_deletion(image, 128, "journal 1 64\nimage 8 64\nspare 1 64\nupload 1 113\n")
+      == CommandResult { stdout: report + steady_verdict }
+  })
+}
+
+test "a deletion before a mask fits where random bytes would" with scenarios {
+  with_images(() => {
+    report = """
+      upload     114 bytes, 1.9% of the new image
+      flash      8 sectors of 1,024 bytes, 0 spares, and a journal of 40 bytes
+      steps      8 rewrites and 0 stashes
+      bytes      6,144 reused, 0 literal, 2,048 filled
+
+      """
+
+    var rng = random.new(1)
+    image = rng.bytes(2048) + rng.bytes(6144).map(byte => '0' + (byte & 1))
+    expect plan_deletion(image, 2048, "journal 1 64\nimage 8 1024\nspare 1 1024\nupload 1 114\n")
+      == CommandResult { stdout: report + steady_verdict }
+  })
+}
+
 test "run --spill gives the upload the spares that the plan doesn't stash in" with scenarios {
   with_patch(() => {
     // The plan has 108 bytes, and stashes in one spare.

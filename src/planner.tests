@@ -147,6 +147,21 @@ test "a swap between a large sector and small ones stashes just what fits in a s
   expect literal_size(too_small) == 2 * sector and too_small.header.spare_count == 0
 }
 
+test "an image that holds the same content twice just moves down" {
+  (part, spare_count, upload_size): (Size, Count, Size) = each((100_000, 1, 190), (200_000, 0, 232))
+  image = noise(part) + noise(part)
+  plan = make(noise(65_536, seed: 2) + image, image, 16_384, spare_count)
+  expect plan_file.encode(plan).size == upload_size
+  expect literal_size(plan) == 0 and stash_count(plan) == 0
+}
+
+test "a mask of 0s and 1s is found after it has moved by 8 KB" {
+  mask = noise(700_000).map(byte => byte & 1)
+  map = chip_map.parse(samples.stm32_map)
+  plan = make_in(noise(8192, seed: 2) + mask, mask, map.area, map.spares)
+  expect plan_file.encode(plan).size == 137
+}
+
 test "either image may be empty, or end in blank bytes" {
   images: List<List<u8>> = [[], [0xff], [1], [1, 0xff], noise(sector + 1)]
   _ = checked(images[each(0..5)], images[each(0..5)], each(0, 1))
