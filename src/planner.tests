@@ -225,6 +225,75 @@ test "whatever the edits, the plan makes the new image on sectors of several siz
   _ = checked_in(image, edited, samples.layout(groups), spares)
 }
 
+type Contents = mask | sparse | small_ints | floats | twice | periodic | records | stairs
+
+// `unit` is the size of whatever repeats.
+fn contents(kind: Contents, size: Size, unit: SectorSize) -> List<u8> {
+  bytes = noise(size, seed: 3)
+  floats: [u32; 3] = [0xbf80_0000, 0, 0x3f80_0000]
+  List.filled_by(size, at => match kind {
+    :mask => bytes[at] & 1
+    :sparse => u8(if bytes[at] < 4 { 1 } else { 0 })
+    :small_ints => if at % 4 == 0 { bytes[at] % 4 } else { 0 }
+    :floats => floats[bytes[at / 4] % 3].le_bytes()[at % 4]
+    :twice => bytes[at % size.ceil_div(2)]
+    :periodic => bytes[at % unit]
+    :records => bytes[if at % unit == 0 { at } else { at % unit }]
+    :stairs => bytes[at / unit]
+  })
+}
+
+// One range is inserted or deleted at `at`, and the first and last bytes of the rest are changed.
+data Splice { is_insertion: Bool, at: Size, version_size: Size, checksum_size: Size }
+
+// Returns the old image and the new one.
+fn Splice.images(self, rest: [u8], range: [u8]) -> (List<u8>, List<u8>) {
+  var changed = copy rest
+  for edit byte in changed[..@version_size] { byte ^= 1 }
+  for edit byte in changed[rest.size - @checksum_size..] { byte ^= 1 }
+  if @is_insertion {
+    (copy rest, concat([changed[..@at], range, changed[@at..]]))
+  } else {
+    (concat([rest[..@at], range, rest[@at..]]), changed)
+  }
+}
+
+fn upload_size(images: (List<u8>, List<u8>), area: Layout, spares: Spares) -> Size {
+  (old_image, new_image) = images
+  plan =
+    make_in(old_image, new_image, area.shortened_to(max(old_image.size, new_image.size)), spares)
+  expect simulation.run_once(plan, old_image, page_size: 256).image == new_image
+  plan_file.encode(plan).size
+}
+
+fn pick(edit rng: random.Rng, choices: [Int]) -> Int { choices[rng.below(choices.size)] }
+
+test "one range that's inserted or deleted costs about what it does in random bytes" (
+  kind: Contents,
+  is_insertion: Bool,
+  seed: u32,
+) {
+  var rng = random.new(seed)
+  size = pick(edit rng, [16, 64, 100, 256])
+  area = samples.layout(if rng.chance(0.7) { [(size, 999)] } else { [(size, 9), (4 * size, 999)] })
+  spares = Spares { count: rng.below(3), size: pick(edit rng, [size, 4 * size]) }
+
+  // A shift that's near a whole number of sectors leaves just a few bytes in some pieces.
+  rest_size = 100 + rng.below(200 * size)
+  range_size = size * rng.below(9) + pick(edit rng, [1, size - 1, size, 1 + rng.below(size)])
+  (version_size, checksum_size) = (pick(edit rng, [0, 4, 32]), pick(edit rng, [0, 4, 32]))
+  most = rest_size - version_size - checksum_size
+  at = version_size + pick(edit rng, [0, most, rng.below(most), rng.below(most)])
+  splice = Splice { is_insertion, at, version_size, checksum_size }
+
+  unit = pick(edit rng, [size, 1 + rng.below(3 * size)])
+  bytes = contents(kind, rest_size + range_size, unit)
+  range = if rng.chance(0.5) { copy bytes[rest_size..] } else { noise(range_size, seed: 2) }
+  usual = upload_size(splice.images(noise(rest_size), noise(range_size, seed: 2)), area, spares)
+  expect upload_size(splice.images(bytes[..rest_size], range), area, spares)
+    <= usual + usual / 10 + 100
+}
+
 // Swaps each pair of eight old sectors, which makes four cycles, and adds bytes to be uploaded.
 fn swapped_image(added: Size) -> List<u8> {
   var image = noise(8 * sector)
