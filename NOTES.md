@@ -7,6 +7,8 @@
   a misfit.
 - Which spares does the radio fill? A plan's file doesn't say. Its stashes use the map's first
   spares, so the upload is taken to be in the last ones.
+- Does the bound on an upload's size (see README.md) cover a version whose length changes, as from
+  "1.9" to "1.10"? That's taken as a second insertion, so it isn't covered.
 
 ## Rules that must always hold
 1. No step erases bytes that a later step still needs, unless they've been saved elsewhere in flash.
@@ -34,6 +36,8 @@ These hold with a map or without one, and with sectors of one size or of several
 - The slot is the fewest sectors from the area's start that hold the longer image, with any blank
   bytes that its file ends in. A plan is refused unless its sectors are the area's first ones.
 - A sector is stashed only if it's no larger than a spare.
+- Of the plans that `plan` makes for the same spares, it keeps the one with the smallest upload, even
+  if that has more stashes and so needs a longer journal.
 - `plan` makes the same plan however much room the journal and the upload have. It doesn't trade
   stashes for literal bytes to make one fit, except to give up the spares that a spill takes.
 - With `--spill`, planning stops at the first plan that's larger than the `upload` sectors and all

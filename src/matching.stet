@@ -2,6 +2,9 @@
 //
 // Most of a rebuilt image is old code that has moved, with a changed address every few dozen bytes.
 // So the search keeps to its last shift, which is the cheapest to upload, until another is better.
+//
+// Where the same bytes recur, as in a mask or a second copy, the search can't tell which of them
+// moved. `spliced_pieces` is told the shift instead, so it works whatever the image holds.
 import leb128
 import ./layouts { Layout, Position }
 import ./plans { Piece }
@@ -17,6 +20,9 @@ const long_enough = 32
 
 // A piece's own tag, and that of the literal that has to start again after it.
 pub const piece_cost = 2
+
+// A shorter run of one byte costs no more as a literal.
+const least_fill = piece_cost + 2
 
 // The offsets in the old image, grouped by the hash of the seed that starts there.
 pub type Index {
@@ -78,8 +84,8 @@ pub fn Index.pieces(self, sector: Size, bytes: [u8], can_read: fn(Int) -> Bool) 
     }
 
     // A fill is preferred, since it doesn't depend on an old sector.
-    run = 1 + bytes[at + 1..].common_prefix(bytes[at..]).size
-    if run > piece_cost + 1 and run >= best.size {
+    run = run_size(bytes[at..])
+    if run >= least_fill and run >= best.size {
       add_literal(edit pieces, bytes[covered..at])
       pieces.push(:fill(bytes[at], run))
       covered = at + run
@@ -117,8 +123,7 @@ fn Index.search(
     ahead = @match_size(bytes[at..], source, can_read)
     if ahead < seed_size { continue }
 
-    sector_start = source - @layout.locate(source).at
-    behind = bytes[covered..at].common_suffix(@image[sector_start..source]).size
+    behind = @size_behind(bytes[covered..at], source)
     saving = behind + ahead - piece_cost - signed_varint_size(source - at - origin)
     if saving > best_saving {
       best = Match { at: at - behind, source: source - behind, size: behind + ahead }
@@ -150,6 +155,71 @@ fn Index.saving_at(self, bytes: [u8], rival: Match, origin: Int, can_read: fn(In
   saving
 }
 
+// Like `pieces`, for an image in which one range was inserted or deleted. It reuses only bytes that
+// stayed where they were, and those that are `shift` further on in the old image.
+pub fn Index.spliced_pieces(
+  self,
+  sector: Size,
+  bytes: [u8],
+  shift: Int,
+  can_read: fn(Int) -> Bool,
+) -> List<Piece> {
+  start = @layout.start_of(sector)
+  detour_cost = 2 * signed_varint_size(shift)  // to change to the other shift, and back
+  var pieces = List<Piece>(), covered = 0, at = 0, last_shift = shift
+  while at < bytes.size {
+    last = @match_around(bytes, covered, at, start + at + last_shift, can_read)
+    other = @match_around(bytes, covered, at, start + at + shift - last_shift, can_read)
+    best = if other.size > max(last.size, piece_cost) + detour_cost { other } else { last }
+
+    if best.size > piece_cost and @beats_fill(best, run_around(bytes, covered, at), sector) {
+      add_uploaded(edit pieces, bytes[covered..best.at])
+      @add_reuse(edit pieces, best)
+      (covered, last_shift) = (best.at + best.size, best.source - best.at - start)
+      at = covered
+    } else {
+      // A range that begins inside a run is found from the run's last byte.
+      at += max(run_size(bytes[at..]) - 1, 1)
+    }
+  }
+
+  add_uploaded(edit pieces, bytes[covered..])
+  pieces
+}
+
+// The range in which `at` lines up with `source`, and which starts no earlier than `covered`.
+inline fn Index.match_around(
+  self,
+  bytes: [u8],
+  covered: Int,
+  at: Int,
+  source: Int,
+  can_read: fn(Int) -> Bool,
+) -> Match {
+  ahead = @match_size(bytes[at..], source, can_read)
+  behind = if ahead > 0 { @size_behind(bytes[covered..at], source) } else { 0 }
+  Match { at: at - behind, source: source - behind, size: behind + ahead }
+}
+
+// How many of `wanted`'s last bytes come just before `source`, in its old sector.
+inline fn Index.size_behind(self, wanted: [u8], source: Int) -> Int {
+  wanted.common_suffix(@image[source - @layout.locate(source).at..source]).size
+}
+
+// Whether `range` should make part of `sector`, where a run of one byte could be filled instead.
+fn Index.beats_fill(self, range: Match, run: Int, sector: Size) -> Bool {
+  if run < least_fill or range.size > run { return true }
+
+  // The one byte that a single piece saves isn't worth a stash.
+  source = @layout.locate(range.source).sector
+  first = min(range.size, @layout.end_of(source) - range.source)
+  if first == range.size and source == sector { return false }
+
+  // What the range leaves of the run would be a literal.
+  second_tag = if first < range.size { tag_size(range.size - first) } else { 0 }
+  tag_size(first) + second_tag + run - range.size <= tag_size(run)
+}
+
 // How many of `wanted`'s first bytes can be read from `source` on.
 inline fn Index.match_size(self, wanted: [u8], source: Int, can_read: fn(Int) -> Bool) -> Int {
   var size = 0
@@ -174,8 +244,35 @@ fn Index.add_reuse(self, edit pieces: List<Piece>, range: Match) {
   }
 }
 
+// Adds bytes that aren't reused, as fills where that's shorter and otherwise as literals.
+fn add_uploaded(edit pieces: List<Piece>, bytes: [u8]) {
+  var covered = 0, at = 0
+  while at < bytes.size {
+    run = run_size(bytes[at..])
+    if run >= least_fill {
+      add_literal(edit pieces, bytes[covered..at])
+      pieces.push(:fill(bytes[at], run))
+      covered = at + run
+    }
+
+    at += run
+  }
+
+  add_literal(edit pieces, bytes[covered..])
+}
+
 fn add_literal(edit pieces: List<Piece>, bytes: [u8]) {
   if bytes.size > 0 { pieces.push(:literal(copy bytes)) }
 }
+
+// How many times the first byte comes in a row.
+inline fn run_size(bytes: [u8]) -> Int { 1 + bytes[1..].common_prefix(bytes).size }
+
+// The size of the run that includes `at`, and starts no earlier than `covered`.
+fn run_around(bytes: [u8], covered: Int, at: Int) -> Int {
+  bytes[covered..at].common_suffix(bytes[covered..at + 1]).size + run_size(bytes[at..])
+}
+
+fn tag_size(length: Int) -> Int { u64(4 * length - 1).bit_width().ceil_div(7) }
 
 fn signed_varint_size(n: Int) -> Int { leb128.zigzag(n).bit_width().ceil_div(7) }

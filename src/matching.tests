@@ -48,6 +48,29 @@ test "a short match elsewhere doesn't draw the search from its shift" {
     == [:reuse(0, 0, 20), :literal([bytes[20]]), :reuse(0, 21, 43)]
 }
 
+test "a splice reuses what stayed and what moved, and uploads what's between" {
+  image = noise(256)
+  bytes = concat([image[64..84], [1, 2, 0, 0, 0, 0, 0, 3], image[84..120]])
+  expect index_of(image).spliced_pieces(1, bytes, -8, _ => true)
+    == [:reuse(1, 0, 20), :literal([1, 2]), :fill(0, 5), :literal([3]), :reuse(1, 20, 36)]
+}
+
+test "a splice fills a run unless reusing it is shorter, and doesn't stash just for that" {
+  zeros = List.filled(256, u8(0))
+  index = index_of(zeros)
+  expect index.spliced_pieces(0, zeros[..64], 64, _ => true) == [:reuse(1, 0, 64)]
+  expect index.spliced_pieces(0, zeros[..64], 96, _ => true)
+    == [:reuse(1, 32, 32), :reuse(2, 0, 32)]
+  expect index.spliced_pieces(0, zeros[..64], each(0, 80), _ => true) == [:fill(0, 64)]
+}
+
+test "a splice reuses all but the first byte of a run, if that's shorter than a fill" {
+  bytes = concat([[1], List.filled(33, u8(0))])
+  index = Index.new(concat([noise(32), bytes, [2, 3]]), Layout.uniform(34, 2))
+  expect index.spliced_pieces(0, bytes, 32, source => source == 1)
+    == [:literal([1, 0]), :reuse(1, 0, 32)]
+}
+
 type SmallSize = Int where 1 <= it <= 100
 
 // With few distinct bytes, there are runs and chance matches everywhere.
@@ -55,6 +78,7 @@ test "the pieces make the sector, from sectors that can be read" (
   seed: u32,
   sector_size: SmallSize,
   readable: [Bool; 5],
+  is_splice: Bool,
 ) {
   var rng = random.new(seed)
   alphabet = 1 + rng.below(4)
@@ -62,9 +86,15 @@ test "the pieces make the sector, from sectors that can be read" (
   from = rng.below(4 * sector_size + 1)
   bytes = image[from..from + sector_size].map(byte => if rng.chance(0.1) { byte ^ 1 } else { byte })
 
+  (index, sector) = (Index.new(image, Layout.uniform(sector_size, 5)), rng.below(5))
+  pieces = if is_splice {
+    index.spliced_pieces(sector, bytes, from - sector * sector_size, source => readable[source])
+  } else {
+    index.pieces(sector, bytes, source => readable[source])
+  }
+
   var made = List<u8>()
-  for piece in Index.new(image, Layout.uniform(sector_size, 5))
-      .pieces(rng.below(5), bytes, source => readable[source]) {
+  for piece in pieces {
     match piece {
       :reuse(source, at, size) => {
         expect readable[source]

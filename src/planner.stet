@@ -41,7 +41,8 @@ pub fn make(old_image: [u8], new_image: [u8], sector_size: SectorSize, spare_cou
   make_in(old_image, new_image, Layout.uniform(sector_size, sector_count), spares)
 }
 
-// Makes a plan for a slot that holds both images.
+// Makes a plan for a slot that holds both images. It's the smaller of the one that a search finds,
+// and one which assumes that just one range was inserted or deleted.
 pub fn make_in(old_image: [u8], new_image: [u8], layout: Layout, spares: Spares) -> Plan {
   require max(old_image.size, new_image.size) <= layout.slot_size() <= plans.max_slot_size
   require layout.sector_count() <= plans.max_sector_count
@@ -49,48 +50,101 @@ pub fn make_in(old_image: [u8], new_image: [u8], layout: Layout, spares: Spares)
   claim result.erases_only_changes(old_image, new_image)
   claim result.header.is_old_image(old_image) and result.header.is_new_image(new_image)
 
-  sector_count = layout.sector_count()
   old_slot = flash.padded(old_image, layout.slot_size())
   new_slot = flash.padded(new_image, layout.slot_size())
+  job = Job {
+    index: Index.new(old_slot, layout),
+    new_slot,
+    changed: changed_sectors(old_slot, new_slot, layout),
+    header: Header {
+      layout,
+      spare_count: 0,
+      new_size: new_image.size,
+      old_digest: sha256(old_slot),
+      new_digest: sha256(new_slot),
+    },
+  }
+
+  var best = job.plan_by(:search, spares)
+  for shift in splice_shifts(old_image, new_image) {
+    invariant best.erases_only_changes(old_image, new_image)
+
+    rival = job.plan_by(:splice(shift), spares)
+    if plan_file.encode(rival).size < plan_file.encode(best).size { best = rival }
+  }
+
+  best
+}
+
+// If one range was inserted or deleted, what follows it has moved as far as the image's end has.
+// That's the end of its file, unless the file is padded with blank bytes.
+fn splice_shifts(old_image: [u8], new_image: [u8]) -> List<Int> {
+  var shifts: List<Int> = [old_image.size - new_image.size]
+  shifts.push_unique(unpadded_size(old_image) - unpadded_size(new_image))
+  shifts
+}
+
+fn unpadded_size(image: [u8]) -> Size {
+  last = image.find_last_where(byte => byte != flash.blank) else return 0
+  last + 1
+}
+
+// What all the plans between two images have in common. Each sets its header's count of spares.
+data Job { index: Index, new_slot: [u8], changed: List<Count>, header: Header }
+
+// Ranges are either searched for, or taken to have stayed or to have moved by one shift.
+type Method = search | splice(shift: Int)
+
+fn Job.plan_by(self, method: Method, spares: Spares) -> Plan {
+  claim result.header == Header { ..@header, spare_count: result.header.spare_count }
+  claim result.header.spare_count <= spares.count
+  claim every step in result.steps {
+    if step is :rewrite(sector, _) { @changed.has(sector) }
+  }
+
+  sector_count = @header.sector_count()
 
   // First each sector is matched as if the whole old image could always be read.
-  index = Index.new(old_slot, layout)
-  changed = changed_sectors(old_slot, new_slot, layout)
-  wished = parallel.map(changed, sector => Change {
+  wished = parallel.map(@changed, sector => Change {
     sector,
-    pieces: index.pieces(sector, layout.bytes_of(new_slot, sector), _ => true),
+    pieces: @pieces_by(method, sector, _ => true),
   })
 
   usable = Spares { ..spares, count: min(spares.count, wished.size) }
-  sizes = changed.map(sector => layout.size_of(sector))
-  Schedule { order, kept_until, .. } = best_schedule(reads_of(wished, sector_count), sizes, usable)
+  sizes = @changed.map(sector => @header.layout.size_of(sector))
+  reads = reads_of(wished, sector_count)
+  Schedule { order, kept_until, .. } = match method {
+    :search => best_schedule(reads, sizes, usable)
+    :splice(shift) => splice_schedule(shift, reads, sizes, usable)
+  }
+
   var changes = order.map(node => wished[node])
 
   // A sector that wanted bytes that will be gone is matched again, against those that will be left.
   turns = turns_of(changes, sector_count)
   changes.parallel_each((turn, edit change) => {
-    invariant every each in changes { plans.differ_in(old_image, new_image, each.sector, layout) }
+    invariant every each in changes { @changed.has(each.sector) }
 
     is_late = change.pieces.any(
       piece => piece is :reuse(source, _, _) and not can_read(source, turn, turns, kept_until)
     )
     if not is_late { return }
-    bytes = layout.bytes_of(new_slot, change.sector)
     change.pieces =
-      index.pieces(change.sector, bytes, source => can_read(source, turn, turns, kept_until))
+      @pieces_by(method, change.sector, source => can_read(source, turn, turns, kept_until))
   })
 
   stashes = stashing.assign_spares(last_needs(changes, turns), usable.count)
-  header = Header {
-    layout,
-    spare_count: min(usable.count, stashes.count(spare => spare is not none)),
-    new_size: new_image.size,
-    old_digest: sha256(old_slot),
-    new_digest: sha256(new_slot),
-  }
-
-  Plan.of(header, steps_of(changes, stashes)) catch e {
+  spare_count = min(usable.count, stashes.count(spare => spare is not none))
+  Plan.of(Header { ..@header, spare_count }, steps_of(changes, stashes)) catch e {
     panic("the planner made a plan that's unsafe: {e}")
+  }
+}
+
+fn Job.pieces_by(self, method: Method, sector: Count, is_readable: fn(Int) -> Bool) -> List<Piece> {
+  bytes = @header.layout.bytes_of(@new_slot, sector)
+  match method {
+    :search => @index.pieces(sector, bytes, is_readable)
+    :splice(shift) => @index.spliced_pieces(sector, bytes, shift, is_readable)
   }
 }
 
@@ -153,16 +207,32 @@ fn best_schedule(reads: [List<Read>], sizes: [SectorSize], spares: Spares) -> Sc
   schedules.min_by(candidate => candidate.lost) else panic("there are three schedules")
 }
 
+// Everything moves one way, so in one order of addresses a sector is late only in reading itself.
+fn splice_schedule(
+  shift: Int,
+  reads: [List<Read>],
+  sizes: [SectorSize],
+  spares: Spares,
+) -> Schedule {
+  var order = List.filled_by(reads.size, node => Size(node))
+  if shift < 0 { order.reverse() }
+
+  // With two spares, the search takes random bytes in the other order if that keeps a few that
+  // aren't worth a stash of their own. To do as well on any image, this has to stash for those too.
+  schedule(order, reads, sizes, spares, if spares.count > 1 { 0 } else { stashing.stash_cost })
+}
+
 fn schedule(
   take order: List<Size>,
   reads: [List<Read>],
   sizes: [SectorSize],
   spares: Spares,
+  stash_cost: Size = stashing.stash_cost,
 ) -> Schedule {
   var turns = List.filled(order.size, Size(0))
   for turn, node in order { turns[node] = turn }
   by_turn = order.map(node => reads[node].map(read => Read { ..read, source: turns[read.source] }))
-  kept_until = stashing.choose(by_turn, order.map(node => sizes[node]), spares)
+  kept_until = stashing.choose(by_turn, order.map(node => sizes[node]), spares, stash_cost)
 
   var lost = 0
   for turn, own in by_turn {

@@ -148,7 +148,7 @@ test "a swap between a large sector and small ones stashes just what fits in a s
 }
 
 test "an image that holds the same content twice just moves down" {
-  (part, spare_count, upload_size): (Size, Count, Size) = each((100_000, 1, 190), (200_000, 0, 232))
+  (part, spare_count, upload_size): (Size, Count, Size) = each((100_000, 1, 172), (200_000, 0, 232))
   image = noise(part) + noise(part)
   plan = make(noise(65_536, seed: 2) + image, image, 16_384, spare_count)
   expect plan_file.encode(plan).size == upload_size
@@ -160,6 +160,28 @@ test "a mask of 0s and 1s is found after it has moved by 8 KB" {
   map = chip_map.parse(samples.stm32_map)
   plan = make_in(noise(8192, seed: 2) + mask, mask, map.area, map.spares)
   expect plan_file.encode(plan).size == 137
+}
+
+test "a mask is found in files that are padded to one size, or whose checksum ends in a blank" {
+  mask = noise(64 * sector).map(byte => byte & 1)
+  (old_end, new_end): (Size, Size) = each((0, 16 * sector), (999, 0))
+  old_image = concat([noise(16 * sector, seed: 2), mask, List.filled(old_end, u8(0xff))])
+  expect literal_size(make(old_image, mask + List.filled(new_end, u8(0xff)), sector, 0)) == 0
+
+  plan = make(concat([noise(16 * sector, seed: 2), mask, [7]]), concat([mask, [0xff]]), sector, 0)
+  expect literal_size(plan) == 0
+}
+
+test "a sector's last few bytes are worth a stash with two spares, whatever is next to it" {
+  // Every other sector can be a fill.
+  var image = noise(100 * sector)
+  if each(false, true) {
+    for pair in 0..50 { image.chunk(2 * pair + 1, sector).fill(u8(pair)) }
+  }
+
+  old_image = noise(sector - 5, seed: 2) + image
+  expect stash_count(make(old_image, image, sector, 1)) == 0
+  expect literal_size(make(old_image, image, sector, 2)) == 0
 }
 
 test "either image may be empty, or end in blank bytes" {

@@ -9,16 +9,22 @@ import ./plans { Count, SectorSize }
 pub data Spares { count: Count, size: SectorSize }
 
 // A stash wears a spare and takes a step, so it has to save more than this many bytes.
-const stash_cost = 4
+pub const stash_cost = 4
 
 // Returns, for each turn, the first turn at which its old sector can't be read. That's the turn
 // itself if it isn't stashed. `sizes` has each turn's sector size, and a sector that's larger than
-// a spare is never stashed. No choice of stashes for this order saves more.
+// a spare is never stashed. No choice of stashes for this order saves more, less the `cost` of
+// each.
 //
 // Each spare is a unit of flow from the first turn to the last. It either idles through a turn, or
 // takes that turn's sector and holds it through one of its late readers. Costs can't be negative,
 // so each turn that's passed has a toll, and what a stash saves comes off that.
-pub fn choose(reads: [List<Read>], sizes: [SectorSize], spares: Spares) -> List<Size> {
+pub fn choose(
+  reads: [List<Read>],
+  sizes: [SectorSize],
+  spares: Spares,
+  cost: Size = stash_cost,
+) -> List<Size> {
   require sizes.size == reads.size
 
   turns = reads.size
@@ -33,7 +39,7 @@ pub fn choose(reads: [List<Read>], sizes: [SectorSize], spares: Spares) -> List<
     toll = min(most_saved, sizes[turn])
     tolls_before.push(tolls_before[turn] + toll)
     flow.add(turn, turn + 1, spares.count, toll)
-    if sizes[turn] <= spares.size { flow.add(turn, holding + turn, 1, stash_cost) }
+    if sizes[turn] <= spares.size { flow.add(turn, holding + turn, 1, cost) }
     for Read { source, saving } in own {
       if source > turn { continue }
       saved[source] += saving

@@ -26,6 +26,12 @@ test "$(wc -c < update.plan)" -lt 500
 timeout 10 "$PROGRAM" run old.bin update.plan --chip stm32.map -o patched.bin > out
 cmp patched.bin new.bin
 
+# 8 KB is deleted before a mask of 0s and 1s.
+head -c 700000 /dev/urandom | LC_ALL=C tr '\000-\377' '[\000*128][\001*128]' > new.bin
+{ seq 9999 | head -c 8192; cat new.bin; } > old.bin
+timeout 10 "$PROGRAM" plan old.bin new.bin update.plan --chip stm32.map > out
+test "$(wc -c < update.plan)" = 137
+
 # A first load of 200 KB needs the spare too.
 : > empty.bin
 head -c 204800 /dev/urandom > first.bin
