@@ -671,6 +671,44 @@ test "plan gives up its stashes if the upload needs the only spare" with scenari
   })
 }
 
+fn spill_between(image: [u8], target: [u8], map: Str) -> CommandResult {
+  scenarios.write_file("old", image)
+  scenarios.write_file("new", target)
+  scenarios.write_file("map", map)
+  run_command("plan old new patch --chip map --spill --no-resets")
+}
+
+test "plan --spill tries a plan with no stashes before it gives up" with scenarios {
+  scenarios.run(main, autostart: false, () => {
+    report = """
+      upload     84 bytes, 2800.0% of the new image
+      flash      1 sector of 16 bytes, 0 spares, and a journal of 33 bytes
+      spill      16 bytes in 1 spare
+      steps      1 rewrite and 0 stashes
+      bytes      0 reused, 3 literal, 13 filled
+
+      """
+
+    expect spill_between("ABCDE", "ADE", "journal 1 64\nimage 1 16\nspare 1 16\nupload 1 68\n")
+      == CommandResult { stdout: report + steady_verdict }
+    expect run_command("run old patch --chip map --spill -o out").exit_code == 0
+    expect read_file_bytes("out") == "ADE".bytes
+  })
+}
+
+test "--spill checks the journal for the last plan, and drops no stash just for it" with scenarios {
+  scenarios.run(main, autostart: false, () => {
+    // The plan has 3 stashes and 3 rewrites, or else just the rewrites.
+    (lines, lack): (Text, Text) = each(
+      ("journal 1 37\nupload 1 9999", "journal needs 38 bytes and has 37"),
+      ("journal 1 34\nupload 1 1", "journal needs 35 bytes and has 34"),
+    )
+
+    expect spill_between(old_image(), new_image(), "image 4 256\nspare 1 256\n{lines}")
+      == error(1, "no room: {lack}")
+  })
+}
+
 type SpareCount = Int where 1 <= it <= 5
 type Extent = Int where 1 <= it <= 200
 
