@@ -161,6 +161,10 @@ pub fn make_spilling(old_image: [u8], new_image: [u8], layout: Layout, map: Chip
   claim map.fits_spill(result, size)
     or not map.fits_upload(size - map.spares.count * map.spares.size)
 
+  // It finds a plan that fits whenever the one with no spares would.
+  spec plain = make_in(old_image, new_image, layout, Spares { ..map.spares, count: 0 })
+  claim if has_room(map, plain) { has_room(map, result) }
+
   var spares = map.spares
   loop {
     decreases spares.count
@@ -178,6 +182,10 @@ pub fn make_spilling(old_image: [u8], new_image: [u8], layout: Layout, map: Chip
 
     spares = left.spares
   }
+}
+
+spec fn has_room(map: ChipMap, plan: Plan) -> Bool {
+  map.fits_spill(plan, plan_file.file_bytes(plan.header, plan.steps).size)
 }
 
 fn changed_sectors(old_slot: [u8], new_slot: [u8], layout: Layout) -> List<Count> {
