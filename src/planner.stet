@@ -149,8 +149,8 @@ fn Job.pieces_by(self, method: Method, sector: Count, is_readable: fn(Int) -> Bo
 }
 
 // Makes a plan that leaves alone the spares that its own upload spills into. With fewer spares the
-// upload may grow and take more of them, so this goes on until they're enough for both, or the
-// upload is too large for them all.
+// upload may grow and take more of them, so this goes on until they're enough for both, or even
+// the plan with no spares is too large.
 pub fn make_spilling(old_image: [u8], new_image: [u8], layout: Layout, map: ChipMap) -> Plan {
   require max(old_image.size, new_image.size) <= layout.slot_size() <= plans.max_slot_size
   require layout.sector_count() <= plans.max_sector_count
@@ -168,6 +168,7 @@ pub fn make_spilling(old_image: [u8], new_image: [u8], layout: Layout, map: Chip
   var spares = map.spares
   loop {
     decreases spares.count
+    invariant spares.size == map.spares.size
 
     plan = make_in(old_image, new_image, layout, spares)
     upload_size = plan_file.encode(plan).size
@@ -176,10 +177,8 @@ pub fn make_spilling(old_image: [u8], new_image: [u8], layout: Layout, map: Chip
       map.fits_spill(plan, upload_size)
     }
 
-    if plan.header.spare_count <= left.spares.count or not left.has_upload_room(upload_size) {
-      return plan
-    }
-
+    is_fit = plan.header.spare_count <= left.spares.count and left.has_upload_room(upload_size)
+    if is_fit or spares.count == 0 { return plan }
     spares = left.spares
   }
 }

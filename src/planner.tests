@@ -370,8 +370,7 @@ test "an upload that grows for the lack of one spare may take another" {
   expect spilling(image, spill_map(4, sizes[4] - 256)) == with_spares(image, 2)
 }
 
-test "planning stops at an upload that's too large for all of the spares" {
+test "planning ends with no spares if an upload is too large for all of them" {
   image = swapped_image(added: 600)
-  expect spilling(image, spill_map(1, 100)) == with_spares(image, 1)
-  expect spilling(image, spill_map(1, 600)) == with_spares(image, 0)
+  expect spilling(image, spill_map(1, each(100, 600))) == with_spares(image, 0)
 }
