@@ -709,6 +709,23 @@ test "--spill checks the journal for the last plan, and drops no stash just for 
   })
 }
 
+test "with --spill, the room that an upload needs counts the spares that it stashes in"
+    with scenarios {
+  scenarios.run(main, autostart: false, () => {
+    // The first needs less with its stashes, and the second without.
+    (size, added, upload_room, needed): (Size, Size, Size, Size) =
+      each((200, 0, 60, 172), (40, 150, 130, 295))
+
+    image = old_image()[..size]
+    target = concat(["ten bytes!", image, old_image()[size..size + added]])
+    chip = "journal 1 64\nimage 4 64\nspare 1 64\n"
+    expect spill_between(image, target, "{chip}upload 1 {upload_room}")
+      == error(1, "no room: upload needs {needed} bytes and has {upload_room + 64}")
+    expect spill_between(image, target, "{chip}upload 1 {needed - 65}").exit_code == 1
+    expect spill_between(image, target, "{chip}upload 1 {needed - 64}").exit_code == 0
+  })
+}
+
 type SpareCount = Int where 1 <= it <= 5
 type Extent = Int where 1 <= it <= 200
 

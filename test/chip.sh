@@ -48,6 +48,15 @@ grep -qF '2 sectors of 131,072 bytes, 0 spares' out
 timeout 10 "$PROGRAM" run old.bin update.plan --chip stm32.map --spill -o patched.bin > out
 cmp patched.bin new.bin
 
+# This one has no room, and then gets just what it asked for.
+head -c 123000 /dev/urandom >> new.bin
+if timeout 10 "$PROGRAM" plan old.bin new.bin update.plan --chip stm32.map --spill 2> err; then
+  exit 1
+fi
+needed=$(tr -d , < err | sed -n 's/.*upload needs \([0-9]*\) bytes and has 262144$/\1/p')
+{ cat stm32.map; echo "upload 1 $((needed - 262144))"; } > roomier.map
+timeout 10 "$PROGRAM" plan old.bin new.bin update.plan --chip roomier.map --spill > out
+
 # This chip has just 1 GiB and 1,048,576 sectors, and each of the image's is a group of its own.
 {
   yes "$(printf 'image 1 15\nimage 1 17')" | head -n 1048572
