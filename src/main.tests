@@ -763,3 +763,45 @@ test "what plan --spill saves leaves its spares to the upload, and run --spill c
     expect read_file_bytes("out") == target
   })
 }
+
+// A saved plan's size, plus the spares that it stashes in.
+fn saved_need(spare_size: Int) -> Int {
+  upload = read_file_bytes("patch") else panic("there's no plan")
+  var spares = Set<Int>()
+  for step in plan_file.decode(upload).steps {
+    if step is :stash(_, spare) { spares.add(spare) }
+  }
+
+  upload.size + spares.size * spare_size
+}
+
+type NearSector = Int where 31 <= it <= 48
+type Insertion = Int where 1 <= it <= 16
+
+test "plan --spill asks for the lesser need of two plans, and that much room is enough" (
+  spare_count: SpareCount,
+  spare_size: NearSector,
+  upload_room: Extent,
+  inserted: Insertion,
+  added: Extent,
+) with scenarios {
+  scenarios.run(main, autostart: false, () => {
+    image = old_image()[..200]
+    target = concat([old_image()[500..500 + inserted], image, old_image()[200..200 + added]])
+    bare = small_chip + "image 10 32\n"
+    chip = "{bare}spare {spare_count} {spare_size}\n"
+    made = spill_between(image, target, "{chip}upload 1 {upload_room}\n")
+    if made.exit_code == 0 { return }
+
+    expect plan_for(chip).exit_code == 0
+    with_all = saved_need(spare_size)
+    expect plan_for(bare).exit_code == 0
+    needed = min(with_all, saved_need(spare_size))
+    room = upload_room + spare_count * spare_size
+    lack = "needs {needed.with_commas()} bytes and has {room.with_commas()}"
+    expect made == error(1, "no room: upload {lack}")
+
+    roomier = "{chip}upload 1 {upload_room}\nupload 1 {needed - room}\n"
+    expect spill_between(image, target, roomier).exit_code == 0
+  })
+}
