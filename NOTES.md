@@ -29,6 +29,8 @@
     plan stashes in it.
 12. What `plan --spill` saves, `run --spill` carries out with the same map and old image.
 13. When a command exits with 0, what it saved is exactly the plan or the image.
+14. When `plan --spill` says that the upload lacks room, adding the difference to the `upload`
+    sectors gives it enough.
 
 These hold with a map or without one, and with sectors of one size or of several.
 
@@ -42,7 +44,8 @@ These hold with a map or without one, and with sectors of one size or of several
   stashes for literal bytes to make one fit, except with `--spill` when the upload lacks room.
 - With `--spill`, a plan that's larger than the `upload` sectors and all the spares together is
   followed by the one with no spares, and by none in between. The journal's room is checked for the
-  last plan that was made, so a short journal alone never makes `plan` drop its stashes.
+  last plan that was made, so a short journal alone never makes `plan` drop its stashes. Once
+  the upload has the room that it asked for, the plan may have stashes, and lack room in the journal.
 - A plan needs all the spares that its header asks for, even if it was made by hand and uses fewer.
 - A slot has just one spelling. An "SLP2" plan is malformed if it has fewer than two groups, an
   empty one, or two neighbors of the same size.

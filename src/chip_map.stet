@@ -132,8 +132,12 @@ pub fn ChipMap.check_room_for(self, plan: Plan, upload_size: Size) fails NoRoom 
   claim (fails NoRoom { role: :journal, .. }) == (32 + plan.steps.size > @journal_size)
   claim succeeds == (32 + plan.steps.size <= @journal_size and @fits_upload(upload_size))
 
-  check_room(:journal, journal.size_needed(plan), @journal_size)
+  @check_journal_for(plan)
   if @upload_room is some(room) { check_room(:upload, upload_size, room) }
+}
+
+pub fn ChipMap.check_journal_for(self, plan: Plan) fails NoRoom {
+  check_room(:journal, journal.size_needed(plan), @journal_size)
 }
 
 fn check_room(role: Role, needed: Size, available: Size) fails NoRoom {

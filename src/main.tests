@@ -650,9 +650,9 @@ test "--spill changes nothing if the upload fits, or has no limit" with scenario
 
 test "plan gives up its stashes if the upload needs the only spare" with scenarios {
   with_small_images(() => {
-    // With its stashes, the plan would have 92 bytes.
+    // With its stashes, the plan would have 92 bytes, and need the spare's 64 too.
     expect spill_with("spare 1 64\nupload 1 91\n")
-      == error(1, "no room: upload needs 166 bytes and has 155")
+      == error(1, "no room: upload needs 156 bytes and has 155")
     expect read_file_bytes("patch") is none
 
     report = """

@@ -1,7 +1,7 @@
 // The ground's side: makes a plan that turns one image into another in place.
 import parallel
 import sha256 { sha256 }
-import ./chip_map { ChipMap }
+import ./chip_map { ChipMap, NoRoom }
 import ./flash
 import ./layouts { Layout }
 import ./matching { Index }
@@ -151,24 +151,41 @@ fn Job.pieces_by(self, method: Method, sector: Count, is_readable: fn(Int) -> Bo
 // Makes a plan that leaves alone the spares that its own upload spills into. With fewer spares the
 // upload may grow and take more of them, so this goes on until they're enough for both, or even
 // the plan with no spares is too large.
-pub fn make_spilling(old_image: [u8], new_image: [u8], layout: Layout, map: ChipMap) -> Plan {
+pub fn make_spilling(old_image: [u8], new_image: [u8], layout: Layout, map: ChipMap) -> Plan
+    fails NoRoom {
   require max(old_image.size, new_image.size) <= layout.slot_size() <= plans.max_slot_size
   require layout.sector_count() <= plans.max_sector_count
-  claim result.header.layout == layout and result.erases_only_changes(old_image, new_image)
+  claim if succeeds {
+    result.header.layout == layout and result.erases_only_changes(old_image, new_image)
+  }
 
-  // It gives up only on an upload that wouldn't fit even if it had every spare.
-  spec size = plan_file.file_bytes(result.header, result.steps).size
-  claim map.fits_spill(result, size)
-    or not map.fits_upload(size - map.spares.count * map.spares.size)
+  claim if succeeds { has_room(map, result) }
 
-  // It finds a plan that fits whenever the one with no spares would.
+  // It gives up only if neither the plan with all of the spares nor the one with none has room.
+  spec usual = make_in(old_image, new_image, layout, map.spares)
   spec plain = make_in(old_image, new_image, layout, Spares { ..map.spares, count: 0 })
-  claim if has_room(map, plain) { has_room(map, result) }
+  claim if fails { not has_room(map, usual) and not has_room(map, plain) }
+  claim if fails NoRoom { role: :upload, needed, available } {
+    needed == min(need_of(usual, map.spares), need_of(plain, map.spares))
+      and map.upload_room == available - map.spares.count * map.spares.size
+  }
 
-  var spares = map.spares
+  // So it wouldn't give up if the `upload` sectors were larger by what it says they lack.
+  claim if fails NoRoom { role: :upload, needed, available } {
+    needed > available and every roomier: ChipMap {
+      if is_roomier_by(needed - available, map, roomier) {
+        has_room(roomier, usual) or has_room(roomier, plain)
+      }
+    }
+  }
+
+  var spares = map.spares, usual_need: Size = 0
   loop {
     decreases spares.count
-    invariant spares.size == map.spares.size
+    invariant spares.size == map.spares.size and spares.count <= map.spares.count
+    invariant if spares != map.spares {
+      usual_need == need_of(usual, map.spares) and not has_room(map, usual)
+    }
 
     plan = make_in(old_image, new_image, layout, spares)
     upload_size = plan_file.encode(plan).size
@@ -177,14 +194,32 @@ pub fn make_spilling(old_image: [u8], new_image: [u8], layout: Layout, map: Chip
       map.fits_spill(plan, upload_size)
     }
 
-    is_fit = plan.header.spare_count <= left.spares.count and left.has_upload_room(upload_size)
-    if is_fit or spares.count == 0 { return plan }
+    room = left.upload_room else return plan
+    if upload_size <= room and plan.header.spare_count <= left.spares.count { return plan }
+
+    need = upload_size + plan.header.spare_count * spares.size
+    if spares == map.spares { usual_need = need }
+    if spares.count == 0 {
+      map.check_journal_for(plan)
+      fail NoRoom { role: :upload, needed: min(usual_need, need), available: room }
+    }
+
     spares = left.spares
   }
 }
 
 spec fn has_room(map: ChipMap, plan: Plan) -> Bool {
   map.fits_spill(plan, plan_file.file_bytes(plan.header, plan.steps).size)
+}
+
+spec fn is_roomier_by(added: Int, map: ChipMap, roomier: ChipMap) -> Bool {
+  roomier.spares == map.spares
+    and map.upload_room is some(room)
+    and roomier.upload_room == room + added
+}
+
+spec fn need_of(plan: Plan, spares: Spares) -> Int {
+  plan_file.file_bytes(plan.header, plan.steps).size + plan.header.spare_count * spares.size
 }
 
 fn changed_sectors(old_slot: [u8], new_slot: [u8], layout: Layout) -> List<Count> {

@@ -370,7 +370,15 @@ test "an upload that grows for the lack of one spare may take another" {
   expect spilling(image, spill_map(4, sizes[4] - 256)) == with_spares(image, 2)
 }
 
-test "planning ends with no spares if an upload is too large for all of them" {
+test "an upload that's too large for all of the spares needs the lesser room of two plans" {
   image = swapped_image(added: 600)
-  expect spilling(image, spill_map(1, each(100, 600))) == with_spares(image, 0)
+  needed = plan_file.encode(with_spares(image, 1)).size + sector
+  expect needed < plan_file.encode(with_spares(image, 0)).size
+
+  upload_room = each(100, 600)
+  expect spilling(image, spill_map(1, upload_room)) fails NoRoom {
+    role: :upload,
+    needed,
+    available: upload_room + sector,
+  }
 }
