@@ -26,8 +26,8 @@ const least_fill = piece_cost + 2
 
 // The offsets in the old image, grouped by the hash of the seed that starts there.
 pub type Index {
-  image: [u8],
-  layout: Layout,
+  image: List<u8>,
+  pub readonly layout: Layout,
   hash_bits: Int where 1 <= it <= 32,
   group_starts: List<u32>,
   offsets: List<u32>,  // ascending within each group
@@ -36,7 +36,7 @@ pub type Index {
 // `size` bytes of the new sector, from `at`, equal those at `source` in the old image.
 data Match { at: Int, source: Int, size: Int }
 
-pub fn Index.new(image: [u8], take layout: Layout) -> Index {
+pub fn Index.new(take image: List<u8>, take layout: Layout) -> Index {
   require image.size <= plans.max_slot_size, image.size == layout.slot_size()
 
   // This is a counting sort, which fills each group from its end.

@@ -50,30 +50,50 @@ pub fn make_in(old_image: [u8], new_image: [u8], layout: Layout, spares: Spares)
   claim result.erases_only_changes(old_image, new_image)
   claim result.header.is_old_image(old_image) and result.header.is_new_image(new_image)
 
+  Job.new(old_image, new_image, layout).best_upload(spares).plan
+}
+
+// The work that doesn't depend on the spares. Each plan sets its header's count of those.
+type Job { header: Header, index: Index, new_slot: List<u8>, search: Draft, splices: List<Draft> }
+
+// The sectors that change, each matched as if the whole old image could always be read.
+data Draft { method: Method, wished: List<Change> }
+
+// Ranges are either searched for, or taken to have stayed or to have moved by one shift.
+type Method = search | splice(shift: Int)
+
+type Upload { plan: Plan, size: Size }
+  claim @size == plan_file.file_bytes(@plan.header, @plan.steps).size
+
+fn Job.new(old_image: [u8], new_image: [u8], layout: Layout) -> Job {
+  require max(old_image.size, new_image.size) <= layout.slot_size() <= plans.max_slot_size
+  require layout.sector_count() <= plans.max_sector_count
+  claim result.header.layout == layout
+  claim result.header.is_old_image(old_image) and result.header.is_new_image(new_image)
+  claim every sector: Count {
+    if result.may_rewrite(sector) { plans.differ_in(old_image, new_image, sector, layout) }
+  }
+
   old_slot = flash.padded(old_image, layout.slot_size())
   new_slot = flash.padded(new_image, layout.slot_size())
-  job = Job {
-    index: Index.new(old_slot, layout),
-    new_slot,
-    changed: changed_sectors(old_slot, new_slot, layout),
-    header: Header {
-      layout,
-      spare_count: 0,
-      new_size: new_image.size,
-      old_digest: sha256(old_slot),
-      new_digest: sha256(new_slot),
-    },
+  header = Header {
+    layout,
+    spare_count: 0,
+    new_size: new_image.size,
+    old_digest: sha256(old_slot),
+    new_digest: sha256(new_slot),
   }
 
-  var best = job.plan_by(:search, spares)
-  for shift in splice_shifts(old_image, new_image) {
-    invariant best.erases_only_changes(old_image, new_image)
+  changed = changed_sectors(old_slot, new_slot, layout)
+  index = Index.new(old_slot, layout)
+  search = Draft.new(:search, changed, index, new_slot)
+  splices = splice_shifts(old_image, new_image)
+    .map(shift => Draft.new(:splice(shift), changed, index, new_slot))
+  Job { header, index, new_slot, search, splices }
+}
 
-    rival = job.plan_by(:splice(shift), spares)
-    if plan_file.encode(rival).size < plan_file.encode(best).size { best = rival }
-  }
-
-  best
+spec fn Job.may_rewrite(self, sector: Int) -> Bool {
+  @search.has(sector) or any splice in @splices { splice.has(sector) }
 }
 
 // If one range was inserted or deleted, what follows it has moved as far as the image's end has.
@@ -89,29 +109,79 @@ fn unpadded_size(image: [u8]) -> Size {
   last + 1
 }
 
-// What all the plans between two images have in common. Each sets its header's count of spares.
-data Job { index: Index, new_slot: [u8], changed: List<Count>, header: Header }
+fn Draft.new(method: Method, changed: [Count], index: Index, new_slot: [u8]) -> Draft {
+  claim every change in result.wished { changed.has(change.sector) }
 
-// Ranges are either searched for, or taken to have stayed or to have moved by one shift.
-type Method = search | splice(shift: Int)
-
-fn Job.plan_by(self, method: Method, spares: Spares) -> Plan {
-  claim result.header == Header { ..@header, spare_count: result.header.spare_count }
-  claim result.header.spare_count <= spares.count
-  claim every step in result.steps {
-    if step is :rewrite(sector, _) { @changed.has(sector) }
-  }
-
-  sector_count = @header.sector_count()
-
-  // First each sector is matched as if the whole old image could always be read.
-  wished = parallel.map(@changed, sector => Change {
+  wished = parallel.map(changed, sector => Change {
     sector,
-    pieces: @pieces_by(method, sector, _ => true),
+    pieces: method.pieces(index, new_slot, sector, _ => true),
   })
 
+  Draft { method, wished }
+}
+
+spec fn Draft.has(self, sector: Int) -> Bool {
+  any change in @wished { change.sector == sector }
+}
+
+// What its upload would take if no read were late, and every number fitted in a byte.
+fn Draft.least_size(self) -> Int {
+  @wished.sum(
+    change => 2 + change.pieces.sum(piece => match piece {
+      :literal(bytes) => 1 + bytes.size
+      :fill(_, _) => 2
+      :reuse(_, _, _) => 1
+    })
+  )
+}
+
+fn Method.pieces(
+  self,
+  index: Index,
+  new_slot: [u8],
+  sector: Count,
+  is_readable: fn(Int) -> Bool,
+) -> List<Piece> {
+  bytes = index.layout.bytes_of(new_slot, sector)
+  match self {
+    :search => index.pieces(sector, bytes, is_readable)
+    :splice(shift) => index.spliced_pieces(sector, bytes, shift, is_readable)
+  }
+}
+
+fn Job.best_upload(self, spares: Spares) -> Upload {
+  claim result.plan.header == Header { ..@header, spare_count: result.plan.header.spare_count }
+  claim result.plan.header.spare_count <= spares.count
+  claim every sector: Count {
+    if result.plan.rewrites(sector) { @may_rewrite(sector) }
+  }
+
+  var best = @upload_of(@search, spares)
+  for splice in @splices {
+    invariant every sector: Count {
+      if best.plan.rewrites(sector) { @may_rewrite(sector) }
+    }
+
+    // One that's nearly all literals is slow to finish, so that's skipped unless it may save 1%.
+    if splice.least_size() > best.size - best.size / 100 { continue }
+    rival = @upload_of(splice, spares)
+    if rival.size < best.size { best = rival }
+  }
+
+  best
+}
+
+fn Job.upload_of(self, draft: Draft, spares: Spares) -> Upload {
+  claim result.plan.header == Header { ..@header, spare_count: result.plan.header.spare_count }
+  claim result.plan.header.spare_count <= spares.count
+  claim every sector: Count {
+    if result.plan.rewrites(sector) { draft.has(sector) }
+  }
+
+  Draft { method, wished } = draft
+  sector_count = @header.sector_count()
   usable = Spares { ..spares, count: min(spares.count, wished.size) }
-  sizes = @changed.map(sector => @header.layout.size_of(sector))
+  sizes = wished.map(change => @header.layout.size_of(change.sector))
   reads = reads_of(wished, sector_count)
   Schedule { order, kept_until, .. } = match method {
     :search => best_schedule(reads, sizes, usable)
@@ -123,29 +193,27 @@ fn Job.plan_by(self, method: Method, spares: Spares) -> Plan {
   // A sector that wanted bytes that will be gone is matched again, against those that will be left.
   turns = turns_of(changes, sector_count)
   changes.parallel_each((turn, edit change) => {
-    invariant every each in changes { @changed.has(each.sector) }
+    invariant every each in changes { draft.has(each.sector) }
 
     is_late = change.pieces.any(
       piece => piece is :reuse(source, _, _) and not can_read(source, turn, turns, kept_until)
     )
     if not is_late { return }
-    change.pieces =
-      @pieces_by(method, change.sector, source => can_read(source, turn, turns, kept_until))
+    change.pieces = method.pieces(
+      @index,
+      @new_slot,
+      change.sector,
+      source => can_read(source, turn, turns, kept_until),
+    )
   })
 
   stashes = stashing.assign_spares(last_needs(changes, turns), usable.count)
   spare_count = min(usable.count, stashes.count(spare => spare is not none))
-  Plan.of(Header { ..@header, spare_count }, steps_of(changes, stashes)) catch e {
+  plan = Plan.of(Header { ..@header, spare_count }, steps_of(changes, stashes)) catch e {
     panic("the planner made a plan that's unsafe: {e}")
   }
-}
 
-fn Job.pieces_by(self, method: Method, sector: Count, is_readable: fn(Int) -> Bool) -> List<Piece> {
-  bytes = @header.layout.bytes_of(@new_slot, sector)
-  match method {
-    :search => @index.pieces(sector, bytes, is_readable)
-    :splice(shift) => @index.spliced_pieces(sector, bytes, shift, is_readable)
-  }
+  Upload { size: plan_file.encode(plan).size, plan }
 }
 
 // Makes a plan that leaves alone the spares that its own upload spills into. With fewer spares the
@@ -179,6 +247,7 @@ pub fn make_spilling(old_image: [u8], new_image: [u8], layout: Layout, map: Chip
     }
   }
 
+  job = Job.new(old_image, new_image, layout)
   var spares = map.spares, usual_need: Size = 0
   loop {
     decreases spares.count
@@ -187,8 +256,7 @@ pub fn make_spilling(old_image: [u8], new_image: [u8], layout: Layout, map: Chip
       usual_need == need_of(usual, map.spares) and not has_room(map, usual)
     }
 
-    plan = make_in(old_image, new_image, layout, spares)
-    upload_size = plan_file.encode(plan).size
+    Upload { plan, size: upload_size } = job.best_upload(spares)
     left = map.spilled(upload_size)
     prove if left.fits_upload(upload_size) and plan.header.spare_count <= left.spares.count {
       map.fits_spill(plan, upload_size)
