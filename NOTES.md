@@ -1,12 +1,6 @@
 # Notes
 
 ## Open questions about the spec
-- What should `--spill` do when the plan would stash in a spare that the upload runs on into? The
-  ticket doesn't say, and that stash would erase part of the plan, against rules 1 and 4. So `plan`
-  plans again with the spares that are left, which may upload more, and `run` refuses such a plan as
-  a misfit.
-- Which spares does the radio fill? A plan's file doesn't say. Its stashes use the map's first
-  spares, so the upload is taken to be in the last ones.
 - Does the bound on an upload's size (see README.md) cover a version whose length changes, as from
   "1.9" to "1.10"? That's taken as a second insertion, so it isn't covered.
 
@@ -25,8 +19,8 @@
 9. Whatever the plan and the resets, no byte of a `keep` or `upload` sector ever changes.
 10. A plan that doesn't fit the chip's map is never saved by `plan`, and is refused by `run` before
     any erase.
-11. A spare that the upload runs on into is an `upload` sector for that update, under rule 9. So no
-    plan stashes in it.
+11. A spare holds a stash or the upload, never both. One that the upload runs on into is an `upload`
+    sector for that update, under rule 9.
 12. What `plan --spill` saves, `run --spill` carries out with the same map and old image.
 13. When a command exits with 0, what it saved is exactly the plan or the image.
 14. When `plan --spill` says that the upload lacks room, adding the difference to the `upload`
@@ -37,6 +31,8 @@ These hold with a map or without one, and with sectors of one size or of several
 ## Other rules
 - The slot is the fewest sectors from the area's start that hold the longer image, with any blank
   bytes that its file ends in. A plan is refused unless its sectors are the area's first ones.
+- A spill takes the map's last spares, and the stashes use its first ones. `plan` plans again with
+  the spares that are left, and `run` refuses a plan that asks for more as a misfit.
 - A sector is stashed only if it's no larger than a spare.
 - Of the plans that `plan` makes for the same spares, it keeps the one with the smallest upload, even
   if that has more stashes and so needs a longer journal.
