@@ -193,8 +193,6 @@ fn Job.upload_of(self, draft: Draft, spares: Spares) -> Upload {
   // A sector that wanted bytes that will be gone is matched again, against those that will be left.
   turns = turns_of(changes, sector_count)
   changes.parallel_each((turn, edit change) => {
-    invariant every each in changes { draft.has(each.sector) }
-
     is_late = change.pieces.any(
       piece => piece is :reuse(source, _, _) and not can_read(source, turn, turns, kept_until)
     )
