@@ -34,14 +34,14 @@ These hold with a map or without one, and with sectors of one size or of several
 - A spill takes the map's last spares, and the stashes use its first ones. `plan` plans again with
   the spares that are left, and `run` refuses a plan that asks for more as a misfit.
 - A sector is stashed only if it's no larger than a spare.
-- Of the plans that `plan` makes for the same spares, it keeps the one with the smallest upload, even
-  if that has more stashes and so needs a longer journal.
+- Of the plans that `plan` makes for the same spares, it keeps the one with the smallest upload,
+  even if that has more stashes and so needs a longer journal.
 - `plan` makes the same plan however much room the journal and the upload have. It doesn't trade
   stashes for literal bytes to make one fit, except with `--spill` when the upload lacks room.
 - With `--spill`, a plan that's larger than the `upload` sectors and all the spares together is
   followed by the one with no spares, and by none in between. The journal's room is checked for the
-  last plan that was made, so a short journal alone never makes `plan` drop its stashes. Once
-  the upload has the room that it asked for, the plan may have stashes, and lack room in the journal.
+  last plan that was made, so a short journal alone never makes `plan` drop its stashes. Once the
+  upload has the room that it asked for, the plan may have stashes, and lack room in the journal.
 - A plan needs all the spares that its header asks for, even if it was made by hand and uses fewer.
 - A slot has just one spelling. An "SLP2" plan is malformed if it has fewer than two groups, an
   empty one, or two neighbors of the same size.

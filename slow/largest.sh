@@ -1,5 +1,5 @@
 #!/bin/sh
-# Runs the built program, $PROGRAM, on the largest image. It needs about 13 GB of memory, and 5 GB
+# Runs the built program, $PROGRAM, on the largest image. It needs about 14 GB of memory, and 5 GB
 # of room in the working folder.
 set -eu
 
