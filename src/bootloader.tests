@@ -1,4 +1,3 @@
-import random
 import ./flash { Cut, Tear, blank }
 import ./layouts { Layout }
 import ./plan_file
@@ -240,8 +239,7 @@ type Release { size: ImageSize, rotation: ImageSize, reset_after: u8, tear: Tear
 
 // Releases are rotations of the same bytes, so that their plans need stashes.
 fn Release.image(self) -> List<u8> {
-  var rng = random.new(1)
-  var image = rng.bytes(@size)
+  var image = samples.noise(@size)
   image.rotate_left(min(@rotation, @size))
   image
 }

@@ -54,17 +54,16 @@ pub fn is_blank(bytes: [u8]) -> Bool {
   common == blank
 }
 
-// The seed decides which bytes and bits a torn operation changes.
 pub fn Chip.new(
   take blocks: List<List<u8>>,
   image_sectors: Size,
   spare_sectors: Size,
   page_size: Size,
-  seed: Int = 0,
 ) -> Chip {
   require page_size > 0
 
-  power = Power { cut: none, rng: random.new(seed) }
+  // With a fixed seed, the same cuts always tear the same bytes and bits.
+  power = Power { cut: none, rng: random.new(0) }
   Chip { blocks, image_sectors, spare_sectors, page_size, power }
 }
 

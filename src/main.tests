@@ -1,13 +1,10 @@
 // These tests run the real main on a simulated machine.
 import codec
-import random
 import sha256
 import server/scenarios { CommandResult, check_all_or_nothing, read_file_bytes, run_command }
+import ./samples { noise }
 
-fn old_image() -> List<u8> {
-  var rng = random.new(1)
-  rng.bytes(1000)
-}
+fn old_image() -> List<u8> { noise(1000) }
 
 fn new_image() -> List<u8> {
   concat([old_image()[..300], "ten bytes!", old_image()[300..]])
@@ -540,8 +537,8 @@ test "a deletion before a mask fits where random bytes would" with scenarios {
 
       """
 
-    var rng = random.new(1)
-    image = rng.bytes(2048) + rng.bytes(6144).map(byte => '0' + (byte & 1))
+    var image = noise(8192)
+    for edit byte in image[2048..] { byte = '0' + (byte & 1) }
     expect plan_deletion(image, 2048, "journal 1 64\nimage 8 1024\nspare 1 1024\nupload 1 114\n")
       == CommandResult { stdout: report + steady_verdict }
   })

@@ -1,10 +1,5 @@
 import random
-import ./samples
-
-fn noise(size: Size) -> List<u8> {
-  var rng = random.new(1)
-  rng.bytes(size)
-}
+import ./samples { noise }
 
 fn index_of(image: [u8]) -> Index { Index.new(image, Layout.uniform(64, image.size / 64)) }
 

@@ -1,8 +1,4 @@
-fn graph_of(count: Size, edges: [(Int, Int, Int)]) -> List<List<Read>> {
-  var reads = List.filled(count, List<Read>())
-  for (reader, source, saving) in edges { reads[reader].push(Read { source, saving }) }
-  reads
-}
+import ./samples { graph_of }
 
 test "code that moves up is written from the top, and code that moves down from the bottom" {
   expect order(graph_of(3, [(1, 0, 9), (1, 1, 90), (2, 1, 9), (2, 2, 90)])) == [2, 1, 0]

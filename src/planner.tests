@@ -1,13 +1,8 @@
 import random
-import ./samples
+import ./samples { noise }
 import ./simulation
 
 const sector = 256
-
-fn noise(size: Size, seed: Int = 1) -> List<u8> {
-  var rng = random.new(seed)
-  rng.bytes(size)
-}
 
 // Makes a plan, and checks that what's uploaded makes the new image whatever resets there are.
 fn checked(

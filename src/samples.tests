@@ -1,8 +1,24 @@
-// A small update that's worked out by hand, for the tests of several modules.
+// Inputs that the tests of several modules share.
+import random
 import sha256
 import ./layouts { Group, Layout }
+import ./ordering { Read }
 import ./plans { Header, Plan, Step }
 
+// Random bytes, which are the same for the same seed.
+pub fn noise(size: Size, seed: Int = 1) -> List<u8> {
+  var rng = random.new(seed)
+  rng.bytes(size)
+}
+
+// Each edge is a reader, its source, and what the read saves.
+pub fn graph_of(count: Size, edges: [(Int, Int, Int)]) -> List<List<Read>> {
+  var reads = List.filled(count, List<Read>())
+  for (reader, source, saving) in edges { reads[reader].push(Read { source, saving }) }
+  reads
+}
+
+// A small update that's worked out by hand.
 pub const old_image = "abcdefghijklmnop"
 pub const new_image = "efghabcd??ijmnop"
 

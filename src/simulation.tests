@@ -59,8 +59,7 @@ test "the resets and the flash are those that whole boots would give" (
   has_spare: Bool,
   tear: Tear,
 ) {
-  var rng = random.new(1)
-  image = rng.bytes(100)
+  image = samples.noise(100)
   rotated = concat([image[rotation..], "new", image[..rotation]])
   plan = planner.make(image, rotated, sector_size, spare_count: if has_spare { 1 } else { 0 })
   expect_same_as_whole_boots(load(plan, image, page_size), plan, tear)

@@ -1,8 +1,4 @@
-fn graph_of(count: Size, edges: [(Int, Int, Int)]) -> List<List<Read>> {
-  var reads = List.filled(count, List<Read>())
-  for (reader, source, saving) in edges { reads[reader].push(Read { source, saving }) }
-  reads
-}
+import ./samples { graph_of }
 
 // Chooses among sectors of one size, which fit the spares.
 fn choose_alike(reads: [List<Read>], count: Count) -> List<Size> {
