@@ -10,13 +10,27 @@ fn new_image() -> List<u8> {
   concat([old_image()[..300], "ten bytes!", old_image()[300..]])
 }
 
-fn with_images(scene: fn()) {
+// Runs the scene on a machine whose files `old` and `new` hold these images.
+fn with_files(old_bytes: [u8], new_bytes: [u8], scene: fn()) {
   scenarios.run(main, autostart: false, () => {
-    scenarios.write_file("old", old_image())
-    scenarios.write_file("new", new_image())
+    scenarios.write_file("old", old_bytes)
+    scenarios.write_file("new", new_bytes)
     scene()
   })
 }
+
+fn with_images(scene: fn()) { with_files(old_image(), new_image(), scene) }
+
+// Runs a command with this map, and with no resets.
+fn on_chip(map: Str, command: Str = "plan old new patch") -> CommandResult {
+  scenarios.write_file("map", map)
+  run_command("{command} --chip map --no-resets")
+}
+
+fn contents_of(path: Str) -> List<u8> { read_file_bytes(path) else panic("there's no file {path}") }
+
+const plan_spill = "plan old new patch --spill"
+const run_spill = "run old patch --spill"
 
 const make_patch = "plan old new patch --sector-size 256"
 
@@ -37,7 +51,7 @@ test "plan saves a plan that survived its resets" with scenarios {
     // Four runs tear all 20 operations. A step whose mark is lost costs one more reset.
     verdict = "simulated  the image matches the target after 91 resets\n"
     expect run_command(make_patch) == CommandResult { stdout: summary + verdict }
-    plan = plan_file.decode(read_file_bytes("patch") else panic("there's no plan"))
+    plan = plan_file.decode(contents_of("patch"))
     expect simulation.run_once(plan, old_image(), 256).image == new_image()
 
     expect run_command("{make_patch} --no-resets").stdout.ends_with("after no resets\n")
@@ -95,8 +109,7 @@ test "plan writes nothing if its arguments are wrong" with scenarios {
 const blank_image = "the new image is empty or blank"
 
 test "plan refuses the empty or blank image that a failed build leaves" with scenarios {
-  with_images(() => {
-    scenarios.write_file("new", List.filled(each(0, 5000), u8(0xff)))
+  with_files(old_image(), List.filled(each(0, 5000), u8(0xff)), () => {
     expect run_command("plan old new patch") == error(2, blank_image)
     expect run_command("show patch") == error(2, "\"patch\": no such file or folder")
 
@@ -106,18 +119,16 @@ test "plan refuses the empty or blank image that a failed build leaves" with sce
 }
 
 test "a blank image is refused as blank, even if it has too many sectors" with scenarios {
-  with_images(() => {
-    scenarios.write_file("new", List.filled(plans.max_sector_count + 1, u8(0xff)))
+  with_files(old_image(), List.filled(plans.max_sector_count + 1, u8(0xff)), () => {
     expect run_command("plan old new patch --sector-size 1") == error(2, blank_image)
   })
 }
 
 test "one byte that isn't blank is enough, and the old image may have none" with scenarios {
-  with_images(() => {
-    var image = List.filled(1000, u8(0xff))
-    scenarios.write_file("old", image[..each(0, 1000)])
-    image[each(0, 500, 999)] = 0xfe
-    scenarios.write_file("new", image)
+  blank = List.filled(each(0, 1000), u8(0xff))
+  var image = List.filled(1000, u8(0xff))
+  image[each(0, 500, 999)] = 0xfe
+  with_files(blank, image, () => {
     expect run_command(make_patch).exit_code == 0
     expect run_command("run old patch -o out").exit_code == 0
     expect read_file_bytes("out") == image
@@ -125,9 +136,7 @@ test "one byte that isn't blank is enough, and the old image may have none" with
 }
 
 test "a first load can be a single byte" with scenarios {
-  with_images(() => {
-    scenarios.write_file("old", "")
-    scenarios.write_file("new", "x")
+  with_files("", "x", () => {
     report = """
       upload     82 bytes, 8200.0% of the new image
       flash      1 sector of 16 bytes, 0 spares, and a journal of 33 bytes
@@ -159,9 +168,7 @@ fn numbers(first: Int, last: Int) -> Text {
 }
 
 test "a failed build leaves the last good plan as it was" with scenarios {
-  scenarios.run(main, autostart: false, () => {
-    scenarios.write_file("old", numbers(1, 200))
-    scenarios.write_file("new", numbers(1, 50) + "a new line\n" + numbers(51, 200))
+  with_files(numbers(1, 200), numbers(1, 50) + "a new line\n" + numbers(51, 200), () => {
     scenarios.write_file("failed", "")
     options = "--sector-size 128 --page-size 8"
     report = """
@@ -239,7 +246,7 @@ test "run refuses a wrong image or a damaged plan, and writes nothing" with scen
 
     expect run_command("run old new -o out") == error(1, "{refused}: it isn't a plan")
 
-    patch = read_file_bytes("patch") else panic("there's no plan")
+    patch = contents_of("patch")
     scenarios.write_file("patch", patch[..patch.size - 1])
     expect run_command("run old patch -o out")
       == error(1, "{refused}: the plan is damaged or incomplete: its checksum is wrong")
@@ -249,7 +256,7 @@ test "run refuses a wrong image or a damaged plan, and writes nothing" with scen
 
 test "run says why it refuses a plan that would erase what it needs" with scenarios {
   with_patch(() => {
-    plan = plan_file.decode(read_file_bytes("patch") else panic("there's no plan"))
+    plan = plan_file.decode(contents_of("patch"))
     scenarios.write_file("patch", plan_file.write(plan.header, plan.steps[1..]))
     reason = "the plan is unsafe: it would erase old sector 3 while it's still needed"
     expect run_command("run old patch -o out") == error(1, "refused before any erase: {reason}")
@@ -259,7 +266,7 @@ test "run says why it refuses a plan that would erase what it needs" with scenar
 
 test "run refuses a plan whose size was cut down, although its checksum is right" with scenarios {
   with_patch(() => {
-    plan = plan_file.decode(read_file_bytes("patch") else panic("there's no plan"))
+    plan = plan_file.decode(contents_of("patch"))
     header = plans.Header { ..plan.header, new_size: each(0, 100, new_image().size - 1) }
     scenarios.write_file("patch", plan_file.encode(Plan.of(header, plan.steps)))
     reason = "the plan's steps wouldn't make the image that it names"
@@ -400,20 +407,12 @@ test "plan doesn't take a map with the options that it replaces, or write over i
   })
 }
 
+const small_image = "NqVwYS81VP7Hb1DX8pPd5khxE3pyIgKpaUnArl63XykWZeiN"
+  + "NCiia3anXn9k3ksu9mI4ROnl89Sm995ytbxAk7jqevt0MLaM"
+
 // Two images of 96 bytes, which differ in their first 16 and in their last 64.
 fn with_small_images(scene: fn()) {
-  scenarios.run(main, autostart: false, () => {
-    image = "NqVwYS81VP7Hb1DX8pPd5khxE3pyIgKpaUnArl63XykWZeiN"
-      + "NCiia3anXn9k3ksu9mI4ROnl89Sm995ytbxAk7jqevt0MLaM"
-    scenarios.write_file("old", image)
-    scenarios.write_file("new", image.replace("YS8", "Y*8").replace("iia", "ii!"))
-    scene()
-  })
-}
-
-fn plan_for(map: Str) -> CommandResult {
-  scenarios.write_file("map", map)
-  run_command("plan old new patch --chip map --no-resets")
+  with_files(small_image, small_image.replace("YS8", "Y*8").replace("iia", "ii!"), scene)
 }
 
 const steady_verdict = "simulated  the image matches the target after no resets\n"
@@ -443,7 +442,7 @@ test "a plan for sectors of several sizes is shown, and runs on a chip that has 
 
       """
 
-    expect plan_for(map) == CommandResult { stdout: report + steady_verdict }
+    expect on_chip(map) == CommandResult { stdout: report + steady_verdict }
     expect run_command("show patch").stdout.starts_with(report)
     expect run_command("run old patch --chip map --no-resets")
       == CommandResult { stdout: steady_verdict }
@@ -454,7 +453,7 @@ test "a plan for sectors of several sizes is shown, and runs on a chip that has 
     expect run_command("run new patch --chip other") == error(1, misfit)
 
     good = read_file_bytes("patch")
-    expect plan_for("keep 2 16\njournal 1 64\nimage 2 16\nimage 3 64\nspare 1 64\nupload 1 91\n")
+    expect on_chip("keep 2 16\njournal 1 64\nimage 2 16\nimage 3 64\nspare 1 64\nupload 1 91\n")
       == error(1, "no room: upload needs 92 bytes and has 91")
     expect read_file_bytes("patch") == good
   })
@@ -471,7 +470,7 @@ test "a sector that's larger than the spare is uploaded" with scenarios {
       """
 
     map = "keep 2 16\nspare 1 16\nimage 2 16\nimage 1 64\njournal 1 35\nupload 1 100\nupload 1 53\n"
-    expect plan_for(map) == CommandResult { stdout: report + steady_verdict }
+    expect on_chip(map) == CommandResult { stdout: report + steady_verdict }
   })
 }
 
@@ -485,34 +484,27 @@ test "sectors past the slot don't count among its groups" with scenarios {
 
       """
 
-    expect plan_for("keep 1 16\nimage 3 32\nimage 1 128\nspare 1 128\njournal 1 64\n")
+    expect on_chip("keep 1 16\nimage 3 32\nimage 1 128\nspare 1 128\njournal 1 64\n")
       == CommandResult { stdout: report + steady_verdict }
   })
 }
 
 test "plan refuses a wrong map, and one that's too small for a grown image" with scenarios {
   with_small_images(() => {
-    expect plan_for(
-      "keep 1 16\nimage 2 16\n\n# the settings\nkeep 1 16\nimage 1 64\njournal 1 64\n"
-    ) == error(2, "the map is wrong at line 6: the image's sectors have to be adjacent")
+    expect on_chip("keep 1 16\nimage 2 16\n\n# the settings\nkeep 1 16\nimage 1 64\njournal 1 64\n")
+      == error(2, "the map is wrong at line 6: the image's sectors have to be adjacent")
 
-    image = read_file_bytes("new") else panic("there's no image")
+    image = contents_of("new")
     scenarios.write_file("new", concat([image, "x".repeat(1000)]))
-    expect plan_for("journal 1 16\nimage 1 64\nimage 1 1024\nupload 1 16\n")
+    expect on_chip("journal 1 16\nimage 1 64\nimage 1 1024\nupload 1 16\n")
       == error(1, "no room: image needs 1,096 bytes and has 1,088")
     expect read_file_bytes("patch") is none
   })
 }
 
-// The new image is the old one without its first `size` bytes.
-fn plan_deletion(image: [u8], size: Size, map: Str) -> CommandResult {
-  scenarios.write_file("old", image)
-  scenarios.write_file("new", image[size..])
-  plan_for(map)
-}
-
 test "a deletion before the same content twice fits where random bytes would" with scenarios {
-  with_images(() => {
+  image = concat([old_image()[..288], old_image()[128..352]])
+  with_files(image, image[128..], () => {
     report = """
       upload     113 bytes, 29.4% of the new image
       flash      8 sectors of 64 bytes, 0 spares, and a journal of 40 bytes
@@ -521,14 +513,15 @@ test "a deletion before the same content twice fits where random bytes would" wi
 
       """
 
-    image = concat([old_image()[..288], old_image()[128..352]])
-    expect plan_deletion(image, 128, "journal 1 64\nimage 8 64\nspare 1 64\nupload 1 113\n")
+    expect on_chip("journal 1 64\nimage 8 64\nspare 1 64\nupload 1 113\n")
       == CommandResult { stdout: report + steady_verdict }
   })
 }
 
 test "a deletion before a mask fits where random bytes would" with scenarios {
-  with_images(() => {
+  var image = noise(8192)
+  for edit byte in image[2048..] { byte = '0' + (byte & 1) }
+  with_files(image, image[2048..], () => {
     report = """
       upload     114 bytes, 1.9% of the new image
       flash      8 sectors of 1,024 bytes, 0 spares, and a journal of 40 bytes
@@ -537,9 +530,7 @@ test "a deletion before a mask fits where random bytes would" with scenarios {
 
       """
 
-    var image = noise(8192)
-    for edit byte in image[2048..] { byte = '0' + (byte & 1) }
-    expect plan_deletion(image, 2048, "journal 1 64\nimage 8 1024\nspare 1 1024\nupload 1 114\n")
+    expect on_chip("journal 1 64\nimage 8 1024\nspare 1 1024\nupload 1 114\n")
       == CommandResult { stdout: report + steady_verdict }
   })
 }
@@ -579,19 +570,8 @@ test "--spill needs a map" with scenarios {
 
 const small_chip = "keep 1 16\njournal 1 64\nimage 2 16\nimage 1 64\n"
 
-fn spill_with(lines: Str, command: Str = "plan old new patch") -> CommandResult {
-  scenarios.write_file("map", small_chip + lines)
-  run_command("{command} --chip map --spill --no-resets")
-}
-
 // Its plan has 185 bytes.
-fn with_first_load(scene: fn()) {
-  with_small_images(() => {
-    scenarios.write_file("new", read_file_bytes("old") else panic("there's no image"))
-    scenarios.write_file("old", "")
-    scene()
-  })
-}
+fn with_first_load(scene: fn()) { with_files("", small_image, scene) }
 
 test "a first load runs on into as few spares as will hold it" with scenarios {
   with_first_load(() => {
@@ -609,10 +589,11 @@ test "a first load runs on into as few spares as will hold it" with scenarios {
 
       """
 
-    expect spill_with(lines) == CommandResult { stdout: report + steady_verdict }
-    expect spill_with(lines, "run old patch") == CommandResult { stdout: steady_verdict }
+    expect on_chip(small_chip + lines, plan_spill)
+      == CommandResult { stdout: report + steady_verdict }
+    expect on_chip(small_chip + lines, run_spill) == CommandResult { stdout: steady_verdict }
     expect run_command("run old patch --chip map --no-resets") == error(1, misfit)
-    expect spill_with("upload 1 104\nspare 2 40\n", "run old patch") == error(1, misfit)
+    expect on_chip(small_chip + "upload 1 104\nspare 2 40\n", run_spill) == error(1, misfit)
     expect run_command("show patch").stdout
       .starts_with(report.replace("spill      {spill}\n", "") + "old slot")
   })
@@ -620,9 +601,9 @@ test "a first load runs on into as few spares as will hold it" with scenarios {
 
 test "the room that an upload lacks counts the spares only with --spill" with scenarios {
   with_first_load(() => {
-    expect spill_with(each("upload 1 104\nspare 2 40\n", "upload 1 184\n"))
+    expect on_chip(small_chip + each("upload 1 104\nspare 2 40\n", "upload 1 184\n"), plan_spill)
       == error(1, "no room: upload needs 185 bytes and has 184")
-    expect plan_for(small_chip + "upload 1 104\nspare 3 40\n")
+    expect on_chip(small_chip + "upload 1 104\nspare 3 40\n")
       == error(1, "no room: upload needs 185 bytes and has 104")
     expect read_file_bytes("patch") is none
   })
@@ -639,16 +620,17 @@ test "--spill changes nothing if the upload fits, or has no limit" with scenario
       """
 
     lines = each("spare 1 64\nupload 1 92\n", "spare 1 64\n")
-    expect spill_with(lines) == CommandResult { stdout: report + steady_verdict }
+    expect on_chip(small_chip + lines, plan_spill)
+      == CommandResult { stdout: report + steady_verdict }
     saved = read_file_bytes("patch")
-    expect plan_for(small_chip + lines).exit_code == 0 and read_file_bytes("patch") == saved
+    expect on_chip(small_chip + lines).exit_code == 0 and read_file_bytes("patch") == saved
   })
 }
 
 test "plan gives up its stashes if the upload needs the only spare" with scenarios {
   with_small_images(() => {
     // With its stashes, the plan would have 92 bytes, and need the spare's 64 too.
-    expect spill_with("spare 1 64\nupload 1 91\n")
+    expect on_chip(small_chip + "spare 1 64\nupload 1 91\n", plan_spill)
       == error(1, "no room: upload needs 156 bytes and has 155")
     expect read_file_bytes("patch") is none
 
@@ -662,21 +644,16 @@ test "plan gives up its stashes if the upload needs the only spare" with scenari
       """
 
     lines = "spare 1 75\nupload 1 91\n"
-    expect spill_with(lines) == CommandResult { stdout: report + steady_verdict }
-    expect spill_with(lines, "run old patch -o out") == CommandResult { stdout: steady_verdict }
+    expect on_chip(small_chip + lines, plan_spill)
+      == CommandResult { stdout: report + steady_verdict }
+    expect on_chip(small_chip + lines, "{run_spill} -o out")
+      == CommandResult { stdout: steady_verdict }
     expect read_file_bytes("out") == read_file_bytes("new")
   })
 }
 
-fn spill_between(image: [u8], target: [u8], map: Str) -> CommandResult {
-  scenarios.write_file("old", image)
-  scenarios.write_file("new", target)
-  scenarios.write_file("map", map)
-  run_command("plan old new patch --chip map --spill --no-resets")
-}
-
 test "plan --spill tries a plan with no stashes before it gives up" with scenarios {
-  scenarios.run(main, autostart: false, () => {
+  with_files("ABCDE", "ADE", () => {
     report = """
       upload     84 bytes, 2800.0% of the new image
       flash      1 sector of 16 bytes, 0 spares, and a journal of 33 bytes
@@ -686,7 +663,7 @@ test "plan --spill tries a plan with no stashes before it gives up" with scenari
 
       """
 
-    expect spill_between("ABCDE", "ADE", "journal 1 64\nimage 1 16\nspare 1 16\nupload 1 68\n")
+    expect on_chip("journal 1 64\nimage 1 16\nspare 1 16\nupload 1 68\n", plan_spill)
       == CommandResult { stdout: report + steady_verdict }
     expect run_command("run old patch --chip map --spill -o out").exit_code == 0
     expect read_file_bytes("out") == "ADE".bytes
@@ -694,32 +671,31 @@ test "plan --spill tries a plan with no stashes before it gives up" with scenari
 }
 
 test "--spill checks the journal for the last plan, and drops no stash just for it" with scenarios {
-  scenarios.run(main, autostart: false, () => {
+  with_images(() => {
     // The plan has 3 stashes and 3 rewrites, or else just the rewrites.
     (lines, lack): (Text, Text) = each(
       ("journal 1 37\nupload 1 9999", "journal needs 38 bytes and has 37"),
       ("journal 1 34\nupload 1 1", "journal needs 35 bytes and has 34"),
     )
 
-    expect spill_between(old_image(), new_image(), "image 4 256\nspare 1 256\n{lines}")
-      == error(1, "no room: {lack}")
+    expect on_chip("image 4 256\nspare 1 256\n{lines}", plan_spill) == error(1, "no room: {lack}")
   })
 }
 
 test "with --spill, the room that an upload needs counts the spares that it stashes in"
     with scenarios {
-  scenarios.run(main, autostart: false, () => {
-    // The first needs less with its stashes, and the second without.
-    (size, added, upload_room, needed): (Size, Size, Size, Size) =
-      each((200, 0, 60, 172), (40, 150, 130, 295))
+  // The first needs less with its stashes, and the second without.
+  (size, added, upload_room, needed): (Size, Size, Size, Size) =
+    each((200, 0, 60, 172), (40, 150, 130, 295))
 
-    image = old_image()[..size]
-    target = concat(["ten bytes!", image, old_image()[size..size + added]])
+  image = old_image()[..size]
+  target = concat(["ten bytes!", image, old_image()[size..size + added]])
+  with_files(image, target, () => {
     chip = "journal 1 64\nimage 4 64\nspare 1 64\n"
-    expect spill_between(image, target, "{chip}upload 1 {upload_room}")
+    expect on_chip("{chip}upload 1 {upload_room}", plan_spill)
       == error(1, "no room: upload needs {needed} bytes and has {upload_room + 64}")
-    expect spill_between(image, target, "{chip}upload 1 {needed - 65}").exit_code == 1
-    expect spill_between(image, target, "{chip}upload 1 {needed - 64}").exit_code == 0
+    expect on_chip("{chip}upload 1 {needed - 65}", plan_spill).exit_code == 1
+    expect on_chip("{chip}upload 1 {needed - 64}", plan_spill).exit_code == 0
   })
 }
 
@@ -733,19 +709,17 @@ test "what plan --spill saves leaves its spares to the upload, and run --spill c
   rotation: Extent,
   added: Extent,
 ) with scenarios {
-  scenarios.run(main, autostart: false, () => {
-    image = old_image()[..200]
-    target = concat([image[rotation..], image[..rotation], old_image()[200..200 + added]])
-    scenarios.write_file("old", image)
-    scenarios.write_file("new", target)
+  image = old_image()[..200]
+  target = concat([image[rotation..], image[..rotation], old_image()[200..200 + added]])
+  with_files(image, target, () => {
     lines = "image 10 32\nspare {spare_count} {spare_size}\nupload 1 {upload_room}\n"
-    made = spill_with(lines)
+    made = on_chip(small_chip + lines, plan_spill)
     upload = read_file_bytes("patch") else {
       room = upload_room + spare_count * spare_size
       expect made.exit_code == 1 and made.stderr.ends_with(" and has {room.with_commas()}\n")
 
       // Not even a plan with no stashes would have fitted.
-      _ = plan_for(small_chip + "image 10 32\n")
+      _ = on_chip(small_chip + "image 10 32\n")
       expect read_file_bytes("patch") is some(plain) and plain.size > room
       return
     }
@@ -763,7 +737,7 @@ test "what plan --spill saves leaves its spares to the upload, and run --spill c
 
 // A saved plan's size, plus the spares that it stashes in.
 fn saved_need(spare_size: Int) -> Int {
-  upload = read_file_bytes("patch") else panic("there's no plan")
+  upload = contents_of("patch")
   var spares = Set<Int>()
   for step in plan_file.decode(upload).steps {
     if step is :stash(_, spare) { spares.add(spare) }
@@ -782,23 +756,23 @@ test "plan --spill asks for the lesser need of two plans, and that much room is 
   inserted: Insertion,
   added: Extent,
 ) with scenarios {
-  scenarios.run(main, autostart: false, () => {
-    image = old_image()[..200]
-    target = concat([old_image()[500..500 + inserted], image, old_image()[200..200 + added]])
+  image = old_image()[..200]
+  target = concat([old_image()[500..500 + inserted], image, old_image()[200..200 + added]])
+  with_files(image, target, () => {
     bare = small_chip + "image 10 32\n"
     chip = "{bare}spare {spare_count} {spare_size}\n"
-    made = spill_between(image, target, "{chip}upload 1 {upload_room}\n")
+    made = on_chip("{chip}upload 1 {upload_room}\n", plan_spill)
     if made.exit_code == 0 { return }
 
-    expect plan_for(chip).exit_code == 0
+    expect on_chip(chip).exit_code == 0
     with_all = saved_need(spare_size)
-    expect plan_for(bare).exit_code == 0
+    expect on_chip(bare).exit_code == 0
     needed = min(with_all, saved_need(spare_size))
     room = upload_room + spare_count * spare_size
     lack = "needs {needed.with_commas()} bytes and has {room.with_commas()}"
     expect made == error(1, "no room: upload {lack}")
 
     roomier = "{chip}upload 1 {upload_room}\nupload 1 {needed - room}\n"
-    expect spill_between(image, target, roomier).exit_code == 0
+    expect on_chip(roomier, plan_spill).exit_code == 0
   })
 }
