@@ -3,8 +3,8 @@ import codec
 import sha256
 import server/scenarios { CommandResult, read_file_bytes, run_command }
 import ./command_tests/scenes {
-  contents_of, error, exact_map, make_patch, new_image, old_image, upload_for, with_files,
-  with_images, with_patch,
+  contents_of, error, exact_map, make_patch, new_image, old_image, plan_swap, steady_verdict,
+  upload_for, with_files, with_images, with_patch, with_swap,
 }
 
 const summary = """
@@ -61,6 +61,55 @@ test "show lists the steps" with scenarios {
       """
 
     expect run_command("show patch") == CommandResult { stdout: summary + listing }
+  })
+}
+
+test "a swap takes one stash, or with no spares a literal sector" with scenarios {
+  with_swap(() => {
+    stashed = """
+      upload     84 bytes, 140.0% of the new image
+      flash      4 sectors of 16 bytes, 1 spare, and a journal of 35 bytes
+      steps      2 rewrites and 1 stash
+      bytes      32 reused, 0 literal, 0 filled
+
+      """
+
+    listing = """
+      old slot   fd564a840fc17816b6144f36ed2b8c57d0274a131369257d6e7b4f49b67e097f
+      new slot   3da513bdbe4cddcfb6e686ea608e2ff693f25d581789eaed52a03cfe05d12599
+      step 0     stash sector 0 in spare 0
+      step 1     rewrite sector 0: 16 reused, 0 literal, 0 filled; reads 1
+      step 2     rewrite sector 1: 16 reused, 0 literal, 0 filled; reads 0 (in spare 0)
+
+      """
+
+    expect run_command(plan_swap) == CommandResult { stdout: stashed + steady_verdict }
+    expect run_command("show patch") == CommandResult { stdout: stashed + listing }
+
+    plain = """
+      upload     99 bytes, 165.0% of the new image
+      flash      4 sectors of 16 bytes, 0 spares, and a journal of 34 bytes
+      steps      2 rewrites and 0 stashes
+      bytes      16 reused, 16 literal, 0 filled
+
+      """
+
+    expect run_command("{plan_swap} --spares 0") == CommandResult { stdout: plain + steady_verdict }
+  })
+}
+
+test "the same image twice gives a plan with no steps" with scenarios {
+  with_swap(() => {
+    report = """
+      upload     76 bytes, 126.7% of the new image
+      flash      4 sectors of 16 bytes, 0 spares, and a journal of 32 bytes
+      steps      0 rewrites and 0 stashes
+      bytes      0 reused, 0 literal, 0 filled
+
+      """
+
+    expect run_command("plan old old patch --sector-size 16 --no-resets")
+      == CommandResult { stdout: report + steady_verdict }
   })
 }
 

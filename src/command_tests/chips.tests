@@ -3,7 +3,7 @@ import server/scenarios { CommandResult, read_file_bytes, run_command }
 import ../samples { noise }
 import ./scenes {
   contents_of, error, exact_map, make_patch, misfit, new_image, old_image, on_chip, steady_verdict,
-  with_files, with_images, with_patch, with_small_images,
+  with_files, with_images, with_patch, with_small_images, with_swap,
 }
 
 test "a slot of one size gives the very file that the options give" with scenarios {
@@ -101,6 +101,13 @@ test "plan names the first of the image, the journal and the upload to lack room
     scenarios.write_file("map", map)
     expect run_command("plan old new patch --chip map") == error(1, "no room: {lack}")
     expect read_file_bytes("patch") is none
+  })
+}
+
+test "plan doesn't drop a stash to fit a journal that's one byte short" with scenarios {
+  with_swap(() => {
+    expect on_chip("journal 1 34\nimage 4 16\nspare 1 16\n")
+      == error(1, "no room: journal needs 35 bytes and has 34")
   })
 }
 

@@ -2,7 +2,7 @@
 import server/scenarios { read_file_bytes, run_command }
 import ../plan_file
 import ../plans { Plan }
-import ./scenes { contents_of, error, new_image, with_patch }
+import ./scenes { contents_of, error, new_image, plan_swap, with_patch, with_swap }
 
 test "run refuses a wrong image or a damaged plan, and writes nothing" with scenarios {
   with_patch(() => {
@@ -19,6 +19,20 @@ test "run refuses a wrong image or a damaged plan, and writes nothing" with scen
     expect run_command("run old patch -o out")
       == error(1, "{refused}: the plan is damaged or incomplete: its checksum is wrong")
     expect read_file_bytes("out") is none
+  })
+}
+
+test "run refuses an image that's already swapped, and a file that only begins like a plan"
+    with scenarios {
+  with_swap(() => {
+    refused = "refused before any erase"
+    expect run_command(plan_swap).exit_code == 0
+    expect run_command("run new patch")
+      == error(1, "{refused}: the starting image isn't the one that the plan was made for")
+
+    scenarios.write_file("cut", "SLP1 and not the rest of a plan")
+    expect run_command("run old cut")
+      == error(1, "{refused}: the plan is damaged or incomplete: its checksum is wrong")
   })
 }
 

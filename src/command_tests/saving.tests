@@ -1,6 +1,8 @@
 // A command saves its whole output or nothing, and never writes over an input.
 import server/scenarios { check_all_or_nothing, read_file_bytes, run_command }
-import ./scenes { error, exact_map, make_patch, new_image, old_image, with_images, with_patch }
+import ./scenes {
+  error, exact_map, make_patch, new_image, old_image, plan_swap, with_images, with_patch, with_swap,
+}
 
 test "plan writes nothing if its arguments are wrong" with scenarios {
   with_images(() => {
@@ -27,6 +29,13 @@ test "plan doesn't take a map with the options that it replaces, or write over i
     expect run_command("plan old new map --chip map")
       == error(2, "the output would overwrite an input")
     expect read_file_bytes("patch") is none and read_file_bytes("map") == exact_map.bytes
+  })
+}
+
+test "run doesn't write over its starting image by another name" with scenarios {
+  with_swap(() => {
+    expect run_command(plan_swap).exit_code == 0
+    expect run_command("run old patch -o ./old") == error(2, "the output would overwrite an input")
   })
 }
 

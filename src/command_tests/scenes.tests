@@ -43,6 +43,18 @@ pub fn with_small_images(scene: fn()) {
   with_files(small_image, small_image.replace("YS8", "Y*8").replace("iia", "ii!"), scene)
 }
 
+// The first two sectors of 16 bytes change places, and the other two stay.
+pub fn with_swap(scene: fn()) {
+  rest = "0123456789+-*/=%qrstuvwxyz!?"
+  with_files(
+    "ABCDEFGHIJKLMNOPabcdefghijklmnop{rest}",
+    "abcdefghijklmnopABCDEFGHIJKLMNOP{rest}",
+    scene,
+  )
+}
+
+pub const plan_swap = "plan old new patch --sector-size 16 --no-resets"
+
 // A chip that has just the room for `patch`.
 pub const exact_map = "keep 1 256\nimage 4 256\nspare 1 256\njournal 1 38\nupload 2 54\n"
 
