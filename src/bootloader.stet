@@ -39,8 +39,8 @@ pub fn install(edit chip: Chip, plan: Plan) fails Refusal | PowerLost {
   claim if succeeds { is_blank_past_slot(chip, plan) }
 
   // Each refusal gives the true reason.
-  claim (fails Refusal(:wrong_chip)) == not has_layout(old chip, plan)
-  claim if fails Refusal(_) and has_layout(old chip, plan) {
+  claim (fails Refusal(:wrong_chip)) == not fits_blocks_and_journal(old chip, plan)
+  claim if fails Refusal(_) and fits_blocks_and_journal(old chip, plan) {
     (fails Refusal(:wrong_image))
       == (sha256_of(slot(old chip, plan)) != plan.header.old_digest[..]
         or not is_blank_past_slot(old chip, plan))
@@ -85,7 +85,7 @@ pub fn install(edit chip: Chip, plan: Plan) fails Refusal | PowerLost {
   claim never panics
   claim terminates
 
-  if not fits(chip, plan) { fail Refusal.wrong_chip }
+  if not can_fit_blocks_and_journal(chip, plan) { fail Refusal.wrong_chip }
   if not holds_nothing_more(chip, plan) { fail Refusal.wrong_image }
   if resume_point(chip, plan) is some(done) { return finish(edit chip, plan, done) }
 
@@ -111,7 +111,9 @@ pub fn resume(edit chip: Chip, plan: Plan) fails Refusal | PowerLost {
 pub fn can_resume(chip: Chip, plan: Plan) -> Bool {
   claim result == is_resumable(chip, plan)
 
-  fits(chip, plan) and holds_nothing_more(chip, plan) and resume_point(chip, plan) is not none
+  can_fit_blocks_and_journal(chip, plan)
+    and holds_nothing_more(chip, plan)
+    and resume_point(chip, plan) is not none
 }
 
 // The next boot would pass every check, and go on from the journal.
@@ -121,7 +123,7 @@ pub spec fn is_resumable(chip: Chip, plan: Plan) -> Bool {
 }
 
 pub spec fn is_accepted(chip: Chip, plan: Plan) -> Bool {
-  has_layout(chip, plan)
+  fits_blocks_and_journal(chip, plan)
     and is_blank_past_slot(chip, plan)
     and (is_right_start(chip, plan)
       or any done in 0..=plan.steps.size { is_under_way(chip, plan, done) })
@@ -131,14 +133,15 @@ pub spec fn is_accepted(chip: Chip, plan: Plan) -> Bool {
 pub proof fn another_plan_starts_afresh(chip: Chip, first: Plan, done: Int, second: Plan) {
   require is_under_way(chip, first, done), first.digest != second.digest
   claim is_accepted(chip, second)
-    == (has_layout(chip, second)
+    == (fits_blocks_and_journal(chip, second)
       and is_blank_past_slot(chip, second)
       and is_right_start(chip, second))
 }
 
 // The plan's sectors are the first ones of the image's area, and the chip has enough spares, room
-// for each stash in its spare, and a long enough journal.
-pub spec fn has_layout(chip: Chip, plan: Plan) -> Bool {
+// for each stash in its spare, and a long enough journal. The bootloader never checks the upload's
+// room.
+pub spec fn fits_blocks_and_journal(chip: Chip, plan: Plan) -> Bool {
   plan.header.sector_count() <= chip.image_sectors
     and plan.header.spare_count <= chip.spare_sectors
     and chip.image_sectors + chip.spare_sectors < chip.blocks.size
@@ -159,7 +162,7 @@ pub spec fn is_right_start(chip: Chip, plan: Plan) -> Bool {
 }
 
 pub spec fn is_under_way(chip: Chip, plan: Plan, done: Int) -> Bool {
-  has_layout(chip, plan)
+  fits_blocks_and_journal(chip, plan)
     and journal.records(chip.blocks, plan, done)
     and is_new_slot(final_slot(chip, plan, done), plan)
 }
@@ -229,8 +232,8 @@ spec fn old_sector(chip: Chip, plan: Plan, step: Int, sector: Count) -> [u8] {
   bytes[..min(plan.header.layout.size_of(sector), bytes.size)]
 }
 
-fn fits(chip: Chip, plan: Plan) -> Bool {
-  claim result == has_layout(chip, plan)
+fn can_fit_blocks_and_journal(chip: Chip, plan: Plan) -> Bool {
+  claim result == fits_blocks_and_journal(chip, plan)
 
   plan.header.sector_count() <= chip.image_sectors
     and plan.header.spare_count <= chip.spare_sectors
@@ -243,12 +246,12 @@ fn fits(chip: Chip, plan: Plan) -> Bool {
         chip.blocks[sector].size <= chip.blocks[block_at(chip, :spare(spare))].size
       :rewrite(_, _) => true
     })
-    and journal.fits(chip, plan)
+    and journal.is_long_enough(chip, plan)
 }
 
 // The digests cover only the plan's slot, and a longer image may begin with the same bytes.
 fn holds_nothing_more(chip: Chip, plan: Plan) -> Bool {
-  proved require has_layout(chip, plan)
+  proved require fits_blocks_and_journal(chip, plan)
   claim result == is_blank_past_slot(chip, plan)
 
   chip.blocks[plan.header.sector_count()..chip.image_sectors].all(block => is_blank(block))
@@ -263,7 +266,7 @@ fn block_at(chip: Chip, place: Place) -> Int {
 
 // The step to go on from, if this plan has begun and the flash is still as it left it.
 fn resume_point(chip: Chip, plan: Plan) -> Size? {
-  proved require has_layout(chip, plan)
+  proved require fits_blocks_and_journal(chip, plan)
   claim every done: Int { is_under_way(chip, plan, done) == (result == done) }
 
   done = try journal.steps_done(chip, plan)
@@ -271,7 +274,7 @@ fn resume_point(chip: Chip, plan: Plan) -> Size? {
 }
 
 fn image_digest(chip: Chip, plan: Plan) -> Digest {
-  proved require has_layout(chip, plan)
+  proved require fits_blocks_and_journal(chip, plan)
   claim result[..] == sha256_of(slot(chip, plan))
 
   proof nothing_is_left_to_do(chip, plan)
@@ -279,7 +282,7 @@ fn image_digest(chip: Chip, plan: Plan) -> Digest {
 }
 
 fn makes_target(chip: Chip, plan: Plan, first: Size) -> Bool {
-  proved require has_layout(chip, plan)
+  proved require fits_blocks_and_journal(chip, plan)
   claim result == is_new_slot(final_slot(chip, plan, first), plan)
 
   Preview { digest, is_padded } = preview(chip, plan, first)
@@ -291,7 +294,7 @@ data Preview { digest: Digest, is_padded: Bool }
 
 // What the slot would be like after the steps from `first` on. It only reads.
 fn preview(chip: Chip, plan: Plan, first: Size) -> Preview {
-  proved require has_layout(chip, plan)
+  proved require fits_blocks_and_journal(chip, plan)
   claim result.digest[..] == sha256_of(final_slot(chip, plan, first))
   claim result.is_padded == is_blank_from(final_slot(chip, plan, first), plan.header.new_size)
 
@@ -322,8 +325,8 @@ fn preview(chip: Chip, plan: Plan, first: Size) -> Preview {
 }
 
 fn begin(edit chip: Chip, plan: Plan) fails PowerLost {
-  proved require has_layout(chip, plan) and is_right_start(chip, plan)
-  claim has_layout(chip, plan) and is_right_start(chip, plan)
+  proved require fits_blocks_and_journal(chip, plan) and is_right_start(chip, plan)
+  claim fits_blocks_and_journal(chip, plan) and is_right_start(chip, plan)
   claim if succeeds { is_under_way(chip, plan, 0) }
   claim differs_only_in(old chip, chip, chip.blocks.size - 1)
   claim if old chip.has_steady_power() { succeeds and chip.has_steady_power() }
@@ -376,7 +379,7 @@ fn carry_out(edit chip: Chip, plan: Plan, step: Size) fails PowerLost {
 
 // Puts a new sector in the buffer, reading each old sector from where it is during `step`.
 fn assemble(chip: Chip, plan: Plan, step: Size, pieces: [Piece], edit buffer: List<u8>) {
-  proved require has_layout(chip, plan)
+  proved require fits_blocks_and_journal(chip, plan)
   proved require every piece in pieces {
     plans.is_readable(piece, plan.header.layout, plan.fates, step)
   }

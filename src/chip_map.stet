@@ -1,9 +1,13 @@
 // A real chip's sectors, as its map gives them. README.md describes the text.
+//
+// Each `fits_` function is a spec, for claims. The `can_fit_` function with the same ending is the
+// code that works it out, and a `check_` function fails with the room that's lacking.
 import system
 import ./journal
 import ./layouts { Group, Layout }
 import ./plans { Count, Plan, SectorSize, max_sector_count, max_slot_size }
-import ./stashing { Spares }
+
+pub data Spares { count: Count, size: SectorSize }
 
 pub type ChipMap {
   pub readonly area: Layout,  // the image's sectors
@@ -16,9 +20,9 @@ pub type ChipMap {
     reserved.size + spares.count <= max_sector_count,
     (upload_room else 0) + spares.count * spares.size <= max_slot_size
 
-// The chip has the plan's sectors, its spares and its journal. The upload's room is apart, since it
-// depends on the file.
-pub spec fn ChipMap.fits(self, plan: Plan) -> Bool {
+// The chip has the plan's sectors, including its spares, and room for its journal. The upload's
+// room is apart, since it depends on the file.
+pub spec fn ChipMap.fits_sectors_and_journal(self, plan: Plan) -> Bool {
   layout = plan.header.layout
   layout.sector_count() <= @area.sector_count()
     and every sector in 0..layout.sector_count() { layout.size_of(sector) == @area.size_of(sector) }
@@ -29,13 +33,8 @@ pub spec fn ChipMap.fits(self, plan: Plan) -> Bool {
     and 32 + plan.steps.size <= @journal_size
 }
 
-pub spec fn ChipMap.fits_upload(self, upload_size: Int) -> Bool {
-  if @upload_room is some(room) { upload_size <= room } else { true }
-}
-
-// Whether the chip can take this plan, however it was made.
-pub fn ChipMap.can_take(self, plan: Plan, upload_size: Size) -> Bool {
-  claim result == (@fits(plan) and @fits_upload(upload_size))
+pub fn ChipMap.can_fit_sectors_and_journal(self, plan: Plan) -> Bool {
+  claim result == @fits_sectors_and_journal(plan)
 
   header = plan.header
   if header.sector_count() > @area.sector_count() or header.spare_count > @spares.count {
@@ -50,10 +49,17 @@ pub fn ChipMap.can_take(self, plan: Plan, upload_size: Size) -> Bool {
     if step is :stash(sector, _) and header.layout.size_of(sector) > @spares.size { return false }
   }
 
-  @has_upload_room(upload_size) and journal.size_needed(plan) <= @journal_size
+  journal.size_needed(plan) <= @journal_size
 }
 
-pub fn ChipMap.has_upload_room(self, upload_size: Size) -> Bool {
+// The upload fits in the `upload` sectors alone.
+pub spec fn ChipMap.fits_upload(self, upload_size: Int) -> Bool {
+  if @upload_room is some(room) { upload_size <= room } else { true }
+}
+
+pub fn ChipMap.can_fit_upload(self, upload_size: Size) -> Bool {
+  claim result == @fits_upload(upload_size)
+
   if @upload_room is some(room) { upload_size <= room } else { true }
 }
 
@@ -107,8 +113,9 @@ pub spec fn ChipMap.fits_spill(self, plan: Plan, upload_size: Int) -> Bool {
 
 // No spare is counted both for a stash and for the upload, and none that's free is overlooked.
 pub proof fn spares_are_not_shared(map: ChipMap, plan: Plan, upload_size: Size) {
-  claim map.spilled(upload_size).can_take(plan, upload_size)
-    == (map.fits(plan) and map.fits_spill(plan, upload_size))
+  spec left = map.spilled(upload_size)
+  claim (left.can_fit_sectors_and_journal(plan) and left.can_fit_upload(upload_size))
+    == (map.fits_sectors_and_journal(plan) and map.fits_spill(plan, upload_size))
 }
 
 pub data NoRoom { role: Role, needed: Size, available: Size }
@@ -128,15 +135,15 @@ pub fn ChipMap.slot_for(self, image_size: Size) -> Layout fails NoRoom {
 }
 
 // Checks what can't be known until a plan has been made.
-pub fn ChipMap.check_room_for(self, plan: Plan, upload_size: Size) fails NoRoom {
+pub fn ChipMap.check_journal_and_upload(self, plan: Plan, upload_size: Size) fails NoRoom {
   claim (fails NoRoom { role: :journal, .. }) == (32 + plan.steps.size > @journal_size)
   claim succeeds == (32 + plan.steps.size <= @journal_size and @fits_upload(upload_size))
 
-  @check_journal_for(plan)
+  @check_journal(plan)
   if @upload_room is some(room) { check_room(:upload, upload_size, room) }
 }
 
-pub fn ChipMap.check_journal_for(self, plan: Plan) fails NoRoom {
+pub fn ChipMap.check_journal(self, plan: Plan) fails NoRoom {
   check_room(:journal, journal.size_needed(plan), @journal_size)
 }
 
@@ -170,24 +177,24 @@ WrongMap is Shown {
 
 // It takes bytes, since a comment may be in any encoding.
 pub fn parse(text: [u8]) -> ChipMap fails WrongMap {
-  var draft = Draft {}, number = 0
+  var partial = PartialMap {}, number = 0
   for line in (text.strip_prefix("\u{feff}") else text).split('\n') {
     number += 1
-    draft.add_line(line) catch mistake { fail :at_line(number, mistake) }
+    partial.add_line(line) catch mistake { fail :at_line(number, mistake) }
   }
 
-  if draft.area.is_empty() { fail :missing(:image) }
+  if partial.area.is_empty() { fail :missing(:image) }
   ChipMap {
-    area: Layout.of(draft.area) else panic("the area's groups are merged, and within the limits"),
-    spares: draft.spares,
-    journal_size: draft.journal_size else fail :missing(:journal),
-    reserved: draft.reserved,
-    upload_room: draft.upload_room,
+    area: Layout.of(partial.area) else panic("the area's groups are merged, and within the limits"),
+    spares: partial.spares,
+    journal_size: partial.journal_size else fail :missing(:journal),
+    reserved: partial.reserved,
+    upload_room: partial.upload_room,
   }
 }
 
 // What the lines so far have given.
-data Draft {
+data PartialMap {
   area: List<Group> = [],
   spares: Spares = Spares { count: 0, size: 1 },
   journal_size: SectorSize? = none,
@@ -198,7 +205,7 @@ data Draft {
   chip_size: Count = 0,
 }
 
-fn Draft.add_line(edit self, line: [u8]) fails Mistake {
+fn PartialMap.add_line(edit self, line: [u8]) fails Mistake {
   (role, after_role) = first_word((line.strip_suffix("\r") else line).cut('#').0)
   if role.is_empty() { return }
   (count, after_count) = first_word(after_role)
@@ -209,7 +216,7 @@ fn Draft.add_line(edit self, line: [u8]) fails Mistake {
   @add(known, Group { count: read_number(count), size: read_number(size) })
 }
 
-fn Draft.add(edit self, role: Role, group: Group) fails Mistake {
+fn PartialMap.add(edit self, role: Role, group: Group) fails Mistake {
   Group { size, count } = group
   if @chip_sectors + count > max_sector_count or @chip_size + count * size > max_slot_size {
     fail :too_large

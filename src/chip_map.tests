@@ -115,13 +115,16 @@ test "it agrees with a model, on any lines around an image and a journal" (
   expect (map.upload_room else 0) == sizes_of(lines, [:upload]).sum()
 }
 
+fn ChipMap.takes_mixed_plan(self, upload_size: Size) -> Bool {
+  @can_fit_sectors_and_journal(samples.mixed_plan()) and @can_fit_upload(upload_size)
+}
+
 test "a plan fits a chip that has just what it needs, and not one with any less" {
   exact = "image 2 2\nimage 1 8\nimage 1 4\nspare 2 8\njournal 1 37\nupload 2 50\nkeep 1 8\n"
-  expect parse(exact).can_take(samples.mixed_plan(), 100)
-  expect not parse(exact).can_take(samples.mixed_plan(), 101)
-  expect parse(exact.replace("upload", "keep")).can_take(samples.mixed_plan(), 101)
-  expect parse(exact.replace("image 1 4", "image 2 4\nimage 1 9"))
-    .can_take(samples.mixed_plan(), 100)
+  expect parse(exact).takes_mixed_plan(100)
+  expect not parse(exact).takes_mixed_plan(101)
+  expect parse(exact.replace("upload", "keep")).takes_mixed_plan(101)
+  expect parse(exact.replace("image 1 4", "image 2 4\nimage 1 9")).takes_mixed_plan(100)
 
   (line, changed): (Text, Text) = each(
     ("image 2 2", "image 1 4"),
@@ -133,7 +136,7 @@ test "a plan fits a chip that has just what it needs, and not one with any less"
     ("journal 1 37", "journal 1 36"),
   )
 
-  expect not parse(exact.replace(line, changed)).can_take(samples.mixed_plan(), 100)
+  expect not parse(exact.replace(line, changed)).takes_mixed_plan(100)
 }
 
 test "an upload spills into as few spares as will hold the rest" {
@@ -162,6 +165,6 @@ test "an upload can spill only into the spares that its plan doesn't stash in" {
   free = each(0, 1, 3)
   map = parse("image 2 2\nimage 1 8\nimage 1 4\nspare {2 + free} 8\njournal 1 37\nupload 2 50")
   most = 100 + 8 * free
-  expect map.spilled(most).can_take(samples.mixed_plan(), most)
-  expect not map.spilled(most + 1).can_take(samples.mixed_plan(), most + 1)
+  expect map.spilled(most).takes_mixed_plan(most)
+  expect not map.spilled(most + 1).takes_mixed_plan(most + 1)
 }

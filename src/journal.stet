@@ -12,7 +12,7 @@ const digest_size = 32
 
 pub fn size_needed(plan: Plan) -> Size { digest_size + plan.steps.size }
 
-pub fn fits(chip: Chip, plan: Plan) -> Bool {
+pub fn is_long_enough(chip: Chip, plan: Plan) -> Bool {
   chip.blocks.size > 0 and chip.blocks[chip.blocks.size - 1].size >= size_needed(plan)
 }
 
@@ -34,7 +34,7 @@ pub spec fn records(blocks: [List<u8>], plan: Plan, done: Int) -> Bool {
 
 // Returns none unless this plan has begun. Another plan's marks say nothing about this one's steps.
 pub fn steps_done(chip: Chip, plan: Plan) -> Size? {
-  require fits(chip, plan)
+  require is_long_enough(chip, plan)
   claim every done: Int { records(chip.blocks, plan, done) == (result == done) }
 
   record = chip.blocks[chip.blocks.size - 1]
@@ -45,7 +45,7 @@ pub fn steps_done(chip: Chip, plan: Plan) -> Size? {
 }
 
 pub fn begin(edit chip: Chip, plan: Plan) {
-  require fits(chip, plan)
+  require is_long_enough(chip, plan)
   claim differs_only_in(old chip, chip, chip.blocks.size - 1)
   claim if succeeds { records(chip.blocks, plan, 0) }
   claim if old chip.has_steady_power() { succeeds and chip.has_steady_power() }
@@ -54,7 +54,7 @@ pub fn begin(edit chip: Chip, plan: Plan) {
 }
 
 pub fn mark_done(edit chip: Chip, plan: Plan, step: Size) {
-  require fits(chip, plan), step < plan.steps.size
+  require is_long_enough(chip, plan), step < plan.steps.size
   proved require records(chip.blocks, plan, step)
   claim differs_only_in(old chip, chip, chip.blocks.size - 1)
   claim records(chip.blocks, plan, step + 1) or (fails and records(chip.blocks, plan, step))

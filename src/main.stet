@@ -148,7 +148,7 @@ fn make_plan(old_path: Path, new_path: Path, plan_path: Path, options: PlanOptio
 
   upload = plan_file.encode(plan)
   if after_upload(map, upload.size, options.spill) is some(chip) {
-    chip.check_room_for(plan, upload.size)
+    chip.check_journal_and_upload(plan, upload.size)
   }
 
   outcome = try_upload(upload, old_image, new_image, options, map) catch e {
@@ -169,7 +169,7 @@ spec fn is_the_patch(
   map: ChipMap?,
 ) -> Bool {
   plan_file.decode(upload) returns plan
-    and has_room(map, plan, upload.size, options.spill)
+    and fits_whole_update(map, plan, upload.size, options.spill)
     and (map is not none or plan.header.layout.is_all(options.sector_size else 4096))
     and (map is not none or plan.header.spare_count <= (options.spares else 1))
     and plan.erases_only_changes(old_image, new_image)
@@ -185,7 +185,7 @@ spec fn makes(
   map: ChipMap?,
 ) -> Bool {
   loaded = after_upload(map, upload_size, options.spill)
-  simulation.fits(loaded, plan)
+  simulation.is_runnable(loaded, plan)
     and plan.header.is_old_image(old_image)
     and plan.header.is_new_image(new_image)
     and simulation.run_once(plan, old_image, options.page_size, loaded) returns outcome
@@ -200,7 +200,7 @@ spec fn leaves_firmware(
 ) -> Bool {
   loaded = after_upload(map, upload.size, options.spill)
   plan_file.decode(upload) returns plan
-    and simulation.fits(loaded, plan)
+    and simulation.is_runnable(loaded, plan)
     and simulation.run_once(plan, old_image, options.page_size, loaded) returns outcome
     and any byte in outcome.image { byte != 0xff }
 }
@@ -228,7 +228,7 @@ fn try_upload(
 ) -> Outcome fails Flaw {
   claim if succeeds {
     plan_file.decode(upload) returns plan
-      and has_room(map, plan, upload.size, options.spill)
+      and fits_whole_update(map, plan, upload.size, options.spill)
       and makes(plan, upload.size, old_image, new_image, options, map)
       and result.image == new_image
   }
@@ -237,7 +237,11 @@ fn try_upload(
 
   plan = plan_file.decode(upload) catch e { fail :unreadable(e) }
   loaded = after_upload(map, upload.size, options.spill)
-  if loaded is some(chip) and not chip.can_take(plan, upload.size) { fail :refused(:wrong_chip) }
+  if loaded is some(chip)
+      and not (chip.can_fit_sectors_and_journal(plan) and chip.can_fit_upload(upload.size)) {
+    fail :refused(:wrong_chip)
+  }
+
   outcome = simulate_plan(plan, old_image, options.page_size, options.no_resets, loaded) catch e {
     fail :refused(e)
   }
@@ -261,7 +265,7 @@ fn run_plan(image_path: Path, plan_path: Path, options: RunOptions) {
         path == plan_path
           and plan_file.decode(upload) returns read
           and read == plan
-          and has_room(map, plan, upload.size, options.spill)
+          and fits_whole_update(map, plan, upload.size, options.spill)
           and simulated == after_upload(map, upload.size, options.spill)
       }
     }
@@ -271,7 +275,7 @@ fn run_plan(image_path: Path, plan_path: Path, options: RunOptions) {
   claim if fails Refusal(:wrong_chip) {
     any read_map(_) returned map {
       any plan_file.decode(upload) returned plan {
-        not has_room(map, plan, upload.size, options.spill)
+        not fits_whole_update(map, plan, upload.size, options.spill)
       }
     }
   }
@@ -306,7 +310,10 @@ fn run_plan(image_path: Path, plan_path: Path, options: RunOptions) {
   upload = read_upload(plan_path)
   plan = plan_file.decode(upload)
   loaded = after_upload(map, upload.size, options.spill)
-  if loaded is some(chip) and not chip.can_take(plan, upload.size) { fail Refusal.wrong_chip }
+  if loaded is some(chip)
+      and not (chip.can_fit_sectors_and_journal(plan) and chip.can_fit_upload(upload.size)) {
+    fail Refusal.wrong_chip
+  }
 
   image = read_image(image_path)
   outcome = simulate_plan(plan, image, options.page_size, options.no_resets, loaded)
@@ -338,9 +345,9 @@ spec fn is_the_map(map: ChipMap?, file: cli.File?) -> Bool {
   }
 }
 
-spec fn has_room(map: ChipMap?, plan: Plan, upload_size: Int, may_spill: Bool) -> Bool {
+spec fn fits_whole_update(map: ChipMap?, plan: Plan, upload_size: Int, may_spill: Bool) -> Bool {
   chip = map else return true
-  chip.fits(plan)
+  chip.fits_sectors_and_journal(plan)
     and if may_spill { chip.fits_spill(plan, upload_size) } else { chip.fits_upload(upload_size) }
 }
 
@@ -348,8 +355,8 @@ spec fn has_room(map: ChipMap?, plan: Plan, upload_size: Int, may_spill: Bool) -
 fn after_upload(map: ChipMap?, upload_size: Size, may_spill: Bool) -> ChipMap? {
   claim if not may_spill { result == map }
   claim every plan: Plan {
-    has_room(result, plan, upload_size, may_spill: false)
-      == has_room(map, plan, upload_size, may_spill)
+    fits_whole_update(result, plan, upload_size, may_spill: false)
+      == fits_whole_update(map, plan, upload_size, may_spill)
   }
 
   claim never panics
@@ -370,7 +377,7 @@ fn simulate_plan(
   no_resets: Bool,
   map: ChipMap?,
 ) -> Outcome {
-  proved require simulation.fits(map, plan)
+  proved require simulation.is_runnable(map, plan)
   claim if succeeds {
     plan.header.is_old_image(image) and plan.header.is_new_image(result.image)
   }

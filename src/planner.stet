@@ -1,14 +1,14 @@
 // The ground's side: makes a plan that turns one image into another in place.
 import parallel
 import sha256 { sha256 }
-import ./chip_map { ChipMap, NoRoom }
+import ./chip_map { ChipMap, NoRoom, Spares }
 import ./flash
 import ./layouts { Layout }
 import ./matching { Index }
 import ./ordering { Read }
 import ./plan_file
 import ./plans { Count, Header, Piece, Plan, SectorSize, Step }
-import ./stashing { Spares }
+import ./stashing
 
 pub data TooLarge {}
 
@@ -225,12 +225,15 @@ pub fn make_spilling(old_image: [u8], new_image: [u8], layout: Layout, map: Chip
     result.header.layout == layout and result.erases_only_changes(old_image, new_image)
   }
 
-  claim if succeeds { has_room(map, result) }
+  claim if succeeds { fits_own_spill(map, result) }
 
   // It gives up only if neither the plan with all of the spares nor the one with none has room.
   spec usual = make_in(old_image, new_image, layout, map.spares)
   spec plain = make_in(old_image, new_image, layout, Spares { ..map.spares, count: 0 })
-  claim if fails { not has_room(map, usual) and not has_room(map, plain) }
+  claim if fails {
+    not fits_own_spill(map, usual) and not fits_own_spill(map, plain)
+  }
+
   claim if fails NoRoom { role: :upload, needed, available } {
     needed == min(need_of(usual, map.spares), need_of(plain, map.spares))
       and map.upload_room == available - map.spares.count * map.spares.size
@@ -240,7 +243,7 @@ pub fn make_spilling(old_image: [u8], new_image: [u8], layout: Layout, map: Chip
   claim if fails NoRoom { role: :upload, needed, available } {
     needed > available and every roomier: ChipMap {
       if is_roomier_by(needed - available, map, roomier) {
-        has_room(roomier, usual) or has_room(roomier, plain)
+        fits_own_spill(roomier, usual) or fits_own_spill(roomier, plain)
       }
     }
   }
@@ -251,7 +254,7 @@ pub fn make_spilling(old_image: [u8], new_image: [u8], layout: Layout, map: Chip
     decreases spares.count
     invariant spares.size == map.spares.size and spares.count <= map.spares.count
     invariant if spares != map.spares {
-      usual_need == need_of(usual, map.spares) and not has_room(map, usual)
+      usual_need == need_of(usual, map.spares) and not fits_own_spill(map, usual)
     }
 
     Upload { plan, size: upload_size } = job.best_upload(spares)
@@ -266,7 +269,7 @@ pub fn make_spilling(old_image: [u8], new_image: [u8], layout: Layout, map: Chip
     need = upload_size + plan.header.spare_count * spares.size
     if spares == map.spares { usual_need = need }
     if spares.count == 0 {
-      map.check_journal_for(plan)
+      map.check_journal(plan)
       fail NoRoom { role: :upload, needed: min(usual_need, need), available: room }
     }
 
@@ -274,7 +277,7 @@ pub fn make_spilling(old_image: [u8], new_image: [u8], layout: Layout, map: Chip
   }
 }
 
-spec fn has_room(map: ChipMap, plan: Plan) -> Bool {
+spec fn fits_own_spill(map: ChipMap, plan: Plan) -> Bool {
   map.fits_spill(plan, plan_file.file_bytes(plan.header, plan.steps).size)
 }
 

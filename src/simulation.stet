@@ -13,14 +13,14 @@ pub type PageSize = Int where 1 <= it <= plans.max_slot_size, "has to be from 1 
 pub data Outcome { image: List<u8>, resets: Size }
 
 // With a map, that whole chip is simulated. With none, it's a chip that just fits the plan.
-pub spec fn fits(map: ChipMap?, plan: Plan) -> Bool {
-  if map is some(given) { given.fits(plan) } else { true }
+pub spec fn is_runnable(map: ChipMap?, plan: Plan) -> Bool {
+  if map is some(given) { given.fits_sectors_and_journal(plan) } else { true }
 }
 
 // Installs the plan once, with no resets.
 pub fn run_once(plan: Plan, image: [u8], page_size: PageSize, map: ChipMap? = none) -> Outcome
     fails Refusal {
-  proved require fits(map, plan)
+  proved require is_runnable(map, plan)
   claim if succeeds {
     plan.header.is_new_image(result.image) and result.resets == 0
   }
@@ -46,7 +46,7 @@ pub fn run_with_resets(
   page_size: PageSize,
   map: ChipMap? = none,
 ) -> Outcome fails Refusal {
-  proved require fits(map, plan)
+  proved require is_runnable(map, plan)
   claim if succeeds { plan.header.is_new_image(result.image) }
   claim (fails :wrong_image) == not plan.header.is_old_image(image)
   claim never fails :wrong_chip
@@ -72,7 +72,7 @@ pub fn run_with_resets(
 
 fn run_torn(plan: Plan, image: [u8], page_size: PageSize, map: ChipMap?, tear: Tear) -> Outcome
     fails Refusal {
-  proved require fits(map, plan)
+  proved require is_runnable(map, plan)
   claim if succeeds { plan.header.is_new_image(result.image) }
   claim if run_once(plan, image, page_size, map) returns _ { succeeds }
 
@@ -84,11 +84,11 @@ fn run_torn(plan: Plan, image: [u8], page_size: PageSize, map: ChipMap?, tear: T
 // Each boot gets one operation further into the step than the last did, so every operation is torn,
 // and every retry starts from what a torn one left. Returns the number of resets.
 fn reset_every_operation(edit chip: Chip, plan: Plan, tear: Tear) -> Size fails Refusal {
-  require journal.fits(chip, plan)
+  require journal.is_long_enough(chip, plan)
   claim if bootloader.is_accepted(old chip, plan) { succeeds }
   claim if succeeds { bootloader.is_new_slot(bootloader.slot(chip, plan), plan) }
 
-  claim if succeeds { bootloader.has_layout(chip, plan) }
+  claim if succeeds { bootloader.fits_blocks_and_journal(chip, plan) }
   claim if succeeds { boot.calls.size == result + 1 }
 
   // However many resets there are, no byte of a `keep` or `upload` sector changes.
@@ -139,10 +139,10 @@ fn boot(edit chip: Chip, plan: Plan, is_checked: Bool) fails Refusal | PowerLost
 // dump of flash may go on past the slot. That part is checked as the bootloader would check it, but
 // adds nothing to the chip, where it could be a billion tiny sectors.
 fn load(plan: Plan, image: [u8], page_size: PageSize, map: ChipMap? = none) -> Chip fails Refusal {
-  proved require fits(map, plan)
+  proved require is_runnable(map, plan)
   claim if is_blank_from(image, plan.header.slot_size()) { succeeds } else { fails :wrong_image }
   claim if succeeds {
-    bootloader.has_layout(result, plan)
+    bootloader.fits_blocks_and_journal(result, plan)
       and bootloader.is_blank_past_slot(result, plan)
       and bootloader.slot(result, plan)
         == with_blanks(image.first_items(plan.header.slot_size()), plan.header.slot_size())
@@ -159,8 +159,8 @@ fn load(plan: Plan, image: [u8], page_size: PageSize, map: ChipMap? = none) -> C
   sizes = if map is some(given) { BlockSizes.of(given) } else { BlockSizes.just_for(plan) }
   var blocks = load_area(flash.padded(in_slot, header.slot_size()), header.layout, sizes.area)
   var rng = random.new(0)
-  blocks.append(noise(sizes.spares, edit rng))
-  blocks.append(noise(sizes.reserved, edit rng))
+  blocks.append(noisy_blocks(sizes.spares, edit rng))
+  blocks.append(noisy_blocks(sizes.reserved, edit rng))
 
   // The noise must never say that this plan has begun, or its starting image wouldn't be checked.
   var record = rng.bytes(sizes.journal)
@@ -210,7 +210,7 @@ fn load_area(slot: [u8], layout: Layout, area: Layout) -> List<List<u8>> {
   blocks
 }
 
-fn noise(sizes: [Size], edit rng: random.Rng) -> List<List<u8>> {
+fn noisy_blocks(sizes: [Size], edit rng: random.Rng) -> List<List<u8>> {
   claim result.size == sizes.size and every index, size in sizes { result[index].size == size }
 
   var blocks = List<List<u8>>()
@@ -257,7 +257,7 @@ fn largest_stashes(plan: Plan) -> List<Size> {
 }
 
 fn read_image(chip: Chip, plan: Plan) -> List<u8> {
-  proved require bootloader.has_layout(chip, plan)
+  proved require bootloader.fits_blocks_and_journal(chip, plan)
   proved require bootloader.is_new_slot(bootloader.slot(chip, plan), plan)
   claim plan.header.is_new_image(result)
 

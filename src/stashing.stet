@@ -5,8 +5,7 @@
 import graph { Network }
 import ./ordering { Read }
 import ./plans { Count, SectorSize }
-
-pub data Spares { count: Count, size: SectorSize }
+import ./chip_map { Spares }
 
 // A stash wears a spare and takes a step, so it has to save more than this many bytes.
 pub const stash_cost = 4

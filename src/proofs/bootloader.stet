@@ -26,7 +26,7 @@ proof fn same_pieces(a: Chip, i: Int, b: Chip, j: Int, plan: Plan, step: Int) {
 }
 
 proof fn nothing_is_left_to_do(chip: Chip, plan: Plan) {
-  require has_layout(chip, plan)
+  require fits_blocks_and_journal(chip, plan)
   claim final_slot(chip, plan, plan.steps.size) == slot(chip, plan)
 
   flat_map_same(
@@ -38,7 +38,7 @@ proof fn nothing_is_left_to_do(chip: Chip, plan: Plan) {
 }
 
 proof fn the_journal_is_apart(before: Chip, plan: Plan, step: Size) {
-  require has_layout(before, plan)
+  require fits_blocks_and_journal(before, plan)
   claim every after: Chip {
     if differs_only_in(before, after, before.blocks.size - 1) {
       slot(after, plan) == slot(before, plan)
@@ -50,7 +50,8 @@ proof fn the_journal_is_apart(before: Chip, plan: Plan, step: Size) {
 }
 
 proof fn one_journal_write(before: Chip, after: Chip, plan: Plan, step: Size) {
-  require has_layout(before, plan), differs_only_in(before, after, before.blocks.size - 1)
+  require fits_blocks_and_journal(before, plan),
+    differs_only_in(before, after, before.blocks.size - 1)
   claim slot(after, plan) == slot(before, plan)
   claim final_slot(after, plan, step) == final_slot(before, plan, step)
 
@@ -65,7 +66,7 @@ proof fn one_journal_write(before: Chip, after: Chip, plan: Plan, step: Size) {
 
 // Whatever a torn step leaves in its block, the update can go on from that step.
 proof fn the_target_is_not_needed(before: Chip, plan: Plan, step: Size) {
-  require has_layout(before, plan), step < plan.steps.size
+  require fits_blocks_and_journal(before, plan), step < plan.steps.size
   claim every after: Chip {
     if differs_only_in(before, after, block_at(before, plan.target(step))) {
       final_slot(after, plan, step) == final_slot(before, plan, step)
@@ -77,7 +78,7 @@ proof fn the_target_is_not_needed(before: Chip, plan: Plan, step: Size) {
 }
 
 proof fn one_target_write(before: Chip, after: Chip, plan: Plan, step: Size) {
-  require has_layout(before, plan), step < plan.steps.size
+  require fits_blocks_and_journal(before, plan), step < plan.steps.size
   require differs_only_in(before, after, block_at(before, plan.target(step)))
   claim final_slot(after, plan, step) == final_slot(before, plan, step)
   claim written_by(after, plan, step) == written_by(before, plan, step)
@@ -96,7 +97,7 @@ proof fn one_target_write(before: Chip, after: Chip, plan: Plan, step: Size) {
 
 // Once a step's block is written, the update can go on from the next step.
 proof fn a_step_keeps_the_course(chip: Chip, plan: Plan, step: Size) {
-  require has_layout(chip, plan), step < plan.steps.size
+  require fits_blocks_and_journal(chip, plan), step < plan.steps.size
   require written_by(chip, plan, step).is_prefix_of(chip.blocks[block_at(chip, plan.target(step))])
   claim final_slot(chip, plan, step + 1) == final_slot(chip, plan, step)
 
@@ -117,7 +118,7 @@ proof fn a_step_keeps_the_course(chip: Chip, plan: Plan, step: Size) {
 }
 
 proof fn pieces_add_up(chip: Chip, plan: Plan, step: Size, pieces: [Piece]) {
-  require has_layout(chip, plan)
+  require fits_blocks_and_journal(chip, plan)
   require every piece in pieces {
     plans.is_readable(piece, plan.header.layout, plan.fates, step)
   }
