@@ -9,6 +9,7 @@ import ./plan_file
 import ./planner
 import ./plans { Count, Plan, SectorSize }
 import ./report
+import ./satellites { Delivery, Satellite }
 import ./simulation { Outcome, PageSize }
 
 // Plans a firmware update that rewrites the only image in place, and survives any reset.
@@ -99,8 +100,9 @@ fn make_plan(old_path: Path, new_path: Path, plan_path: Path, options: PlanOptio
   claim before io.save(_, saved, _) {
     any io.read(first, _) returned old_image {
       first == old_path and any io.read(second, _) returned new_image {
-        second == new_path and any read_map(_) returned map {
-          is_the_map(map, options.chip) and is_the_patch(saved, old_image, new_image, options, map)
+        second == new_path and any read_satellite(_, _) returned satellite {
+          is_the_satellite(satellite, options.chip, options.spill)
+            and is_the_patch(saved, old_image, new_image, options, satellite)
         }
       }
     }
@@ -109,8 +111,10 @@ fn make_plan(old_path: Path, new_path: Path, plan_path: Path, options: PlanOptio
   // Whatever the files held, what's saved doesn't wipe the firmware.
   claim before io.save(_, saved, _) {
     any io.read(path, _) returned old_image {
-      path == old_path
-        and any read_map(_) returned map { leaves_firmware(saved, old_image, options, map) }
+      path == old_path and any read_satellite(_, _) returned satellite {
+        is_the_satellite(satellite, options.chip, options.spill)
+          and leaves_firmware(saved, old_image, satellite, options.page_size)
+      }
     }
   }
 
@@ -129,35 +133,35 @@ fn make_plan(old_path: Path, new_path: Path, plan_path: Path, options: PlanOptio
   claim if succeeds { io.write_stdout returned _ }
 
   check_output(plan_path, inputs: [old_path, new_path], options.chip)
-  map = read_map(options.chip)
+  satellite = read_satellite(options.chip, options.spill)
   old_image = read_image(old_path)
   new_image = read_image(new_path)
   if flash.is_blank(new_image) { fail BlankImage {} }
 
-  plan = if map is some(chip) {
-    slot = chip.slot_for(max(old_image.size, new_image.size))
-    if options.spill {
-      planner.make_spilling(old_image, new_image, slot, chip)
-    } else {
-      planner.make_in(old_image, new_image, slot, chip.spares)
-    }
-  } else {
-    sector_size = options.sector_size else default_sector_size
-    planner.make(old_image, new_image, sector_size, options.spares else default_spares)
-  }
-
+  plan = plan_for(satellite, old_image, new_image, options)
   upload = plan_file.encode(plan)
-  if after_upload(map, upload.size, options.spill) is some(chip) {
-    chip.check_journal_and_upload(plan, upload.size)
-  }
-
-  outcome = try_upload(upload, old_image, new_image, options, map) catch e {
+  satellite.check_journal_and_upload(plan, upload.size)
+  outcome = try_upload(
+    upload, old_image, new_image, satellite, options.page_size, options.no_resets,
+  ) catch e {
     panic("a new plan {e}")
   }
 
   io.save(plan_path, upload)
-  spill = map?.spill_of(upload.size)
-  io.write_stdout(report.summary(plan, upload.size, spill) + report.verdict(outcome))
+  summary = report.summary(plan, upload.size, satellite.spill_of(upload.size))
+  io.write_stdout(summary + report.verdict(outcome))
+}
+
+fn plan_for(satellite: Satellite, old_image: [u8], new_image: [u8], options: PlanOptions) -> Plan {
+  longer = max(old_image.size, new_image.size)
+  match satellite {
+    :unmapped => {
+      sector_size = options.sector_size else default_sector_size
+      planner.make(old_image, new_image, sector_size, options.spares else default_spares)
+    }
+    :mapped(map) => planner.make_in(old_image, new_image, map.slot_for(longer), map.spares)
+    :spilling(map) => planner.make_spilling(old_image, new_image, map.slot_for(longer), map)
+  }
 }
 
 // The upload reads back as a plan for this satellite, which turns the one image into the other.
@@ -166,42 +170,40 @@ spec fn is_the_patch(
   old_image: [u8],
   new_image: [u8],
   options: PlanOptions,
-  map: ChipMap?,
+  satellite: Satellite,
 ) -> Bool {
   plan_file.decode(upload) returns plan
-    and fits_whole_update(map, plan, upload.size, options.spill)
-    and (map is not none or plan.header.layout.is_all(options.sector_size else 4096))
-    and (map is not none or plan.header.spare_count <= (options.spares else 1))
+    and satellite.fits_whole_update(plan, upload.size)
+    and (satellite is not :unmapped or plan.header.layout.is_all(options.sector_size else 4096))
+    and (satellite is not :unmapped or plan.header.spare_count <= (options.spares else 1))
     and plan.erases_only_changes(old_image, new_image)
-    and makes(plan, upload.size, old_image, new_image, options, map)
+    and makes(plan, old_image, new_image, satellite.after_upload(upload.size), options.page_size)
 }
 
 spec fn makes(
   plan: Plan,
-  upload_size: Size,
   old_image: [u8],
   new_image: [u8],
-  options: PlanOptions,
-  map: ChipMap?,
+  chip: ChipMap?,
+  page_size: PageSize,
 ) -> Bool {
-  loaded = after_upload(map, upload_size, options.spill)
-  simulation.is_runnable(loaded, plan)
+  simulation.is_runnable(chip, plan)
     and plan.header.is_old_image(old_image)
     and plan.header.is_new_image(new_image)
-    and simulation.run_once(plan, old_image, options.page_size, loaded) returns outcome
+    and simulation.run_once(plan, old_image, page_size, chip) returns outcome
     and outcome.image == new_image
 }
 
 spec fn leaves_firmware(
   upload: [u8],
   old_image: [u8],
-  options: PlanOptions,
-  map: ChipMap?,
+  satellite: Satellite,
+  page_size: PageSize,
 ) -> Bool {
-  loaded = after_upload(map, upload.size, options.spill)
+  chip = satellite.after_upload(upload.size)
   plan_file.decode(upload) returns plan
-    and simulation.is_runnable(loaded, plan)
-    and simulation.run_once(plan, old_image, options.page_size, loaded) returns outcome
+    and simulation.is_runnable(chip, plan)
+    and simulation.run_once(plan, old_image, page_size, chip) returns outcome
     and any byte in outcome.image { byte != 0xff }
 }
 
@@ -223,29 +225,22 @@ fn try_upload(
   upload: [u8],
   old_image: [u8],
   new_image: [u8],
-  options: PlanOptions,
-  map: ChipMap? = none,
+  satellite: Satellite,
+  page_size: PageSize,
+  no_resets: Bool,
 ) -> Outcome fails Flaw {
   claim if succeeds {
     plan_file.decode(upload) returns plan
-      and fits_whole_update(map, plan, upload.size, options.spill)
-      and makes(plan, upload.size, old_image, new_image, options, map)
+      and satellite.fits_whole_update(plan, upload.size)
+      and makes(plan, old_image, new_image, satellite.after_upload(upload.size), page_size)
       and result.image == new_image
   }
 
-  claim if succeeds { simulation.run_with_resets called == not options.no_resets }
+  claim if succeeds { simulation.run_with_resets called == not no_resets }
 
   plan = plan_file.decode(upload) catch e { fail :unreadable(e) }
-  loaded = after_upload(map, upload.size, options.spill)
-  if loaded is some(chip)
-      and not (chip.can_fit_sectors_and_journal(plan) and chip.can_fit_upload(upload.size)) {
-    fail :refused(:wrong_chip)
-  }
-
-  outcome = simulate_plan(plan, old_image, options.page_size, options.no_resets, loaded) catch e {
-    fail :refused(e)
-  }
-
+  delivery = satellite.receive(plan, upload.size) catch e { fail :refused(e) }
+  outcome = delivery.carry_out(old_image, page_size, no_resets) catch e { fail :refused(e) }
   if outcome.image != new_image { fail :wrong_image }
   outcome
 }
@@ -258,31 +253,33 @@ fn run_plan(image_path: Path, plan_path: Path, options: RunOptions) {
   claim before io.save(path, _, _) { is_apart_from_report(path) }
 
   // Nothing is erased unless the plan fits the map, and that's the chip which is simulated.
-  claim never uses flash.Chip.erase except [simulate_plan]
-  claim before simulate_plan(plan, _, _, _, simulated) {
-    any read_map(_) returned map {
-      is_the_map(map, options.chip) and any io.read(path, _) returned upload {
-        path == plan_path
-          and plan_file.decode(upload) returns read
-          and read == plan
-          and fits_whole_update(map, plan, upload.size, options.spill)
-          and simulated == after_upload(map, upload.size, options.spill)
-      }
+  claim never uses flash.Chip.erase except [Delivery.carry_out]
+  claim before Delivery.carry_out(delivery, _, _, _) {
+    any read_satellite(_, _) returned satellite {
+      is_the_satellite(satellite, options.chip, options.spill)
+        and any io.read(path, _) returned upload {
+          path == plan_path
+            and plan_file.decode(upload) returns plan
+            and delivery.plan == plan
+            and satellite.fits_whole_update(plan, upload.size)
+            and delivery.chip == satellite.after_upload(upload.size)
+        }
     }
   }
 
   // It never calls a plan that fits a misfit.
   claim if fails Refusal(:wrong_chip) {
-    any read_map(_) returned map {
-      any plan_file.decode(upload) returned plan {
-        not fits_whole_update(map, plan, upload.size, options.spill)
-      }
+    any read_satellite(_, _) returned satellite {
+      is_the_satellite(satellite, options.chip, options.spill)
+        and any plan_file.decode(upload) returned plan {
+          not satellite.fits_whole_update(plan, upload.size)
+        }
     }
   }
 
   // The verdict is about the target too, and comes only after that's saved, if it was asked for.
   claim before io.write_stdout(text) {
-    any simulate_plan(_, _, _, no_resets, _) returned outcome {
+    any Delivery.carry_out(_, _, _, no_resets) returned outcome {
       text == report.verdict(outcome).bytes
         and no_resets == options.no_resets
         and is_the_target(outcome.image, image_path, plan_path)
@@ -306,17 +303,10 @@ fn run_plan(image_path: Path, plan_path: Path, options: RunOptions) {
     check_output(path, inputs: [image_path, plan_path], options.chip)
   }
 
-  map = read_map(options.chip)
+  satellite = read_satellite(options.chip, options.spill)
   upload = read_upload(plan_path)
-  plan = plan_file.decode(upload)
-  loaded = after_upload(map, upload.size, options.spill)
-  if loaded is some(chip)
-      and not (chip.can_fit_sectors_and_journal(plan) and chip.can_fit_upload(upload.size)) {
-    fail Refusal.wrong_chip
-  }
-
-  image = read_image(image_path)
-  outcome = simulate_plan(plan, image, options.page_size, options.no_resets, loaded)
+  delivery = satellite.receive(plan_file.decode(upload), upload.size)
+  outcome = delivery.carry_out(read_image(image_path), options.page_size, options.no_resets)
   if out_path is some(path) { io.save(path, outcome.image) }
   io.write_stdout(report.verdict(outcome))
 }
@@ -334,34 +324,17 @@ spec fn is_the_target(made: [u8], image_path: Path, plan_path: Path) -> Bool {
   }
 }
 
-// The map is what the file held, or none if no file was given.
-spec fn is_the_map(map: ChipMap?, file: cli.File?) -> Bool {
-  if file is some(given) {
+// The satellite has the map that the file held, if one was given, and spills only if it may.
+spec fn is_the_satellite(satellite: Satellite, map_file: cli.File?, may_spill: Bool) -> Bool {
+  if map_file is some(given) {
     any io.read(path, _) returned text {
-      path == given.path() and chip_map.parse(text) returns chip and map == chip
+      path == given.path()
+        and chip_map.parse(text) returns map
+        and satellite == if may_spill { :spilling(map) } else { :mapped(map) }
     }
   } else {
-    map is none
+    satellite is :unmapped
   }
-}
-
-spec fn fits_whole_update(map: ChipMap?, plan: Plan, upload_size: Int, may_spill: Bool) -> Bool {
-  chip = map else return true
-  chip.fits_sectors_and_journal(plan)
-    and if may_spill { chip.fits_spill(plan, upload_size) } else { chip.fits_upload(upload_size) }
-}
-
-// The chip as the bootloader finds it, once the radio has written the upload.
-fn after_upload(map: ChipMap?, upload_size: Size, may_spill: Bool) -> ChipMap? {
-  claim if not may_spill { result == map }
-  claim every plan: Plan {
-    fits_whole_update(result, plan, upload_size, may_spill: false)
-      == fits_whole_update(map, plan, upload_size, may_spill)
-  }
-
-  claim never panics
-
-  if may_spill and map is some(chip) { chip.spilled(upload_size) } else { map }
 }
 
 fn show_plan(plan_path: Path) {
@@ -370,39 +343,14 @@ fn show_plan(plan_path: Path) {
   io.write_stdout(report.summary(plan, upload.size) + report.listing(plan))
 }
 
-fn simulate_plan(
-  plan: Plan,
-  image: [u8],
-  page_size: PageSize,
-  no_resets: Bool,
-  map: ChipMap?,
-) -> Outcome {
-  proved require simulation.is_runnable(map, plan)
-  claim if succeeds {
-    plan.header.is_old_image(image) and plan.header.is_new_image(result.image)
-  }
-
-  claim (fails :wrong_image) == not plan.header.is_old_image(image)
-  claim never fails :wrong_chip
-  claim if succeeds { simulation.run_with_resets called == not no_resets }
-  claim if succeeds {
-    simulation.run_once(plan, image, page_size, map) returns once and result.image == once.image
-  }
-
-  if no_resets {
-    simulation.run_once(plan, image, page_size, map)
-  } else {
-    simulation.run_with_resets(plan, image, page_size, map)
-  }
-}
-
 fn read_image(path: Path) -> List<u8> { io.read(path, max_bytes: plans.max_slot_size) }
 
 fn read_upload(path: Path) -> List<u8> { io.read(path, max_bytes: max_file_size) }
 
-fn read_map(file: cli.File?) -> ChipMap? {
-  given = try file
-  chip_map.parse(io.read(given.path(), max_bytes: max_file_size))
+fn read_satellite(map_file: cli.File?, may_spill: Bool) -> Satellite {
+  given = map_file else return :unmapped
+  map = chip_map.parse(io.read(given.path(), max_bytes: max_file_size))
+  if may_spill { :spilling(map) } else { :mapped(map) }
 }
 
 fn standard_output() -> Path { "/dev/stdout" }

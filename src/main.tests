@@ -129,13 +129,19 @@ test "a first load can be a single byte" with scenarios {
   })
 }
 
-fn trial_options(no_resets: Bool) -> PlanOptions {
-  PlanOptions { chip: none, spill: false, sector_size: none, spares: none, no_resets }
+// Tries an upload that should make the new image.
+fn try_from(
+  image: [u8],
+  upload: [u8],
+  no_resets: Bool,
+  satellite: Satellite = :unmapped,
+) -> Outcome {
+  try_upload(upload, image, new_image(), satellite, page_size: 256, no_resets)
 }
 
 test "a new plan's trial notices an image that's wrong by one byte, or by its length" {
-  options = trial_options(no_resets: each(false, true))
-  expect try_upload(upload_for(new_image()), old_image(), new_image(), options).image == new_image()
+  no_resets = each(false, true)
+  expect try_from(old_image(), upload_for(new_image()), no_resets).image == new_image()
 
   // The plan is sound and matches its own digests, so only the comparison can refuse it.
   var other = new_image()
@@ -146,22 +152,20 @@ test "a new plan's trial notices an image that's wrong by one byte, or by its le
     else => other.push(0xff)
   }
 
-  expect try_upload(upload_for(other), old_image(), new_image(), options) fails :wrong_image
+  expect try_from(old_image(), upload_for(other), no_resets) fails :wrong_image
 }
 
 test "a new plan's trial notices one that can't be read, or that starts from another image" {
-  options = trial_options(no_resets: each(false, true))
+  no_resets = each(false, true)
   upload = upload_for(new_image())
-  expect try_upload(upload[..upload.size - 1], old_image(), new_image(), options) fails :unreadable(
+  expect try_from(old_image(), upload[..upload.size - 1], no_resets) fails :unreadable(
     :bad_checksum
   )
-  expect try_upload(upload, new_image(), new_image(), options) fails :refused(:wrong_image)
+  expect try_from(new_image(), upload, no_resets) fails :refused(:wrong_image)
 }
 
 test "a new plan's trial notices one that doesn't fit the map" {
   map = chip_map.parse(exact_map.replace("spare", "keep"))
   upload = upload_for(new_image())
-  expect try_upload(upload, old_image(), new_image(), trial_options(true), map) fails :refused(
-    :wrong_chip
-  )
+  expect try_from(old_image(), upload, no_resets: true, :mapped(map)) fails :refused(:wrong_chip)
 }

@@ -3,9 +3,9 @@
 // Here a sector is known by its turn in that order. A read of a sector whose turn is earlier, or
 // the same, is late: it needs a stash, or else its bytes have to be uploaded.
 import graph { Network }
+import ./chip_map { Spares }
 import ./ordering { Read }
 import ./plans { Count, SectorSize }
-import ./chip_map { Spares }
 
 // A stash wears a spare and takes a step, so it has to save more than this many bytes.
 pub const stash_cost = 4
