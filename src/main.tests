@@ -21,7 +21,7 @@ test "plan saves a plan that survived its resets" with scenarios {
     verdict = "simulated  the image matches the target after 91 resets\n"
     expect run_command(make_patch) == CommandResult { stdout: summary + verdict }
     plan = plan_file.decode(contents_of("patch"))
-    expect simulation.run_once(plan, old_image(), 256).image == new_image()
+    expect simulation.run_once(plan, old_image(), 256, map: none).image == new_image()
 
     expect run_command("{make_patch} --no-resets").stdout.ends_with("after no resets\n")
     expect run_command("{make_patch} --spares 0").stdout.contains("3 rewrites and 0 stashes")

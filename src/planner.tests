@@ -26,7 +26,7 @@ fn check(made: Plan, old_image: [u8], new_image: [u8], spares: Spares) -> Plan {
   plan = plan_file.decode(plan_file.encode(made))
   expect plan.header == made.header and plan.steps == made.steps
   expect plan.header.spare_count <= spares.count
-  expect simulation.run_with_resets(plan, old_image, page_size: 64).image == new_image
+  expect simulation.run_with_resets(plan, old_image, page_size: 64, map: none).image == new_image
 
   // It erases just the sectors that differ, once each, and uses every spare that it asks for.
   var rewritten = List<Int>(), used = Set<Int>()
@@ -279,7 +279,7 @@ fn upload_size(images: (List<u8>, List<u8>), area: Layout, spares: Spares) -> Si
   (old_image, new_image) = images
   plan =
     make_in(old_image, new_image, area.shortened_to(max(old_image.size, new_image.size)), spares)
-  expect simulation.run_once(plan, old_image, page_size: 256).image == new_image
+  expect simulation.run_once(plan, old_image, page_size: 256, map: none).image == new_image
   plan_file.encode(plan).size
 }
 

@@ -18,7 +18,7 @@ pub spec fn is_runnable(map: ChipMap?, plan: Plan) -> Bool {
 }
 
 // Installs the plan once, with no resets.
-pub fn run_once(plan: Plan, image: [u8], page_size: PageSize, map: ChipMap? = none) -> Outcome
+pub fn run_once(plan: Plan, image: [u8], page_size: PageSize, map: ChipMap?) -> Outcome
     fails Refusal {
   proved require is_runnable(map, plan)
   claim if succeeds {
@@ -40,12 +40,8 @@ pub fn run_once(plan: Plan, image: [u8], page_size: PageSize, map: ChipMap? = no
 }
 
 // Installs the plan once for each kind of tear, and returns the image that they all make.
-pub fn run_with_resets(
-  plan: Plan,
-  image: [u8],
-  page_size: PageSize,
-  map: ChipMap? = none,
-) -> Outcome fails Refusal {
+pub fn run_with_resets(plan: Plan, image: [u8], page_size: PageSize, map: ChipMap?) -> Outcome
+    fails Refusal {
   proved require is_runnable(map, plan)
   claim if succeeds { plan.header.is_new_image(result.image) }
   claim (fails :wrong_image) == not plan.header.is_old_image(image)
@@ -138,7 +134,7 @@ fn boot(edit chip: Chip, plan: Plan, is_checked: Bool) fails Refusal | PowerLost
 // All that's outside the image's area starts with noise in it, as if left by an earlier update. A
 // dump of flash may go on past the slot. That part is checked as the bootloader would check it, but
 // adds nothing to the chip, where it could be a billion tiny sectors.
-fn load(plan: Plan, image: [u8], page_size: PageSize, map: ChipMap? = none) -> Chip fails Refusal {
+fn load(plan: Plan, image: [u8], page_size: PageSize, map: ChipMap?) -> Chip fails Refusal {
   proved require is_runnable(map, plan)
   claim if is_blank_from(image, plan.header.slot_size()) { succeeds } else { fails :wrong_image }
   claim if succeeds {

@@ -3,27 +3,27 @@ import ./samples
 
 test "with and without resets, it makes the new image" {
   page_size: PageSize = each(1, 3, 256)
-  expect run_once(samples.plan(), samples.old_image, page_size)
+  expect run_once(samples.plan(), samples.old_image, page_size, map: none)
     == Outcome { image: copy samples.new_image.bytes, resets: 0 }
-  expect run_with_resets(samples.plan(), samples.old_image, page_size).image
+  expect run_with_resets(samples.plan(), samples.old_image, page_size, map: none).image
     == samples.new_image.bytes
 }
 
 test "with no map, sectors of several sizes get a chip that just fits" {
-  chip = load(samples.mixed_plan(), samples.old_image, 2)
+  chip = load(samples.mixed_plan(), samples.old_image, 2, map: none)
   expect chip.blocks.map(block => block.size) == [2, 2, 8, 4, 8, 2, 37]
-  expect run_with_resets(samples.mixed_plan(), samples.old_image, 2).image
+  expect run_with_resets(samples.mixed_plan(), samples.old_image, 2, map: none).image
     == samples.new_image.bytes
   expect_same_as_whole_boots(chip, samples.mixed_plan(), each(Tear.all))
 }
 
 test "every operation is torn" {
   // Beginning the journal is an erase and 16 pages. A step is an erase, two pages and a mark.
-  var chip = load(samples.plan(), samples.old_image, 2)
+  var chip = load(samples.plan(), samples.old_image, 2, map: none)
   expect reset_every_operation(edit chip, samples.plan(), :all_done) == 17 + 5 * 4
 
   // If a mark isn't begun, the boot that makes it goes on, and is reset in the next step's erase.
-  chip = load(samples.plan(), samples.old_image, 2)
+  chip = load(samples.plan(), samples.old_image, 2, map: none)
   expect reset_every_operation(edit chip, samples.plan(), :not_begun) == 17 + 5 * (4 + 1)
 }
 
@@ -62,11 +62,11 @@ test "the resets and the flash are those that whole boots would give" (
   image = samples.noise(100)
   rotated = concat([image[rotation..], "new", image[..rotation]])
   plan = planner.make(image, rotated, sector_size, spare_count: if has_spare { 1 } else { 0 })
-  expect_same_as_whole_boots(load(plan, image, page_size), plan, tear)
+  expect_same_as_whole_boots(load(plan, image, page_size, map: none), plan, tear)
 }
 
 test "a journal that's left over from the same plan doesn't excuse the checks" {
-  var chip = load(samples.plan(), samples.old_image, 2)
+  var chip = load(samples.plan(), samples.old_image, 2, map: none)
   bootloader.install(edit chip, samples.plan())
   for sector in 0..4 {
     chip.replace(sector, samples.old_image.bytes.chunk(sector, 4))
@@ -80,14 +80,14 @@ test "a journal that's left over from the same plan doesn't excuse the checks" {
 
 test "a wrong, short or long image is refused" {
   image = each("Abcdefghijklmnop", "abcdefghijklmno", "abcdefghijklmnopq", "", samples.new_image)
-  expect run_with_resets(samples.plan(), image, 256) fails :wrong_image
+  expect run_with_resets(samples.plan(), image, 256, map: none) fails :wrong_image
 }
 
 test "any number of blanks may follow the image, and nothing else" {
   var dump = flash.padded(samples.old_image, 16 + each(1..=9))
-  expect run_with_resets(samples.plan(), dump, 256).image == samples.new_image.bytes
+  expect run_with_resets(samples.plan(), dump, 256, map: none).image == samples.new_image.bytes
   dump[dump.size - 1] = 0xfe
-  expect run_with_resets(samples.plan(), dump, 256) fails :wrong_image
+  expect run_with_resets(samples.plan(), dump, 256, map: none) fails :wrong_image
 }
 
 const small_map = """
