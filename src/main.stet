@@ -3,14 +3,15 @@ import cli
 import io
 import system
 import ./bootloader { Refusal }
-import ./chip_map { ChipMap }
+import ./chip_map
 import ./flash
 import ./plan_file
 import ./planner
 import ./plans { Count, Plan, SectorSize }
 import ./report
 import ./satellites { Delivery, Satellite }
-import ./simulation { Outcome, PageSize }
+import ./simulation { PageSize }
+import ./trial
 
 // Plans a firmware update that rewrites the only image in place, and survives any reset.
 type Command =
@@ -96,7 +97,7 @@ fn main() -> u8 {
 
 fn make_plan(old_path: Path, new_path: Path, plan_path: Path, options: PlanOptions) {
   // What's saved is an upload that has been tried against these two images.
-  claim before io.save(_, saved, _) { try_upload(upload: saved) returned _ }
+  claim before io.save(_, saved, _) { trial.try_upload(upload: saved) returned _ }
   claim before io.save(_, saved, _) {
     any io.read(first, _) returned old_image {
       first == old_path and any io.read(second, _) returned new_image {
@@ -141,7 +142,7 @@ fn make_plan(old_path: Path, new_path: Path, plan_path: Path, options: PlanOptio
   plan = plan_for(satellite, old_image, new_image, options)
   upload = plan_file.encode(plan)
   satellite.check_journal_and_upload(plan, upload.size)
-  outcome = try_upload(
+  outcome = trial.try_upload(
     upload, old_image, new_image, satellite, options.page_size, options.no_resets,
   ) catch e {
     panic("a new plan {e}")
@@ -177,21 +178,13 @@ spec fn is_the_patch(
     and (satellite is not :unmapped or plan.header.layout.is_all(options.sector_size else 4096))
     and (satellite is not :unmapped or plan.header.spare_count <= (options.spares else 1))
     and plan.erases_only_changes(old_image, new_image)
-    and makes(plan, old_image, new_image, satellite.after_upload(upload.size), options.page_size)
-}
-
-spec fn makes(
-  plan: Plan,
-  old_image: [u8],
-  new_image: [u8],
-  chip: ChipMap?,
-  page_size: PageSize,
-) -> Bool {
-  simulation.is_runnable(chip, plan)
-    and plan.header.is_old_image(old_image)
-    and plan.header.is_new_image(new_image)
-    and simulation.run_once(plan, old_image, page_size, chip) returns outcome
-    and outcome.image == new_image
+    and trial.makes(
+      plan,
+      old_image,
+      new_image,
+      satellite.after_upload(upload.size),
+      options.page_size,
+    )
 }
 
 spec fn leaves_firmware(
@@ -205,44 +198,6 @@ spec fn leaves_firmware(
     and simulation.is_runnable(chip, plan)
     and simulation.run_once(plan, old_image, page_size, chip) returns outcome
     and any byte in outcome.image { byte != 0xff }
-}
-
-// What can be wrong with a plan that has just been made. Each would be a bug in the planner.
-type Flaw = unreadable(plan_file.Damaged) | refused(Refusal) | wrong_image
-
-Flaw is Shown {
-  fn text(self) -> LogLine {
-    match self {
-      :unreadable(reason) => "can't be read back: {reason}"
-      :refused(reason) => "was refused: {reason.message}"
-      :wrong_image => "makes the wrong image"
-    }
-  }
-}
-
-// Reads the upload as the satellite will, and fails unless it makes the new image, byte for byte.
-fn try_upload(
-  upload: [u8],
-  old_image: [u8],
-  new_image: [u8],
-  satellite: Satellite,
-  page_size: PageSize,
-  no_resets: Bool,
-) -> Outcome fails Flaw {
-  claim if succeeds {
-    plan_file.decode(upload) returns plan
-      and satellite.fits_whole_update(plan, upload.size)
-      and makes(plan, old_image, new_image, satellite.after_upload(upload.size), page_size)
-      and result.image == new_image
-  }
-
-  claim if succeeds { simulation.run_with_resets called == not no_resets }
-
-  plan = plan_file.decode(upload) catch e { fail :unreadable(e) }
-  delivery = satellite.receive(plan, upload.size) catch e { fail :refused(e) }
-  outcome = delivery.carry_out(old_image, page_size, no_resets) catch e { fail :refused(e) }
-  if outcome.image != new_image { fail :wrong_image }
-  outcome
 }
 
 fn run_plan(image_path: Path, plan_path: Path, options: RunOptions) {
