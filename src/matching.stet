@@ -1,13 +1,17 @@
-// Finds ranges of the old image that a new sector can reuse.
+// Finds ranges of the old image that a new sector can reuse, by either of two methods. A range's
+// shift is its offset in the old image less its offset in the new one.
 //
-// Most of a rebuilt image is old code that has moved, with a changed address every few dozen bytes.
-// So the search keeps to its last shift, which is the cheapest to upload, until another is better.
+// A search suits a rebuilt image, which is mostly old code that has moved, with a changed address
+// every few dozen bytes. It keeps to its last shift, which is the cheapest to upload, until another
+// is better. But where the same bytes recur, as in a mask or a second copy, it can't tell which of
+// them moved.
 //
-// Where the same bytes recur, as in a mask or a second copy, the search can't tell which of them
-// moved. `spliced_pieces` is told the shift instead, so it works whatever the image holds.
-import leb128
+// A splice suits an image in which one range was inserted or deleted. It's told the shift, so it
+// works whatever the image holds.
+import ./costs { piece_overhead, shift_change_size, shortest_fill, tag_size }
+import ./flash
 import ./layouts { Layout, Position }
-import ./plans { Piece }
+import ./plans { Count, Piece }
 
 // A range that's shorter than this costs as much to name as to upload.
 const seed_size = 6
@@ -18,16 +22,13 @@ const search_width = 24
 // A range this long at the last shift is taken without a search.
 const long_enough = 32
 
-// A piece's own tag, and that of the literal that has to start again after it.
-pub const piece_cost = 2
-
-// A shorter run of one byte costs no more as a literal.
-const least_fill = piece_cost + 2
+// Ranges are either searched for, or taken to have stayed or to have moved by one shift.
+pub type Method = search | splice(shift: Int)
 
 // The offsets in the old image, grouped by the hash of the seed that starts there.
 pub type Index {
   image: List<u8>,
-  pub readonly layout: Layout,
+  layout: Layout,
   hash_bits: Int where 1 <= it <= 32,
   group_starts: List<u32>,
   offsets: List<u32>,  // ascending within each group
@@ -65,9 +66,29 @@ inline fn seed_hash(bytes: [u8], at: Int, hash_bits: Int) -> Int? {
   Int((seed *% 0x9e37_79b9_7f4a_7c15) >> (64 - hash_bits))
 }
 
-// Returns pieces that make up `bytes`, which will be sector number `sector`. They reuse only the
-// old sectors that `can_read` allows.
-pub fn Index.pieces(self, sector: Size, bytes: [u8], can_read: fn(Int) -> Bool) -> List<Piece> {
+// Returns pieces that make up a sector of the new slot. They reuse only the old sectors that
+// `can_read` allows.
+pub fn Method.pieces(
+  self,
+  index: Index,
+  new_slot: [u8],
+  sector: Count,
+  can_read: fn(Int) -> Bool,
+) -> List<Piece> {
+  bytes = index.layout.bytes_of(new_slot, sector)
+  match self {
+    :search => index.searched_pieces(sector, bytes, can_read)
+    :splice(shift) => index.spliced_pieces(sector, bytes, shift, can_read)
+  }
+}
+
+// Searches the whole old image for `bytes`, which will be sector number `sector`.
+fn Index.searched_pieces(
+  self,
+  sector: Size,
+  bytes: [u8],
+  can_read: fn(Int) -> Bool,
+) -> List<Piece> {
   var pieces = List<Piece>(), covered = 0, at = 0
 
   // The old offset that lines up with the start of `bytes`, at the last shift.
@@ -85,11 +106,11 @@ pub fn Index.pieces(self, sector: Size, bytes: [u8], can_read: fn(Int) -> Bool) 
 
     // A fill is preferred, since it doesn't depend on an old sector.
     run = run_size(bytes[at..])
-    if run >= least_fill and run >= best.size {
+    if run >= shortest_fill and run >= best.size {
       add_literal(edit pieces, bytes[covered..at])
       pieces.push(:fill(bytes[at], run))
       covered = at + run
-    } else if best.size > piece_cost {
+    } else if best.size > piece_overhead {
       add_literal(edit pieces, bytes[covered..best.at])
       @add_reuse(edit pieces, best)
       (covered, origin) = (best.at + best.size, best.source - best.at)
@@ -124,7 +145,7 @@ fn Index.search(
     if ahead < seed_size { continue }
 
     behind = @size_behind(bytes[covered..at], source)
-    saving = behind + ahead - piece_cost - signed_varint_size(source - at - origin)
+    saving = behind + ahead - piece_overhead - shift_change_size(source - at - origin)
     if saving > best_saving {
       best = Match { at: at - behind, source: source - behind, size: behind + ahead }
       best_saving = saving
@@ -143,10 +164,10 @@ fn Index.saving_at(self, bytes: [u8], rival: Match, origin: Int, can_read: fn(In
     size = @match_size(bytes[at..], origin + at, can_read)
 
     // A range that runs on past the rival would be cut by it, and cost a change of shift to rejoin.
-    saving += if at + size > end + piece_cost {
-      end - at + piece_cost
+    saving += if at + size > end + piece_overhead {
+      end - at + piece_overhead
     } else {
-      max(size - piece_cost, 0)
+      max(size - piece_overhead, 0)
     }
 
     at += size + 1
@@ -155,9 +176,22 @@ fn Index.saving_at(self, bytes: [u8], rival: Match, origin: Int, can_read: fn(In
   saving
 }
 
-// Like `pieces`, for an image in which one range was inserted or deleted. It reuses only bytes that
-// stayed where they were, and those that are `shift` further on in the old image.
-pub fn Index.spliced_pieces(
+// If one range was inserted or deleted, what follows it has moved as far as the image's end has.
+// That's the end of its file, unless the file is padded with blank bytes.
+pub fn splice_shifts(old_image: [u8], new_image: [u8]) -> List<Int> {
+  var shifts: List<Int> = [old_image.size - new_image.size]
+  shifts.push_unique(unpadded_size(old_image) - unpadded_size(new_image))
+  shifts
+}
+
+fn unpadded_size(image: [u8]) -> Size {
+  last = image.find_last_where(byte => byte != flash.blank) else return 0
+  last + 1
+}
+
+// Reuses only the bytes that stayed where they were, and those that are `shift` further on in the
+// old image.
+fn Index.spliced_pieces(
   self,
   sector: Size,
   bytes: [u8],
@@ -165,14 +199,14 @@ pub fn Index.spliced_pieces(
   can_read: fn(Int) -> Bool,
 ) -> List<Piece> {
   start = @layout.start_of(sector)
-  detour_cost = 2 * signed_varint_size(shift)  // to change to the other shift, and back
+  detour_cost = 2 * shift_change_size(shift)  // to change to the other shift, and back
   var pieces = List<Piece>(), covered = 0, at = 0, last_shift = shift
   while at < bytes.size {
     last = @match_around(bytes, covered, at, start + at + last_shift, can_read)
     other = @match_around(bytes, covered, at, start + at + shift - last_shift, can_read)
-    best = if other.size > max(last.size, piece_cost) + detour_cost { other } else { last }
+    best = if other.size > max(last.size, piece_overhead) + detour_cost { other } else { last }
 
-    if best.size > piece_cost and @beats_fill(best, run_around(bytes, covered, at), sector) {
+    if best.size > piece_overhead and @beats_fill(best, run_around(bytes, covered, at), sector) {
       add_uploaded(edit pieces, bytes[covered..best.at])
       @add_reuse(edit pieces, best)
       (covered, last_shift) = (best.at + best.size, best.source - best.at - start)
@@ -208,7 +242,7 @@ inline fn Index.size_behind(self, wanted: [u8], source: Int) -> Int {
 
 // Whether `range` should make part of `sector`, where a run of one byte could be filled instead.
 fn Index.beats_fill(self, range: Match, run: Int, sector: Size) -> Bool {
-  if run < least_fill or range.size > run { return true }
+  if run < shortest_fill or range.size > run { return true }
 
   // The one byte that a single piece saves isn't worth a stash.
   source = @layout.locate(range.source).sector
@@ -249,7 +283,7 @@ fn add_uploaded(edit pieces: List<Piece>, bytes: [u8]) {
   var covered = 0, at = 0
   while at < bytes.size {
     run = run_size(bytes[at..])
-    if run >= least_fill {
+    if run >= shortest_fill {
       add_literal(edit pieces, bytes[covered..at])
       pieces.push(:fill(bytes[at], run))
       covered = at + run
@@ -272,7 +306,3 @@ inline fn run_size(bytes: [u8]) -> Int { 1 + bytes[1..].common_prefix(bytes).siz
 fn run_around(bytes: [u8], covered: Int, at: Int) -> Int {
   bytes[covered..at].common_suffix(bytes[covered..at + 1]).size + run_size(bytes[at..])
 }
-
-fn tag_size(length: Int) -> Int { u64(4 * length - 1).bit_width().ceil_div(7) }
-
-fn signed_varint_size(n: Int) -> Int { leb128.zigzag(n).bit_width().ceil_div(7) }

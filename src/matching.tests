@@ -3,7 +3,9 @@ import ./samples { noise }
 
 fn index_of(image: [u8]) -> Index { Index.new(image, Layout.uniform(64, image.size / 64)) }
 
-fn pieces_for(bytes: [u8]) -> List<Piece> { index_of(noise(256)).pieces(0, bytes, _ => true) }
+fn pieces_for(bytes: [u8]) -> List<Piece> {
+  index_of(noise(256)).searched_pieces(0, bytes, _ => true)
+}
 
 test "moved bytes are reused, in a piece for each old sector" {
   expect pieces_for(noise(256)[100..164]) == [:reuse(1, 36, 28), :reuse(2, 0, 36)]
@@ -11,7 +13,7 @@ test "moved bytes are reused, in a piece for each old sector" {
 
 test "a range is reused across sectors of several sizes" {
   layout = samples.layout([(16, 2), (112, 2)])
-  expect Index.new(noise(256), layout).pieces(3, noise(256)[10..122], _ => true)
+  expect Index.new(noise(256), layout).searched_pieces(3, noise(256)[10..122], _ => true)
     == [:reuse(0, 10, 6), :reuse(1, 0, 16), :reuse(2, 0, 90)]
 }
 
@@ -23,23 +25,23 @@ test "a changed address is a literal between two reused ranges" {
 
 test "a run of one byte is a fill, even if the old image has it" {
   blank = List.filled(64, u8(0xff))
-  expect index_of(blank).pieces(0, blank, _ => true) == [:fill(0xff, 64)]
+  expect index_of(blank).searched_pieces(0, blank, _ => true) == [:fill(0xff, 64)]
 }
 
 test "a sector that can't be read is replaced by another copy, or else by a literal" {
   sector = noise(64)
   image = sector + sector
   index = index_of(image)
-  expect index.pieces(0, sector, _ => true) == [:reuse(0, 0, 64)]
-  expect index.pieces(0, sector, source => source == 1) == [:reuse(1, 0, 64)]
-  expect index.pieces(0, sector, _ => false) == [:literal(sector)]
+  expect index.searched_pieces(0, sector, _ => true) == [:reuse(0, 0, 64)]
+  expect index.searched_pieces(0, sector, source => source == 1) == [:reuse(1, 0, 64)]
+  expect index.searched_pieces(0, sector, _ => false) == [:literal(sector)]
 }
 
 test "a short match elsewhere doesn't draw the search from its shift" {
   var image = noise(256), bytes = copy image[..64]
   bytes[20] ^= 1
   image[200..209].copy_from(bytes[20..29])
-  expect index_of(image).pieces(0, bytes, _ => true)
+  expect index_of(image).searched_pieces(0, bytes, _ => true)
     == [:reuse(0, 0, 20), :literal([bytes[20]]), :reuse(0, 21, 43)]
 }
 
@@ -85,7 +87,7 @@ test "the pieces make the sector, from sectors that can be read" (
   pieces = if is_splice {
     index.spliced_pieces(sector, bytes, from - sector * sector_size, source => readable[source])
   } else {
-    index.pieces(sector, bytes, source => readable[source])
+    index.searched_pieces(sector, bytes, source => readable[source])
   }
 
   var made = List<u8>()

@@ -2,9 +2,10 @@
 import parallel
 import sha256 { sha256 }
 import ./chip_map { ChipMap, NoRoom, Spares }
+import ./costs
 import ./flash
 import ./layouts { Layout }
-import ./matching { Index }
+import ./matching { Index, Method }
 import ./ordering { Read }
 import ./plan_file
 import ./plans { Count, Header, Piece, Plan, SectorSize, Step }
@@ -59,9 +60,6 @@ type Job { header: Header, index: Index, new_slot: List<u8>, search: Draft, spli
 // The sectors that change, each matched as if the whole old image could always be read.
 data Draft { method: Method, wished: List<Change> }
 
-// Ranges are either searched for, or taken to have stayed or to have moved by one shift.
-type Method = search | splice(shift: Int)
-
 type Upload { plan: Plan, size: Size }
   claim @size == plan_file.file_bytes(@plan.header, @plan.steps).size
 
@@ -87,26 +85,13 @@ fn Job.new(old_image: [u8], new_image: [u8], layout: Layout) -> Job {
   changed = changed_sectors(old_slot, new_slot, layout)
   index = Index.new(old_slot, layout)
   search = Draft.new(:search, changed, index, new_slot)
-  splices = splice_shifts(old_image, new_image)
+  splices = matching.splice_shifts(old_image, new_image)
     .map(shift => Draft.new(:splice(shift), changed, index, new_slot))
   Job { header, index, new_slot, search, splices }
 }
 
 spec fn Job.may_rewrite(self, sector: Int) -> Bool {
   @search.has(sector) or any splice in @splices { splice.has(sector) }
-}
-
-// If one range was inserted or deleted, what follows it has moved as far as the image's end has.
-// That's the end of its file, unless the file is padded with blank bytes.
-fn splice_shifts(old_image: [u8], new_image: [u8]) -> List<Int> {
-  var shifts: List<Int> = [old_image.size - new_image.size]
-  shifts.push_unique(unpadded_size(old_image) - unpadded_size(new_image))
-  shifts
-}
-
-fn unpadded_size(image: [u8]) -> Size {
-  last = image.find_last_where(byte => byte != flash.blank) else return 0
-  last + 1
 }
 
 fn Draft.new(method: Method, changed: [Count], index: Index, new_slot: [u8]) -> Draft {
@@ -126,27 +111,7 @@ spec fn Draft.has(self, sector: Int) -> Bool {
 
 // What its upload would take if no read were late, and every number fitted in a byte.
 fn Draft.least_size(self) -> Int {
-  @wished.sum(
-    change => 2 + change.pieces.sum(piece => match piece {
-      :literal(bytes) => 1 + bytes.size
-      :fill(_, _) => 2
-      :reuse(_, _, _) => 1
-    })
-  )
-}
-
-fn Method.pieces(
-  self,
-  index: Index,
-  new_slot: [u8],
-  sector: Count,
-  is_readable: fn(Int) -> Bool,
-) -> List<Piece> {
-  bytes = index.layout.bytes_of(new_slot, sector)
-  match self {
-    :search => index.pieces(sector, bytes, is_readable)
-    :splice(shift) => index.spliced_pieces(sector, bytes, shift, is_readable)
-  }
+  @wished.sum(change => costs.least_rewrite_size(change.pieces))
 }
 
 fn Job.best_upload(self, spares: Spares) -> Upload {
@@ -373,7 +338,7 @@ fn reads_of(changes: [Change], sector_count: Size) -> List<List<Read>> {
     var savings = Map<Size, Size>()
     for piece in change.pieces {
       if piece is :reuse(sector, _, size) and turns[sector] is some(source) {
-        savings.get_or_insert(source, 0) += max(size - matching.piece_cost, 1)
+        savings.get_or_insert(source, 0) += max(size - costs.piece_overhead, 1)
       }
     }
 
