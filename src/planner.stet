@@ -9,6 +9,7 @@ import ./matching { Index, Method }
 import ./ordering { Read }
 import ./plan_file
 import ./plans { Count, Header, Piece, Plan, SectorSize, Step }
+import ./scheduling { Schedule }
 import ./stashing
 
 pub data TooLarge {}
@@ -149,8 +150,8 @@ fn Job.upload_of(self, draft: Draft, spares: Spares) -> Upload {
   sizes = wished.map(change => @header.layout.size_of(change.sector))
   reads = reads_of(wished, sector_count)
   Schedule { order, kept_until, .. } = match method {
-    :search => best_schedule(reads, sizes, usable)
-    :splice(shift) => splice_schedule(shift, reads, sizes, usable)
+    :search => scheduling.for_search(reads, sizes, usable)
+    :splice(shift) => scheduling.for_splice(shift, reads, sizes, usable)
   }
 
   var changes = order.map(node => wished[node])
@@ -264,58 +265,6 @@ fn changed_sectors(old_slot: [u8], new_slot: [u8], layout: Layout) -> List<Count
   List
     .filled_by(layout.sector_count(), sector => Count(sector))
     .filter(sector => layout.bytes_of(old_slot, sector) != layout.bytes_of(new_slot, sector))
-}
-
-// `lost` is the upload that's expected for the reads that come too late.
-data Schedule { order: List<Size>, kept_until: List<Size>, lost: Int }
-
-// When one part of the image moves past the rest, the order of addresses loses only that part, and
-// often beats the greedy one.
-fn best_schedule(reads: [List<Read>], sizes: [SectorSize], spares: Spares) -> Schedule {
-  ascending = List.filled_by(reads.size, node => Size(node))
-  starts = [ordering.order(reads), ascending, ascending.reversed()]
-  schedules = parallel.map(starts, start => {
-    plain = schedule(start, reads, sizes, spares)
-    sifted = schedule(ordering.sifted(start, reads), reads, sizes, spares)
-    if sifted.lost < plain.lost { sifted } else { plain }
-  })
-
-  schedules.min_by(candidate => candidate.lost) else panic("there are three schedules")
-}
-
-// Everything moves one way, so in one order of addresses a sector is late only in reading itself.
-fn splice_schedule(
-  shift: Int,
-  reads: [List<Read>],
-  sizes: [SectorSize],
-  spares: Spares,
-) -> Schedule {
-  var order = List.filled_by(reads.size, node => Size(node))
-  if shift < 0 { order.reverse() }
-
-  // With two spares, the search takes random bytes in the other order if that keeps a few that
-  // aren't worth a stash of their own. To do as well on any image, this has to stash for those too.
-  schedule(order, reads, sizes, spares, if spares.count > 1 { 0 } else { stashing.stash_cost })
-}
-
-fn schedule(
-  take order: List<Size>,
-  reads: [List<Read>],
-  sizes: [SectorSize],
-  spares: Spares,
-  stash_cost: Size = stashing.stash_cost,
-) -> Schedule {
-  var turns = List.filled(order.size, Size(0))
-  for turn, node in order { turns[node] = turn }
-  by_turn = order.map(node => reads[node].map(read => Read { ..read, source: turns[read.source] }))
-  kept_until = stashing.choose(by_turn, order.map(node => sizes[node]), spares, stash_cost)
-
-  var lost = 0
-  for turn, own in by_turn {
-    lost += own.filter(read => kept_until[read.source] <= turn).sum(read => read.saving)
-  }
-
-  Schedule { order, kept_until, lost }
 }
 
 fn can_read(sector: Int, turn: Int, turns: [Size?], kept_until: [Size]) -> Bool {
