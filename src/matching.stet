@@ -28,7 +28,7 @@ pub type Method = search | splice(shift: Int)
 // The offsets in the old image, grouped by the hash of the seed that starts there.
 pub type Index {
   image: List<u8>,
-  layout: Layout,
+  pub readonly layout: Layout,
   hash_bits: Int where 1 <= it <= 32,
   group_starts: List<u32>,
   offsets: List<u32>,  // ascending within each group

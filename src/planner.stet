@@ -1,16 +1,12 @@
 // The ground's side: makes a plan that turns one image into another in place.
-import parallel
 import sha256 { sha256 }
 import ./chip_map { ChipMap, NoRoom, Spares }
-import ./costs
+import ./drafts { Draft }
 import ./flash
 import ./layouts { Layout }
-import ./matching { Index, Method }
-import ./ordering { Read }
+import ./matching { Index }
 import ./plan_file
-import ./plans { Count, Header, Piece, Plan, SectorSize, Step }
-import ./scheduling { Schedule }
-import ./stashing
+import ./plans { Count, Header, Plan, SectorSize }
 
 pub data TooLarge {}
 
@@ -19,9 +15,6 @@ TooLarge is Shown {
     "an image can't be over 1 GiB, or {plans.max_sector_count} sectors"
   }
 }
-
-// A sector that differs between the images.
-data Change { sector: Count, pieces: List<Piece> }
 
 pub fn make(old_image: [u8], new_image: [u8], sector_size: SectorSize, spare_count: Count) -> Plan
     fails TooLarge {
@@ -58,9 +51,6 @@ pub fn make_in(old_image: [u8], new_image: [u8], layout: Layout, spares: Spares)
 // The work that doesn't depend on the spares. Each plan sets its header's count of those.
 type Job { header: Header, index: Index, new_slot: List<u8>, search: Draft, splices: List<Draft> }
 
-// The sectors that change, each matched as if the whole old image could always be read.
-data Draft { method: Method, wished: List<Change> }
-
 type Upload { plan: Plan, size: Size }
   claim @size == plan_file.file_bytes(@plan.header, @plan.steps).size
 
@@ -95,26 +85,6 @@ spec fn Job.may_rewrite(self, sector: Int) -> Bool {
   @search.has(sector) or any splice in @splices { splice.has(sector) }
 }
 
-fn Draft.new(method: Method, changed: [Count], index: Index, new_slot: [u8]) -> Draft {
-  claim every change in result.wished { changed.has(change.sector) }
-
-  wished = parallel.map(changed, sector => Change {
-    sector,
-    pieces: method.pieces(index, new_slot, sector, _ => true),
-  })
-
-  Draft { method, wished }
-}
-
-spec fn Draft.has(self, sector: Int) -> Bool {
-  any change in @wished { change.sector == sector }
-}
-
-// What its upload would take if no read were late, and every number fitted in a byte.
-fn Draft.least_size(self) -> Int {
-  @wished.sum(change => costs.least_rewrite_size(change.pieces))
-}
-
 fn Job.best_upload(self, spares: Spares) -> Upload {
   claim result.plan.header == Header { ..@header, spare_count: result.plan.header.spare_count }
   claim result.plan.header.spare_count <= spares.count
@@ -144,39 +114,9 @@ fn Job.upload_of(self, draft: Draft, spares: Spares) -> Upload {
     if result.plan.rewrites(sector) { draft.has(sector) }
   }
 
-  Draft { method, wished } = draft
-  sector_count = @header.sector_count()
-  usable = Spares { ..spares, count: min(spares.count, wished.size) }
-  sizes = wished.map(change => @header.layout.size_of(change.sector))
-  reads = reads_of(wished, sector_count)
-  Schedule { order, kept_until, .. } = match method {
-    :search => scheduling.for_search(reads, sizes, usable)
-    :splice(shift) => scheduling.for_splice(shift, reads, sizes, usable)
-  }
-
-  var changes = order.map(node => wished[node])
-
-  // A sector that wanted bytes that will be gone is matched again, against those that will be left.
-  turns = turns_of(changes, sector_count)
-  changes.parallel_each((turn, edit change) => {
-    is_late = change.pieces.any(
-      piece => piece is :reuse(source, _, _) and not can_read(source, turn, turns, kept_until)
-    )
-    if not is_late { return }
-    change.pieces = method.pieces(
-      @index,
-      @new_slot,
-      change.sector,
-      source => can_read(source, turn, turns, kept_until),
-    )
-  })
-
-  stashes = stashing.assign_spares(last_needs(changes, turns), usable.count)
-  spare_count = min(usable.count, stashes.count(spare => spare is not none))
-  plan = Plan.of(Header { ..@header, spare_count }, steps_of(changes, stashes)) catch e {
-    panic("the planner made a plan that's unsafe: {e}")
-  }
-
+  usable = Spares { ..spares, count: min(spares.count, draft.wished.size) }
+  schedule = draft.schedule(@header.layout, usable)
+  plan = draft.sequence(schedule, @index, @new_slot).into_plan(@header, usable.count)
   Upload { size: plan_file.encode(plan).size, plan }
 }
 
@@ -265,62 +205,4 @@ fn changed_sectors(old_slot: [u8], new_slot: [u8], layout: Layout) -> List<Count
   List
     .filled_by(layout.sector_count(), sector => Count(sector))
     .filter(sector => layout.bytes_of(old_slot, sector) != layout.bytes_of(new_slot, sector))
-}
-
-fn can_read(sector: Int, turn: Int, turns: [Size?], kept_until: [Size]) -> Bool {
-  erased_at = turns[sector] else return true
-  turn < kept_until[erased_at]
-}
-
-// Each sector's position among the changes, if it has one.
-fn turns_of(changes: [Change], sector_count: Size) -> List<Size?> {
-  var turns = List<Size?>()
-  turns.grow_to(sector_count, none)
-  for turn, change in changes { turns[change.sector] = turn }
-  turns
-}
-
-// The graph whose nodes are the changes. A sector that doesn't change can be read at any time.
-fn reads_of(changes: [Change], sector_count: Size) -> List<List<Read>> {
-  turns = turns_of(changes, sector_count)
-  changes.map(change => {
-    var savings = Map<Size, Size>()
-    for piece in change.pieces {
-      if piece is :reuse(sector, _, size) and turns[sector] is some(source) {
-        savings.get_or_insert(source, 0) += max(size - costs.piece_overhead, 1)
-      }
-    }
-
-    savings.map((source, saving) => Read { source, saving })
-  })
-}
-
-// For each turn, the first turn from which its old sector isn't read, and so needs no stash.
-fn last_needs(changes: [Change], turns: [Size?]) -> List<Size> {
-  var needed_until = List.filled(changes.size, Size(0))
-  for turn, change in changes {
-    for piece in change.pieces {
-      if piece is :reuse(sector, _, _) and turns[sector] is some(source) {
-        needed_until[source] = turn + 1
-      }
-    }
-  }
-
-  needed_until
-}
-
-fn steps_of(take changes: List<Change>, spares: [Size?]) -> List<Step> {
-  claim every step in result {
-    if step is :rewrite(sector, _) {
-      any change in old changes { change.sector == sector }
-    }
-  }
-
-  var steps = List<Step>()
-  for turn, change in take changes {
-    if spares[turn] is some(spare) { steps.push(:stash(change.sector, spare)) }
-    steps.push(:rewrite(change.sector, change.pieces))
-  }
-
-  steps
 }
