@@ -254,7 +254,7 @@ fn satellite_with(image: [u8]) -> Chip {
 test "one satellite takes any run of releases, and holds just the latest" (releases: [Release; 4]) {
   var chip = satellite_with([]), installed = List<u8>()
   for release in releases {
-    plan = planner.make(installed, release.image(), sector_size: 16, spare_count: 2)
+    plan = planner.plan_for_sector_size(installed, release.image(), sector_size: 16, spare_count: 2)
     chip.schedule(Cut { after: release.reset_after % 40, tear: release.tear })
     install(edit chip, plan) catch PowerLost {} { install(edit chip, plan) }
     installed = release.image()
@@ -263,7 +263,7 @@ test "one satellite takes any run of releases, and holds just the latest" (relea
 }
 
 test "one wrong bit anywhere in the image's area is refused" (from: Release, to: Release) {
-  plan = planner.make(from.image(), to.image(), sector_size: 16, spare_count: 2)
+  plan = planner.plan_for_sector_size(from.image(), to.image(), sector_size: 16, spare_count: 2)
   for at in 0..area_size {
     var area = flash.padded(from.image(), area_size)
     area[at] ^= 1

@@ -158,10 +158,15 @@ fn plan_for(satellite: Satellite, old_image: [u8], new_image: [u8], options: Pla
   match satellite {
     :unmapped => {
       sector_size = options.sector_size else default_sector_size
-      planner.make(old_image, new_image, sector_size, options.spares else default_spares)
+      planner.plan_for_sector_size(
+        old_image,
+        new_image,
+        sector_size,
+        options.spares else default_spares,
+      )
     }
-    :mapped(map) => planner.make_in(old_image, new_image, map.slot_for(longer), map.spares)
-    :spilling(map) => planner.make_spilling(old_image, new_image, map.slot_for(longer), map)
+    :mapped(map) => planner.plan_for_slot(old_image, new_image, map.slot_for(longer), map.spares)
+    :spilling(map) => planner.plan_around_spill(old_image, new_image, map.slot_for(longer), map)
   }
 }
 

@@ -16,8 +16,13 @@ TooLarge is Shown {
   }
 }
 
-pub fn make(old_image: [u8], new_image: [u8], sector_size: SectorSize, spare_count: Count) -> Plan
-    fails TooLarge {
+// Makes a plan for a chip with no map, whose sectors and spares all have one size.
+pub fn plan_for_sector_size(
+  old_image: [u8],
+  new_image: [u8],
+  sector_size: SectorSize,
+  spare_count: Count,
+) -> Plan fails TooLarge {
   // It gives up only on images that are over the limits in README.md.
   spec sectors = max(old_image.size, new_image.size).ceil_div(sector_size)
   claim fails == (sectors > 1_048_576 or sectors * sector_size > 1_073_741_824)
@@ -33,12 +38,12 @@ pub fn make(old_image: [u8], new_image: [u8], sector_size: SectorSize, spare_cou
   slot_size = sector_count * sector_size
   if slot_size > plans.max_slot_size or sector_count > plans.max_sector_count { fail TooLarge {} }
   spares = Spares { count: spare_count, size: sector_size }
-  make_in(old_image, new_image, Layout.uniform(sector_size, sector_count), spares)
+  plan_for_slot(old_image, new_image, Layout.uniform(sector_size, sector_count), spares)
 }
 
 // Makes a plan for a slot that holds both images. It's the smaller of the one that a search finds,
 // and one which assumes that just one range was inserted or deleted.
-pub fn make_in(old_image: [u8], new_image: [u8], layout: Layout, spares: Spares) -> Plan {
+pub fn plan_for_slot(old_image: [u8], new_image: [u8], layout: Layout, spares: Spares) -> Plan {
   require max(old_image.size, new_image.size) <= layout.slot_size() <= plans.max_slot_size
   require layout.sector_count() <= plans.max_sector_count
   claim result.header.layout == layout and result.header.spare_count <= spares.count
@@ -123,7 +128,7 @@ fn Job.upload_of(self, draft: Draft, spares: Spares) -> Upload {
 // Makes a plan that leaves alone the spares that its own upload spills into. With fewer spares the
 // upload may grow and take more of them, so this goes on until they're enough for both, or even
 // the plan with no spares is too large.
-pub fn make_spilling(old_image: [u8], new_image: [u8], layout: Layout, map: ChipMap) -> Plan
+pub fn plan_around_spill(old_image: [u8], new_image: [u8], layout: Layout, map: ChipMap) -> Plan
     fails NoRoom {
   require max(old_image.size, new_image.size) <= layout.slot_size() <= plans.max_slot_size
   require layout.sector_count() <= plans.max_sector_count
@@ -134,8 +139,8 @@ pub fn make_spilling(old_image: [u8], new_image: [u8], layout: Layout, map: Chip
   claim if succeeds { fits_own_spill(map, result) }
 
   // It gives up only if neither the plan with all of the spares nor the one with none has room.
-  spec usual = make_in(old_image, new_image, layout, map.spares)
-  spec plain = make_in(old_image, new_image, layout, Spares { ..map.spares, count: 0 })
+  spec usual = plan_for_slot(old_image, new_image, layout, map.spares)
+  spec plain = plan_for_slot(old_image, new_image, layout, Spares { ..map.spares, count: 0 })
   claim if fails {
     not fits_own_spill(map, usual) and not fits_own_spill(map, plain)
   }

@@ -11,14 +11,14 @@ fn checked(
   spare_count: Count,
   sector_size: SectorSize = sector,
 ) -> Plan {
-  made = make(old_image, new_image, sector_size, spare_count)
-  expect make(old_image, new_image, sector_size, spare_count) == made
+  made = plan_for_sector_size(old_image, new_image, sector_size, spare_count)
+  expect plan_for_sector_size(old_image, new_image, sector_size, spare_count) == made
   check(made, old_image, new_image, Spares { count: spare_count, size: sector_size })
 }
 
 fn checked_in(old_image: [u8], new_image: [u8], layout: Layout, spares: Spares) -> Plan {
-  made = make_in(old_image, new_image, layout, spares)
-  expect make_in(old_image, new_image, layout, spares) == made
+  made = plan_for_slot(old_image, new_image, layout, spares)
+  expect plan_for_slot(old_image, new_image, layout, spares) == made
   check(made, old_image, new_image, spares)
 }
 
@@ -105,7 +105,7 @@ test "a part that moves past the rest costs no more than uploading it" {
   image = noise(256 * sector)
   part = image.size / 10
   cut = each(part, image.size - part)
-  plan = make(image, concat([image[cut..], image[..cut]]), sector, 1)
+  plan = plan_for_sector_size(image, concat([image[cut..], image[..cut]]), sector, 1)
   expect literal_size(plan) <= part
 }
 
@@ -145,7 +145,7 @@ test "a swap between a large sector and small ones stashes just what fits in a s
 test "an image that holds the same content twice just moves down" {
   (part, spare_count, upload_size): (Size, Count, Size) = each((100_000, 1, 172), (200_000, 0, 232))
   image = noise(part) + noise(part)
-  plan = make(noise(65_536, seed: 2) + image, image, 16_384, spare_count)
+  plan = plan_for_sector_size(noise(65_536, seed: 2) + image, image, 16_384, spare_count)
   expect plan_file.encode(plan).size == upload_size
   expect literal_size(plan) == 0 and stash_count(plan) == 0
 }
@@ -153,7 +153,7 @@ test "an image that holds the same content twice just moves down" {
 test "a mask of 0s and 1s is found after it has moved by 8 KB" {
   mask = noise(700_000).map(byte => byte & 1)
   map = chip_map.parse(samples.stm32_map)
-  plan = make_in(noise(8192, seed: 2) + mask, mask, map.area, map.spares)
+  plan = plan_for_slot(noise(8192, seed: 2) + mask, mask, map.area, map.spares)
   expect plan_file.encode(plan).size == 137
 }
 
@@ -161,9 +161,16 @@ test "a mask is found in files that are padded to one size, or whose checksum en
   mask = noise(64 * sector).map(byte => byte & 1)
   (old_end, new_end): (Size, Size) = each((0, 16 * sector), (999, 0))
   old_image = concat([noise(16 * sector, seed: 2), mask, List.filled(old_end, u8(0xff))])
-  expect literal_size(make(old_image, mask + List.filled(new_end, u8(0xff)), sector, 0)) == 0
+  expect literal_size(
+    plan_for_sector_size(old_image, mask + List.filled(new_end, u8(0xff)), sector, 0)
+  ) == 0
 
-  plan = make(concat([noise(16 * sector, seed: 2), mask, [7]]), concat([mask, [0xff]]), sector, 0)
+  plan = plan_for_sector_size(
+    concat([noise(16 * sector, seed: 2), mask, [7]]),
+    concat([mask, [0xff]]),
+    sector,
+    0,
+  )
   expect literal_size(plan) == 0
 }
 
@@ -175,8 +182,8 @@ test "a sector's last few bytes are worth a stash with two spares, whatever is n
   }
 
   old_image = noise(sector - 5, seed: 2) + image
-  expect stash_count(make(old_image, image, sector, 1)) == 0
-  expect literal_size(make(old_image, image, sector, 2)) == 0
+  expect stash_count(plan_for_sector_size(old_image, image, sector, 1)) == 0
+  expect literal_size(plan_for_sector_size(old_image, image, sector, 2)) == 0
 }
 
 test "either image may be empty, or end in blank bytes" {
@@ -185,7 +192,12 @@ test "either image may be empty, or end in blank bytes" {
 }
 
 test "too many sectors are refused" {
-  expect make([], List.filled(plans.max_sector_count + 1, u8(0)), 1, 1) fails TooLarge {}
+  expect plan_for_sector_size(
+    [],
+    List.filled(plans.max_sector_count + 1, u8(0)),
+    1,
+    1,
+  ) fails TooLarge {}
 }
 
 type Offset = Int where 0 <= it < 400
@@ -277,8 +289,12 @@ fn Splice.images(self, rest: [u8], range: [u8]) -> (List<u8>, List<u8>) {
 
 fn upload_size(images: (List<u8>, List<u8>), area: Layout, spares: Spares) -> Size {
   (old_image, new_image) = images
-  plan =
-    make_in(old_image, new_image, area.shortened_to(max(old_image.size, new_image.size)), spares)
+  plan = plan_for_slot(
+    old_image,
+    new_image,
+    area.shortened_to(max(old_image.size, new_image.size)),
+    spares,
+  )
   expect simulation.run_once(plan, old_image, page_size: 256, map: none).image == new_image
   plan_file.encode(plan).size
 }
@@ -325,11 +341,11 @@ fn spill_map(spare_count: Int, upload_room: Int) -> ChipMap {
 const spill_slot = Layout.uniform(sector, 12)
 
 fn with_spares(image: [u8], count: Count) -> Plan {
-  make_in(noise(8 * sector), image, spill_slot, Spares { count, size: sector })
+  plan_for_slot(noise(8 * sector), image, spill_slot, Spares { count, size: sector })
 }
 
 fn spilling(image: [u8], map: ChipMap) -> Plan {
-  make_spilling(noise(8 * sector), image, spill_slot, map)
+  plan_around_spill(noise(8 * sector), image, spill_slot, map)
 }
 
 test "a spill takes a spare from the stashes, and the rest are still used in turn" {

@@ -61,7 +61,12 @@ test "the resets and the flash are those that whole boots would give" (
 ) {
   image = samples.noise(100)
   rotated = concat([image[rotation..], "new", image[..rotation]])
-  plan = planner.make(image, rotated, sector_size, spare_count: if has_spare { 1 } else { 0 })
+  plan = planner.plan_for_sector_size(
+    image,
+    rotated,
+    sector_size,
+    spare_count: if has_spare { 1 } else { 0 },
+  )
   expect_same_as_whole_boots(load(plan, image, page_size, map: none), plan, tear)
 }
 

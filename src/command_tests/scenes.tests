@@ -32,7 +32,9 @@ pub fn with_patch(scene: fn()) {
 }
 
 pub fn upload_for(target: [u8]) -> List<u8> {
-  plan_file.encode(planner.make(old_image(), target, sector_size: 256, spare_count: 1))
+  plan_file.encode(
+    planner.plan_for_sector_size(old_image(), target, sector_size: 256, spare_count: 1)
+  )
 }
 
 pub const small_image = "NqVwYS81VP7Hb1DX8pPd5khxE3pyIgKpaUnArl63XykWZeiN"
