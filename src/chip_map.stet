@@ -111,6 +111,22 @@ pub spec fn ChipMap.fits_spill(self, plan: Plan, upload_size: Int) -> Bool {
   @fits_upload(upload_size - (@spares.count - plan.header.spare_count) * @spares.size)
 }
 
+pub fn ChipMap.can_fit_spill(self, plan: Plan, upload_size: Size) -> Bool {
+  claim result == @fits_spill(plan, upload_size)
+
+  if @spill_room() is some(room) { @spill_need(plan, upload_size) <= room } else { true }
+}
+
+// The `upload` sectors and all of the spares, or none if an upload has no limit.
+pub fn ChipMap.spill_room(self) -> Size? {
+  @upload_room.map(room => room + @spares.count * @spares.size)
+}
+
+// How much of that room a plan takes, for its upload and for the spares that it stashes in.
+pub fn ChipMap.spill_need(self, plan: Plan, upload_size: Size) -> Int {
+  upload_size + plan.header.spare_count * @spares.size
+}
+
 // No spare is counted both for a stash and for the upload, and none that's free is overlooked.
 pub proof fn spares_are_not_shared(map: ChipMap, plan: Plan, upload_size: Size) {
   spec left = map.spilled(upload_size)

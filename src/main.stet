@@ -13,6 +13,7 @@ import ./plans { Count, Plan, SectorSize }
 import ./report
 import ./satellites { Delivery, Satellite }
 import ./simulation { PageSize }
+import ./spilling
 import ./trial
 
 // Plans a firmware update that rewrites the only image in place, and survives any reset.
@@ -166,7 +167,7 @@ fn plan_for(satellite: Satellite, old_image: [u8], new_image: [u8], options: Pla
       )
     }
     :mapped(map) => planner.plan_for_slot(old_image, new_image, map.slot_for(longer), map.spares)
-    :spilling(map) => planner.plan_around_spill(old_image, new_image, map.slot_for(longer), map)
+    :spilling(map) => spilling.plan_around_spill(old_image, new_image, map.slot_for(longer), map)
   }
 }
 

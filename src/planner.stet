@@ -1,6 +1,6 @@
 // The ground's side: makes a plan that turns one image into another in place.
 import sha256 { sha256 }
-import ./chip_map { ChipMap, NoRoom, Spares }
+import ./chip_map { Spares }
 import ./drafts { Draft }
 import ./flash
 import ./layouts { Layout }
@@ -54,12 +54,18 @@ pub fn plan_for_slot(old_image: [u8], new_image: [u8], layout: Layout, spares: S
 }
 
 // The work that doesn't depend on the spares. Each plan sets its header's count of those.
-type Job { header: Header, index: Index, new_slot: List<u8>, search: Draft, splices: List<Draft> }
+pub type Job {
+  pub readonly header: Header,
+  index: Index,
+  new_slot: List<u8>,
+  search: Draft,
+  splices: List<Draft>,
+}
 
-type Upload { plan: Plan, size: Size }
+pub type Upload { pub readonly plan: Plan, pub readonly size: Size }
   claim @size == plan_file.file_bytes(@plan.header, @plan.steps).size
 
-fn Job.new(old_image: [u8], new_image: [u8], layout: Layout) -> Job {
+pub fn Job.new(old_image: [u8], new_image: [u8], layout: Layout) -> Job {
   require max(old_image.size, new_image.size) <= layout.slot_size() <= plans.max_slot_size
   require layout.sector_count() <= plans.max_sector_count
   claim result.header.layout == layout
@@ -86,11 +92,11 @@ fn Job.new(old_image: [u8], new_image: [u8], layout: Layout) -> Job {
   Job { header, index, new_slot, search, splices }
 }
 
-spec fn Job.may_rewrite(self, sector: Int) -> Bool {
+pub spec fn Job.may_rewrite(self, sector: Int) -> Bool {
   @search.has(sector) or any splice in @splices { splice.has(sector) }
 }
 
-fn Job.best_upload(self, spares: Spares) -> Upload {
+pub fn Job.best_upload(self, spares: Spares) -> Upload {
   claim result.plan.header == Header { ..@header, spare_count: result.plan.header.spare_count }
   claim result.plan.header.spare_count <= spares.count
   claim every sector: Count {
@@ -123,83 +129,6 @@ fn Job.upload_of(self, draft: Draft, spares: Spares) -> Upload {
   schedule = draft.schedule(@header.layout, usable)
   plan = draft.sequence(schedule, @index, @new_slot).into_plan(@header, usable.count)
   Upload { size: plan_file.encode(plan).size, plan }
-}
-
-// Makes a plan that leaves alone the spares that its own upload spills into. With fewer spares the
-// upload may grow and take more of them, so this goes on until they're enough for both, or even
-// the plan with no spares is too large.
-pub fn plan_around_spill(old_image: [u8], new_image: [u8], layout: Layout, map: ChipMap) -> Plan
-    fails NoRoom {
-  require max(old_image.size, new_image.size) <= layout.slot_size() <= plans.max_slot_size
-  require layout.sector_count() <= plans.max_sector_count
-  claim if succeeds {
-    result.header.layout == layout and result.erases_only_changes(old_image, new_image)
-  }
-
-  claim if succeeds { fits_own_spill(map, result) }
-
-  // It gives up only if neither the plan with all of the spares nor the one with none has room.
-  spec usual = plan_for_slot(old_image, new_image, layout, map.spares)
-  spec plain = plan_for_slot(old_image, new_image, layout, Spares { ..map.spares, count: 0 })
-  claim if fails {
-    not fits_own_spill(map, usual) and not fits_own_spill(map, plain)
-  }
-
-  claim if fails NoRoom { role: :upload, needed, available } {
-    needed == min(need_of(usual, map.spares), need_of(plain, map.spares))
-      and map.upload_room == available - map.spares.count * map.spares.size
-  }
-
-  // So it wouldn't give up if the `upload` sectors were larger by what it says they lack.
-  claim if fails NoRoom { role: :upload, needed, available } {
-    needed > available and every roomier: ChipMap {
-      if is_roomier_by(needed - available, map, roomier) {
-        fits_own_spill(roomier, usual) or fits_own_spill(roomier, plain)
-      }
-    }
-  }
-
-  job = Job.new(old_image, new_image, layout)
-  var spares = map.spares, usual_need: Size = 0
-  loop {
-    decreases spares.count
-    invariant spares.size == map.spares.size and spares.count <= map.spares.count
-    invariant if spares != map.spares {
-      usual_need == need_of(usual, map.spares) and not fits_own_spill(map, usual)
-    }
-
-    Upload { plan, size: upload_size } = job.best_upload(spares)
-    left = map.spilled(upload_size)
-    prove if left.fits_upload(upload_size) and plan.header.spare_count <= left.spares.count {
-      map.fits_spill(plan, upload_size)
-    }
-
-    room = left.upload_room else return plan
-    if upload_size <= room and plan.header.spare_count <= left.spares.count { return plan }
-
-    need = upload_size + plan.header.spare_count * spares.size
-    if spares == map.spares { usual_need = need }
-    if spares.count == 0 {
-      map.check_journal(plan)
-      fail NoRoom { role: :upload, needed: min(usual_need, need), available: room }
-    }
-
-    spares = left.spares
-  }
-}
-
-spec fn fits_own_spill(map: ChipMap, plan: Plan) -> Bool {
-  map.fits_spill(plan, plan_file.file_bytes(plan.header, plan.steps).size)
-}
-
-spec fn is_roomier_by(added: Int, map: ChipMap, roomier: ChipMap) -> Bool {
-  roomier.spares == map.spares
-    and map.upload_room is some(room)
-    and roomier.upload_room == room + added
-}
-
-spec fn need_of(plan: Plan, spares: Spares) -> Int {
-  plan_file.file_bytes(plan.header, plan.steps).size + plan.header.spare_count * spares.size
 }
 
 fn changed_sectors(old_slot: [u8], new_slot: [u8], layout: Layout) -> List<Count> {
