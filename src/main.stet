@@ -155,6 +155,12 @@ fn make_plan(old_path: Path, new_path: Path, plan_path: Path, options: PlanOptio
 }
 
 fn plan_for(satellite: Satellite, old_image: [u8], new_image: [u8], options: PlanOptions) -> Plan {
+  claim if succeeds { result.erases_only_changes(old_image, new_image) }
+  claim if succeeds and satellite is :unmapped {
+    result.header.layout.is_all(options.sector_size else 4096)
+      and result.header.spare_count <= (options.spares else 1)
+  }
+
   longer = max(old_image.size, new_image.size)
   match satellite {
     :unmapped => {

@@ -47,6 +47,8 @@ pub fn plan_around_spill(old_image: [u8], new_image: [u8], layout: Layout, map: 
   while spares.count > 0 and not map.can_fit_spill(upload.plan, upload.size) {
     decreases spares.count
     invariant spares.size == map.spares.size and spares.count <= map.spares.count
+    invariant upload.plan == plan_for_slot(old_image, new_image, layout, spares)
+    invariant spares == map.spares or not fits_own_spill(map, usual)
 
     spares = map.spilled(upload.size).spares
     _ = take upload  // It can be as large as the image, so it's freed before the next is made.
@@ -54,6 +56,8 @@ pub fn plan_around_spill(old_image: [u8], new_image: [u8], layout: Layout, map: 
   }
 
   if map.can_fit_spill(upload.plan, upload.size) { return upload.plan }
+  prove spares == Spares { ..map.spares, count: 0 }
+  prove upload.plan == plain
 
   // A short journal is named before a lack of upload room. The caller checks the journal of a plan
   // that's returned, but will never see this one.
