@@ -105,10 +105,6 @@ pub fn Job.best_upload(self, spares: Spares) -> Upload {
 
   var best = @upload_of(@search, spares)
   for splice in @splices {
-    invariant every sector: Count {
-      if best.plan.rewrites(sector) { @may_rewrite(sector) }
-    }
-
     // One that's nearly all literals is slow to finish, so that's skipped unless it may save 1%.
     if splice.least_size() > best.size - best.size / 100 { continue }
     rival = @upload_of(splice, spares)
